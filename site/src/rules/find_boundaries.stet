@@ -1,0 +1,74 @@
+// Divides the strip where the trees' height or density changes. Of all the ways to cut it, this
+// finds the one whose pieces are most even within themselves, after paying a price for each cut.
+import ./strip { Meter }
+import ./treetops { Peak }
+
+const slice_meters = 2
+const slice_count = strip.length_in_meters / slice_meters
+
+// Heights are compared by their square roots, which vary about this much within any one stand.
+const usual_spread = 0.27
+
+// Trees are spaced more evenly than chance would have it, so a change in their count means more.
+const density_weight = 3.0
+
+// The result is in order, and leaves out the two ends of the strip.
+pub fn find_boundaries(tops: [Peak], sensitivity: Int, shortest_stand: Meter) -> List<Meter> {
+  totals = running_totals(tops)
+  price = 500.0 * F64(0.55).powi(sensitivity - 1)
+  shortest = max(shortest_stand.ceil_div(slice_meters), 1)
+  logs = List.filled_by(max(tops.size, slice_count) + 1, n => F64(max(n, 1)).ln())
+
+  // For the strip up to each slice: the least cost of dividing it, and where its last cut then is.
+  var least_cost = List.filled(slice_count + 1, F64.infinity())
+  var last_cut = List.filled(slice_count + 1, 0)
+  least_cost[0] = 0.0
+  for end in shortest..=slice_count {
+    for start in 0..=end - shortest {
+      cost = least_cost[start] + price + unevenness(totals[start], totals[end], end - start, logs)
+      if cost < least_cost[end] { (least_cost[end], last_cut[end]) = (cost, start) }
+    }
+  }
+
+  trace_back(last_cut)
+}
+
+data Totals { trees: Size = 0, root_heights: F64 = 0.0 }
+
+// The totals of all the slices before each one.
+fn running_totals(tops: [Peak]) -> List<Totals> {
+  var totals = List.filled(slice_count + 1, Totals {})
+  for top in tops {
+    edit slice = totals[top.point.distance / (slice_meters * 100) + 1]
+    slice.trees += 1
+    slice.root_heights += (F64(max(top.height, 0)) / 100.0).sqrt()
+  }
+
+  for i in 1..=slice_count {
+    totals[i].trees += totals[i - 1].trees
+    totals[i].root_heights += totals[i - 1].root_heights
+  }
+
+  totals
+}
+
+// How unlikely these trees would be in one stand, with normal heights and a Poisson count. Terms
+// that add up to the same however the strip is cut are left out.
+fn unevenness(before: Totals, through: Totals, slices: Int, logs: [F64]) -> F64 {
+  trees = through.trees - before.trees
+  if trees == 0 { return 0.0 }
+  sum = through.root_heights - before.root_heights
+  by_height = sum * sum / (F64(trees) * 2.0 * usual_spread * usual_spread)
+  by_density = density_weight * F64(trees) * (logs[trees] - logs[slices])
+  -(by_height + by_density)
+}
+
+fn trace_back(last_cut: [Int]) -> List<Meter> {
+  var boundaries = List<Meter>(), cut = last_cut[slice_count]
+  while cut > 0 {
+    boundaries.push(cut * slice_meters)
+    cut = last_cut[cut]
+  }
+
+  boundaries.reversed()
+}
