@@ -21,7 +21,8 @@ pub fn Surface.beneath(self, point: Point) -> Elevation {
   claim result >= min(min(before.right, before.left), min(after.right, after.left))
   claim result <= max(max(before.right, before.left), max(after.right, after.left))
 
-  (behind, ahead) = (@posts[point.distance / post_spacing], @posts[point.distance / post_spacing + 1])
+  (behind, ahead) =
+    (@posts[point.distance / post_spacing], @posts[point.distance / post_spacing + 1])
   along = point.distance % post_spacing
   right = blend(behind.right, ahead.right, along, post_spacing)
   left = blend(behind.left, ahead.left, along, post_spacing)
