@@ -1,0 +1,68 @@
+// The surveyor's corrections to single trees. Each names laser points, which no setting changes.
+import json { Json }
+import ./strip { Point }
+
+pub type CrownFix =
+  | split(top: Point, added: Point)
+  | merge(kept: Point, absorbed: Point)
+  | remove(top: Point)
+
+pub CrownFix is Json
+
+// Whether the correction has a say about this point. It clears all but its own tops there.
+pub fn CrownFix.covers(self, point: Point) -> Bool {
+  match self {
+    :split(top, added) => point == top or point == added
+    :merge(kept, absorbed) => is_between(point, kept, absorbed)
+    :remove(top) => point == top
+  }
+}
+
+// Whether a point is in the circle that reaches from `a` across to `b`, as seen from above.
+fn is_between(point: Point, a: Point, b: Point) -> Bool {
+  claim if point == a or point == b { result }
+
+  (point.distance - a.distance) * (point.distance - b.distance)
+      + (point.offset - a.offset) * (point.offset - b.offset)
+    <= 0
+}
+
+pub fn CrownFix.tops(self) -> List<Point> {
+  match self {
+    :split(top, added) => [top, added]
+    :merge(kept, _) => [kept]
+    :remove(_) => []
+  }
+}
+
+// Whether none of her later corrections says the opposite of this one about this point.
+pub spec fn is_unopposed(fixes: [CrownFix], index: Int, point: Point) -> Bool {
+  every later in index + 1..fixes.size {
+    not fixes[later].covers(point)
+      or fixes[later].tops().has(point) == fixes[index].tops().has(point)
+  }
+}
+
+pub fn apply(fixes: [CrownFix], detected: [Point]) -> List<Point> {
+  // Where she has had her say, only she can change it.
+  claim every i, fix in fixes {
+    every point: Point {
+      if fix.covers(point) and is_unopposed(fixes, i, point) {
+        result.has(point) == fix.tops().has(point)
+      }
+    }
+  }
+
+  // Everywhere else, what was detected stands.
+  claim every point: Point {
+    if fixes.all(fix => not fix.covers(point)) { result.has(point) == detected.has(point) }
+  }
+
+  var tops = detected.list()
+  for fix in fixes {
+    tops.retain(top => not fix.covers(top))
+    tops.extend(fix.tops())
+  }
+
+  tops
+}

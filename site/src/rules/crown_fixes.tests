@@ -1,0 +1,18 @@
+fn at(distance: Int, offset: Int = 0) -> Point { Point { distance, offset, elevation: 1000 } }
+
+test "a split crown is two trees, whether neither, one or both are detected" {
+  detected: List<Point> = each([], [at(100)], [at(100), at(250)])
+  expect apply([:split(at(100), at(250))], detected) == [at(100), at(250)]
+}
+
+test "merged crowns are one tree, even if a third top is then detected between them" {
+  beside = at(200, offset: 101)
+  detected = [at(100), at(200, offset: 99), beside, at(300), at(301)]
+  expect apply([:merge(at(100), at(300))], detected) == [beside, at(301), at(100)]
+  expect apply([:merge(at(100), at(300))], []) == [at(100)]
+}
+
+test "a removed top stays away until she brings it back" {
+  expect apply([:remove(at(100))], [at(100), at(200)]) == [at(200)]
+  expect apply([:remove(at(100)), :split(at(200), at(100))], [at(100)]) == [at(200), at(100)]
+}

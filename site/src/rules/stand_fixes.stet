@@ -1,0 +1,78 @@
+// The surveyor's corrections to the stand boundaries. Each is tied to places on the strip, and not
+// to anything that was detected, so it means the same under any settings.
+import json { Json }
+import ./strip { Meter, Span }
+
+// No other boundary is kept this close to one of hers, since it would only cut off a sliver.
+pub const clearance = 10
+
+pub type Inner = Meter where clearance <= it <= strip.length_in_meters - clearance
+pub type Stretch = Span where it.start < it.end
+
+pub type StandFix = split(at: Inner) | merge(span: Stretch) | move(from: Meter, to: Inner)
+pub StandFix is Json
+
+pub fn StandFix.span(self) -> Span {
+  match self {
+    :split(at) => Span { start: at, end: at }
+    :merge(span) => span
+    :move(from, to) => Span.between(from, to)
+  }
+}
+
+// Whether the correction has a say about this place. It clears all but its own boundaries there.
+pub fn StandFix.covers(self, at: Meter) -> Bool {
+  @span().start - clearance < at < @span().end + clearance
+}
+
+// A merged stand keeps both of its ends, so that it stays the stand that she saw.
+pub fn StandFix.boundaries(self) -> List<Meter> {
+  match self {
+    :split(at) => [at]
+    :merge(span) => [span.start, span.end]
+    :move(_, to) => [to]
+  }
+}
+
+// Whether none of her later corrections says the opposite of this one about this place.
+pub spec fn is_unopposed(fixes: [StandFix], index: Int, at: Meter) -> Bool {
+  every later in index + 1..fixes.size {
+    not fixes[later].covers(at)
+      or fixes[later].boundaries().has(at) == fixes[index].boundaries().has(at)
+  }
+}
+
+pub fn apply(fixes: [StandFix], detected: [Meter]) -> List<Meter> {
+  // Where she has had her say, only she can change it.
+  claim every i, fix in fixes {
+    every at: Meter {
+      if fix.covers(at) and is_unopposed(fixes, i, at) {
+        result.has(at) == fix.boundaries().has(at)
+      }
+    }
+  }
+
+  // Everywhere else, what was detected stands.
+  claim every at: Meter {
+    if fixes.all(fix => not fix.covers(at)) { result.has(at) == detected.has(at) }
+  }
+
+  var boundaries = detected.list()
+  for fix in fixes {
+    boundaries.retain(at => not fix.covers(at))
+    boundaries.extend(fix.boundaries())
+  }
+
+  boundaries
+}
+
+// Where a stand may be split, or a boundary within a pair of stands be put, if there's room at all.
+pub fn room_within(span: Span) -> Span? {
+  claim (result is none) == (span.meters() < 2 * clearance)
+  claim if result is some(room) {
+    room.start == span.start + clearance and room.end == span.end - clearance
+  }
+
+  if span.meters() < 2 * clearance { return none }
+  Span { start: span.start + clearance, end: span.end - clearance }
+}
