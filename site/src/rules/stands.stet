@@ -11,14 +11,23 @@ pub spec fn covers_strip(stands: [Group]) -> Bool {
     and (every i in 1..stands.size { stands[i - 1].span.end == stands[i].span.start })
 }
 
+// A stand starts at each boundary, and nowhere else but at the start of the strip.
+pub spec fn are_cut_at(stands: [Group], boundaries: [Meter]) -> Bool {
+  (every stand in stands { stand.span.start == 0 or boundaries.has(stand.span.start) })
+    and (every stand in stands {
+      stand.span.end == strip.length_in_meters or boundaries.has(stand.span.end)
+    })
+    and (every at in boundaries {
+      at == strip.length_in_meters or stands.any(stand => stand.span.start == at)
+    })
+    and (every stand in stands {
+      every at in boundaries { at <= stand.span.start or stand.span.end <= at }
+    })
+}
+
 // The boundaries may come in any order, and may repeat.
 pub fn divide(boundaries: [Meter], all: [Tree]) -> List<Group> {
-  claim covers_strip(result)
-  claim every stand in result { stand.span.start == 0 or boundaries.has(stand.span.start) }
-  claim every stand in result {
-    every at in boundaries { at <= stand.span.start or stand.span.end <= at }
-  }
-
+  claim covers_strip(result) and are_cut_at(result, boundaries)
   claim every stand in result {
     stand.trees == all.filter(tree => stand.span.holds(tree.top))
   }
@@ -35,6 +44,8 @@ pub fn divide(boundaries: [Meter], all: [Tree]) -> List<Group> {
 
     invariant stands.sum(stand => stand.trees.size)
       == all.count(tree => tree.top.distance < start * 100)
+
+    invariant every at in boundaries { at >= start or stands.any(stand => stand.span.start == at) }
 
     end = next_boundary(boundaries, start)
     proof counts_add_up(all, Span { start, end })

@@ -1,0 +1,44 @@
+// What the page works out for itself, before the surveyor corrects it.
+import json { Json }
+import ./find_boundaries
+import ./find_ground
+import ./ground { Ground }
+import ./strip { Cloud, Meter, Point }
+import ./treetops { Peak }
+
+// The part that's slow, and that no setting changes.
+pub data Scan { cloud: Cloud, ground: Ground, peaks: List<Peak> }
+
+pub fn Scan.new(take cloud: Cloud) -> Scan {
+  surface = find_ground.find_surface(cloud)
+  peaks = treetops.find_peaks(cloud, surface)
+  Scan { ground: Ground(surface, cloud), peaks, cloud }
+}
+
+pub data Settings {
+  lowest_tree: Int = 2,
+  crown_width: Int = 100,
+  sensitivity: Int = 5,
+  shortest_stand: Int = 40,
+  hits_needed: Int = 10,
+}
+  where 2 <= lowest_tree <= 15
+    and 60 <= crown_width <= 200
+    and 1 <= sensitivity <= 10
+    and 20 <= shortest_stand <= 300
+    and 1 <= hits_needed <= 50
+
+pub Settings is Json
+
+pub data Detection { tops: List<Point>, boundaries: List<Meter> }
+
+// Boundaries are found from the tops as detected, so correcting a crown never moves one.
+pub fn detect(scan: Scan, settings: Settings) -> Detection {
+  tops = treetops.pick_tops(scan.peaks, settings.lowest_tree, settings.crown_width)
+  Detection {
+    tops: tops.map(top => top.point),
+    boundaries: find_boundaries.find_boundaries(
+      tops, settings.sensitivity, settings.shortest_stand,
+    ),
+  }
+}

@@ -1,0 +1,104 @@
+// The finished survey: what was detected, with the surveyor's corrections on top. The page shows
+// nothing but this, so the brief's three rules are all claimed here.
+import json { Json }
+import ./crown_fixes { CrownFix }
+import ./detection { Detection }
+import ./ground { Ground }
+import ./stand_fixes { StandFix }
+import ./stands
+import ./strip { Meter, Point }
+import ./trees { Group, Tree }
+
+// Each list is in the order that she made them.
+pub data Corrections { stands: List<StandFix> = [], crowns: List<CrownFix> = [] }
+pub Corrections is Json
+
+pub fn Corrections.count(self) -> Int { @stands.size + @crowns.size }
+
+// The trees and the stands are in order along the strip.
+pub data Survey { trees: List<Tree>, stands: List<Group> }
+
+pub fn resolve(
+  ground: Ground,
+  detected: Detection,
+  fixes: Corrections,
+  hits_needed: Int,
+) -> Survey {
+  claim every tree in result.trees { trees.is_measured(tree, ground, hits_needed) }
+
+  claim stands.covers_strip(result.stands)
+  claim every tree in result.trees { result.stands.count(stand => stand.trees.has(tree)) == 1 }
+  claim result.stands.sum(stand => stand.trees.size) == result.trees.size
+
+  // `detected` may be anything at all, so these hold under any settings.
+  claim every i, fix in fixes.stands {
+    if is_last_word_on_stands(fixes.stands, i) { result.shows_stand_fix(fix) }
+  }
+
+  claim every i, fix in fixes.crowns {
+    if is_last_word_on_crowns(fixes.crowns, i) { result.shows_crown_fix(fix) }
+  }
+
+  var tops = crown_fixes.apply(fixes.crowns, detected.tops)
+  tops.sort_by(top => top.distance)
+  all = tops.map(top => trees.measure(top, ground, hits_needed))
+  boundaries = stand_fixes.apply(fixes.stands, detected.boundaries)
+  survey = Survey { stands: stands.divide(boundaries, all), trees: all }
+  prove every i, fix in fixes.stands {
+    if is_last_word_on_stands(fixes.stands, i) { survey.shows_stand_fix(fix) }
+  } by {
+    stands_follow_fix(survey, boundaries, fix)
+  }
+
+  survey
+}
+
+proof fn stands_follow_fix(survey: Survey, boundaries: [Meter], fix: StandFix) {
+  require stands.covers_strip(survey.stands) and stands.are_cut_at(survey.stands, boundaries)
+
+  spec is_obeyed = every at: Meter {
+    if fix.covers(at) { boundaries.has(at) == fix.boundaries().has(at) }
+  }
+
+  claim if is_obeyed { survey.shows_stand_fix(fix) }
+
+  if is_obeyed {
+    prove boundaries.has(fix.span().start) == fix.boundaries().has(fix.span().start)
+    prove boundaries.has(fix.span().end) == fix.boundaries().has(fix.span().end)
+  }
+}
+
+spec fn is_last_word_on_stands(fixes: [StandFix], index: Int) -> Bool {
+  every at: Meter {
+    if fixes[index].covers(at) { stand_fixes.is_unopposed(fixes, index, at) }
+  }
+}
+
+spec fn is_last_word_on_crowns(fixes: [CrownFix], index: Int) -> Bool {
+  every point: Point {
+    if fixes[index].covers(point) { crown_fixes.is_unopposed(fixes, index, point) }
+  }
+}
+
+// Whether the survey looks as she meant it to when she made this correction.
+pub fn Survey.shows_stand_fix(self, fix: StandFix) -> Bool {
+  match fix {
+    :split(at) => @has_boundary(at)
+    :merge(span) => @stands.any(stand => stand.span == span)
+    :move(from, to) => @has_boundary(to) and (from == to or not @has_boundary(from))
+  }
+}
+
+pub fn Survey.shows_crown_fix(self, fix: CrownFix) -> Bool {
+  match fix {
+    :split(top, added) => @has_tree(top) and @has_tree(added)
+    :merge(kept, absorbed) => @has_tree(kept) and (kept == absorbed or not @has_tree(absorbed))
+    :remove(top) => not @has_tree(top)
+  }
+}
+
+fn Survey.has_boundary(self, at: Meter) -> Bool {
+  at > 0 and @stands.any(stand => stand.span.start == at)
+}
+
+fn Survey.has_tree(self, top: Point) -> Bool { @trees.any(tree => tree.top == top) }
