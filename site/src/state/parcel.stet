@@ -1,0 +1,8 @@
+// The parcel that's open, and all that's worked out from it.
+import ../made_up/forest
+import ../made_up/laser
+import ../rules/detection { Scan }
+
+pub live number = 1
+pub live woods = forest.grow(@number)
+pub live scan = Scan(laser.fly_over(@woods, @number))

@@ -1,0 +1,117 @@
+// The main picture: the strip from the side, and under it the same stretch from above.
+import extra/gestures { Motion }
+import extra/zoomable/buttons
+import ../picture/viewport { Frame, Stage }
+import ../state/camera
+import ../state/parcel
+import ./canvas { PointCanvas }
+
+pub view Chart() {
+  <div class="chart">
+    <SideView/>
+    <PlanView/>
+    <DistanceAxis/>
+  </div>
+}
+
+view SideView() {
+  <div class="side-view">
+    <Pannable id="side" label="The strip from the side">
+      <svg class="fill" aria-hidden="true"><path class="soil" d={soil_outline(camera.frame)}/></svg>
+      <PointCanvas frame={camera.frame} angle={:side} on.resize={camera.resize(value.0, value.1)}/>
+      <svg class="fill" aria-hidden="true"><LevelLines frame={camera.frame}/></svg>
+    </Pannable>
+    <p class="caption" id="scale">{scale_note(camera.frame)}</p>
+    <buttons.Buttons
+      can_zoom_in={camera.shown.width > viewport.least_width}
+      can_zoom_out={camera.shown.width < viewport.full_width}
+      on.zoom={camera.zoom(value)}
+    />
+  </div>
+}
+
+view PlanView() {
+  var height = 80.0
+  live frame = camera.shown.plan_frame(Stage { width: camera.stage.width, height: @height })
+
+  <div class="plan-view">
+    <Pannable id="plan" label="The strip from above">
+      <PointCanvas frame={@frame} angle={:above} on.resize={@height = value.1}/>
+    </Pannable>
+    <p class="caption">"From above, 10 m wide"</p>
+  </div>
+}
+
+// A picture that's panned by a drag or the arrow keys, and zoomed by the wheel, a pinch, + and -.
+view Pannable(id: HtmlName, label: Str, children: view()) {
+  var pointers = gestures.Pointers.new()
+
+  fn press_key(event: KeyEvent) {
+    motion = gestures.key(event, camera.stage.width, camera.stage.height) else return
+    event.prevent_default()
+    camera.follow(Motion { ..motion, scale: max(motion.scale, 0.001) })
+  }
+
+  <div
+    id={id}
+    class="pannable fill"
+    role="application"
+    aria-label={label}
+    tabindex="0"
+    on.pointerdown={if event.button == 0 { @pointers.press(event) }}
+    on.pointermove={if @pointers.move(event) is some(motion) { camera.follow(motion) }}
+    on.pointerup={@pointers.lift(event)}
+    on.pointercancel={@pointers.cancel(event)}
+    on.wheel.prevent={camera.follow(wheel_motion(event))}
+    on.keydown={press_key(event)}
+  >
+    children()
+  </div>
+}
+
+// The wheel zooms, but a sideways swipe on a trackpad pans.
+fn wheel_motion(event: PointerEvent) -> Motion {
+  gestures.wheel(event, always_zooms: event.dy.abs() > event.dx.abs())
+}
+
+view LevelLines(frame: Frame) {
+  (lowest, highest) = (frame.level_at(frame.stage.height - 6.0), frame.level_at(44.0))
+
+  for level in viewport.ticks(lowest, highest, 40.0 / frame.y_scale) {
+    y = frame.y(F64(level))
+    <line class="level" x1="0" x2="100%" y1={y} y2={y}/>
+    <text class="level" x="8" y={y - 4.0}>"{level}"</text>
+  }
+}
+
+fn soil_outline(frame: Frame) -> Text {
+  (width, height) = (frame.stage.width, frame.stage.height)
+  corners = List.filled_by(241, i => {
+    x = width * F64(i) / 240.0
+    ground = viewport.ground_at(parcel.scan.ground.surface, frame.distance_at(x))
+    "L{x.to_fixed(1)} {frame.y(frame.stage.level(ground, 0.0)).to_fixed(1)}"
+  })
+
+  "M-5 {height + 9999.0}{corners.join("")}L{width + 5.0} {height + 9999.0}Z"
+}
+
+fn scale_note(frame: Frame) -> Text {
+  levels = if camera.is_flat { "Meters above the ground" } else { "Meters above the sea" }
+  stretch = frame.y_scale / frame.x_scale
+  if stretch < 1.05 {
+    "{levels}, true to scale"
+  } else {
+    "{levels}, stretched {stretch.to_fixed(1)}×"
+  }
+}
+
+view DistanceAxis() {
+  live shown = camera.shown
+  live margin = 28.0 / camera.frame.x_scale
+
+  <div class="axis" aria-hidden="true">
+    for meter in viewport.ticks(@shown.start + @margin, @shown.end() - @margin, 2.6 * @margin) {
+      <span style.left="{@shown.percent(F64(meter))}%">"{meter.with_commas()} m"</span>
+    }
+  </div>
+}

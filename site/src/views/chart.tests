@@ -1,0 +1,29 @@
+import test_tabs { css, wait }
+import ./helpers { axis, click_and_settle, drag_across, open_page, side, x_of }
+
+with test_tabs
+
+test "dragging moves the strip with the pointer" {
+  tab = open_page()
+  expect axis(tab).has("1,320 m") and not axis(tab).has("1,560 m")
+  drag_across(tab, side, (x_of(tab, 1450.0), 60.0), x_of(tab, 1350.0) - x_of(tab, 1450.0))
+  label = tab.bounding_box(css(".axis span", text: "1,500 m"))
+  expect (label.x + label.width / 2.0 - tab.bounding_box(side).x).is_near(x_of(tab, 1400.0), 1.5)
+}
+
+test "the view zooms out to the whole strip, and in until it's true to scale" {
+  tab = open_page()
+  tab.press_in(side, "0")
+  expect axis(tab).has("1,000 m") and axis(tab).has("2,000 m") and tab.is_disabled("Zoom out")
+  for _ in 0..8 { click_and_settle(tab, "Zoom in") }
+  expect axis(tab).has("1,200 m") and axis(tab).has("1,202 m") and tab.is_disabled("Zoom in")
+  expect tab.texts(css("#scale")) == ["Meters above the sea, true to scale"]
+}
+
+test "leveling the ground counts heights from it" {
+  tab = open_page()
+  expect tab.texts(css("text.level")).has("130")
+  click_and_settle(tab, "Level the ground")
+  expect tab.texts(css("text.level")).has("0") and not tab.texts(css("text.level")).has("130")
+  expect tab.has_text(css("#scale"), "Meters above the ground")
+}

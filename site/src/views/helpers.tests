@@ -1,0 +1,31 @@
+import test_tabs { BrowserTab, css, open_tab, wait }
+
+pub const side = css("#side")
+
+// Opens the page on its first view, which runs from 1,295 m to 1,485 m.
+pub fn open_page() -> BrowserTab {
+  tab = open_tab("/")
+  tab.set_frame_rate(5)
+  wait(1s)
+  tab
+}
+
+// Where a place is across the picture, while the first view is still shown.
+pub fn x_of(tab: BrowserTab, distance: F64) -> F64 {
+  (distance - 1295.0) / 190.0 * tab.bounding_box(side).width
+}
+
+pub fn drag_across(tab: BrowserTab, target: Str, from: (F64, F64), by: F64) {
+  tab.point_at(target, from.0, from.1)
+  tab.pointer_down()
+  tab.point_at(target, from.0 + by, from.1)
+  tab.pointer_up()
+}
+
+// Clicks a control, and lets the view glide to wherever that sends it.
+pub fn click_and_settle(tab: BrowserTab, target: Str) {
+  tab.click(target)
+  wait(1s)
+}
+
+pub fn axis(tab: BrowserTab) -> List<Text> { tab.texts(css(".axis span")) }
