@@ -3,7 +3,7 @@
 /* Laser points read best on black, so the page is always dark. */
 @palette { color: #3fae7a; }
 
-:root { --font-size: 14px; --radius: 8px; font-variant-numeric: tabular-nums; }
+:root { --font-size: 14px; --radius: 8px; --uncertain: #ff8fb1; --cursor: #7fd4ff; font-variant-numeric: tabular-nums; }
 
 .fill { position: absolute; inset: 0; width: 100%; height: 100%; max-width: none; }
 

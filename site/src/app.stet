@@ -1,7 +1,7 @@
 // A Slice of Forest: a strip of airborne laser points, resolved into ground, trees and stands.
 import icons { Icon }
-import ./state/camera
 import ./views/chart { Chart }
+import ./views/picture_bar { PictureBar }
 
 view Page() {
   <div class="app dark">
@@ -10,15 +10,7 @@ view Page() {
     </header>
     <main>
       <section class="viewer" aria-label="The strip">
-        <label>
-          <input
-            type="checkbox"
-            role="switch"
-            checked={camera.is_flat}
-            on.change={camera.set_flat(checked)}
-          />
-          "Level the ground"
-        </label>
+        <PictureBar/>
         <Chart/>
       </section>
     </main>

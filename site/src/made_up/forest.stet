@@ -26,7 +26,7 @@ pub table Growth | label: Str                 | main: Species | height: F64 | pe
   birch_grove    | "Birch grove"              | :birch        | 17.5        | 750.0            | 0.75
   thinned_pine   | "Thinned pine"             | :pine         | 18.0        | 650.0            | 0.2
   old_pine       | "Old pine heath"           | :pine         | 23.5        | 380.0            | 0.1
-  old_spruce     | "Old spruce"               | :spruce       | 26.0        | 620.0            | 0.93
+  old_spruce     | "Old spruce"               | :spruce       | 26.0        | 620.0            | 0.72
 }
 
 pub data Plot { start: F64, end: F64, growth: Growth }

@@ -2,6 +2,7 @@
 import extra/gestures { Motion }
 import ../rules/ground { Surface }
 import ../rules/strip { Point, Span }
+import ../rules/trees { Tree }
 
 pub const full_width = F64(strip.length_in_meters)
 pub const least_width = 12.0
@@ -98,6 +99,12 @@ pub fn Frame.y(self, level: F64) -> F64 { @stage.height - (level - @bottom) * @y
 pub fn Frame.distance_at(self, x: F64) -> F64 { @start + x / @x_scale }
 
 pub fn Frame.level_at(self, y: F64) -> F64 { @bottom + (@stage.height - y) / @y_scale }
+
+// Where a tree's top is drawn, from the side.
+pub fn Frame.top_of(self, tree: Tree) -> (F64, F64) {
+  level = @stage.level(F64(tree.top.elevation - tree.height) / 100.0, F64(tree.height) / 100.0)
+  (@x(F64(tree.top.distance) / 100.0), @y(level))
+}
 
 // The level at which to draw something that's `height` above ground of the given elevation.
 pub fn Stage.level(self, ground: F64, height: F64) -> F64 { ground * (1.0 - @flatness) + height }

@@ -15,7 +15,9 @@ pub live frame = @shown.side_frame(@stage, parcel.scan.ground.surface)
 
 pub fn resize(width: F64, height: F64) { @size = (width, height) }
 
-pub fn follow(motion: Motion) { jump_to(@shown.follow(motion, @stage, parcel.scan.ground.surface)) }
+pub fn follow(motion: Motion) {
+  jump_to(@shown.follow(motion, @stage, parcel.scan.ground.surface))
+}
 
 pub fn jump_to(goal: Viewport) {
   glide_to.stop()

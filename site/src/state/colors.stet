@@ -1,6 +1,18 @@
-// How the points are colored.
-import ../picture/shading
+// How the points are colored, and which crown each is drawn as a part of.
+import ../picture/crowns
+import ../picture/shading { Coloring }
 import ./parcel
 
+pub var coloring = Coloring.height
+
 pub live heights = shading.heights_of(parcel.scan)
-pub live of_points = shading.by_height(@heights)
+live owners = crowns.owners(parcel.scan.cloud, @heights, parcel.survey.trees)
+pub live outlines = crowns.outlines(parcel.scan.cloud, @owners, parcel.survey.trees)
+
+pub live of_points = match @coloring {
+  :height => shading.by_height(@heights)
+  :trees => shading.by_tree(@heights, @owners, shading.tree_colors(parcel.survey.trees.size))
+  :stands => shading.by_tree(@heights, @owners, shading.stand_colors(parcel.survey.stands))
+}
+
+pub fn color_by(chosen: Coloring) { @coloring = chosen }

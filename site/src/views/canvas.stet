@@ -14,6 +14,7 @@ pub view PointCanvas(frame: Frame, angle: Angle, on.resize: (F64, F64)) {
       box = element.get_bounding_client_rect()
       if box.width >= 1.0 and box.height >= 1.0 { on.resize((box.width, box.height)) }
     })
+
     observer.observe(element)
   }
 

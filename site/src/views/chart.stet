@@ -5,6 +5,7 @@ import ../picture/viewport { Frame, Stage }
 import ../state/camera
 import ../state/parcel
 import ./canvas { PointCanvas }
+import ./tree_marks { CrownOutlines, TopMarks }
 
 pub view Chart() {
   <div class="chart">
@@ -17,9 +18,13 @@ pub view Chart() {
 view SideView() {
   <div class="side-view">
     <Pannable id="side" label="The strip from the side">
-      <svg class="fill" aria-hidden="true"><path class="soil" d={soil_outline(camera.frame)}/></svg>
+      <svg class="fill" aria-hidden="true">
+        <path class="soil" d={soil_outline(camera.frame)}/><CrownOutlines frame={camera.frame}/>
+      </svg>
       <PointCanvas frame={camera.frame} angle={:side} on.resize={camera.resize(value.0, value.1)}/>
-      <svg class="fill" aria-hidden="true"><LevelLines frame={camera.frame}/></svg>
+      <svg class="fill" aria-hidden="true">
+        <LevelLines frame={camera.frame}/><TopMarks frame={camera.frame}/>
+      </svg>
     </Pannable>
     <p class="caption" id="scale">{scale_note(camera.frame)}</p>
     <buttons.Buttons

@@ -1,4 +1,8 @@
 import test_tabs { BrowserTab, css, open_tab, wait }
+import ../made_up/forest
+import ../made_up/laser
+import ../rules/detection { Scan, Settings }
+import ../rules/trees { Tree }
 
 pub const side = css("#side")
 
@@ -29,3 +33,21 @@ pub fn click_and_settle(tab: BrowserTab, target: Str) {
 }
 
 pub fn axis(tab: BrowserTab) -> List<Text> { tab.texts(css(".axis span")) }
+
+// The first parcel's trees, measured here from its points, without the page's state or its survey.
+pub fn expected_trees(settings: Settings = Settings {}) -> List<Tree> {
+  scan = Scan(laser.fly_over(forest.grow(1), 1))
+  detection.detect(scan, settings).tops.map(top => {
+    ground_hits = scan.ground.hits.points.count(hit => {
+      (hit.distance - top.distance).abs() <= 250
+        and (hit.distance - top.distance).pow(2) + (hit.offset - top.offset).pow(2) <= 62_500
+    })
+
+    height = top.elevation - scan.ground.surface.beneath(top)
+    Tree { top, height, ground_hits, is_uncertain: ground_hits < settings.hits_needed }
+  })
+}
+
+pub fn within(all: [Tree], start: Int, end: Int) -> List<Tree> {
+  all.filter(tree => start <= tree.top.distance / 100 < end)
+}

@@ -1,0 +1,7 @@
+.crown { fill: #6fd6a00d; stroke: #a8e8c826; stroke-linejoin: round; }
+
+.top-mark { fill: #fff; stroke: #060b10; }
+.top-mark.uncertain { fill: #060b10; stroke: var(--uncertain); stroke-width: 1.5px; }
+
+.height { fill: #fff; font-size: 11px; text-anchor: middle; stroke: #060b10; stroke-width: 3px; paint-order: stroke; }
+.height.uncertain { fill: var(--uncertain); }

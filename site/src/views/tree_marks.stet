@@ -1,0 +1,61 @@
+// What's drawn over the points for each tree in view: its outline and a mark at its top.
+import ../picture/crowns { Corner }
+import ../picture/viewport { Frame }
+import ../rules/trees { Tree }
+import ../state/colors
+import ../state/parcel
+import ./words
+
+// Below these scales, in pixels to a meter, the marks would hide the trees.
+pub const least_scale_for_tops = 1.6
+const least_scale_for_outlines = 4.0
+const least_scale_for_heights = 16.0
+
+// The positions in the survey of the trees whose crowns may be in view.
+pub fn trees_in(frame: Frame) -> List<Int> {
+  all = parcel.survey.trees
+  (start, end) = (frame.start - 5.0, frame.distance_at(frame.stage.width) + 5.0)
+  first = all.partition_point(tree => F64(tree.top.distance) / 100.0 < start)
+  past = all.partition_point(tree => F64(tree.top.distance) / 100.0 < end)
+  List.filled_by(past - first, i => first + i)
+}
+
+pub view CrownOutlines(frame: Frame) {
+  if frame.x_scale >= least_scale_for_outlines {
+    for index in trees_in(frame) {
+      tree = parcel.survey.trees.get(index) else continue
+      corners = colors.outlines.get(index) else continue
+      <path class="crown" d={outline(frame, tree, corners)}/>
+    }
+  }
+}
+
+fn outline(frame: Frame, tree: Tree, corners: [Corner]) -> Text {
+  (x, top) = frame.top_of(tree)
+  edge = corners.map(corner => {
+    y = top + F64(corner.drop) / 100.0 * frame.y_scale
+    "{frame.x(F64(corner.distance) / 100.0).to_fixed(1)} {y.to_fixed(1)}"
+  })
+
+  // The crown's underside is drawn in to the trunk, which goes on down to the ground.
+  lowest = corners.map(corner => corner.drop).max() else return ""
+  fork = top + F64(min(lowest + 50, tree.height)) / 100.0 * frame.y_scale
+  foot = top + F64(tree.height) / 100.0 * frame.y_scale
+  "M{x.to_fixed(1)} {foot.to_fixed(1)}V{fork.to_fixed(1)}L{edge.join("L")}L{x.to_fixed(1)} {fork.to_fixed(1)}Z"
+}
+
+pub view TopMarks(frame: Frame) {
+  if frame.x_scale >= least_scale_for_tops {
+    for index in trees_in(frame) {
+      tree = parcel.survey.trees.get(index) else continue
+      (x, y) = frame.top_of(tree)
+      size = (1.0 + 0.2 * frame.x_scale * F64(crowns.reach_of(tree)) / 200.0).clamp(1.8, 4.5)
+      <circle class="top-mark" class.uncertain={tree.is_uncertain} cx={x} cy={y} r={size}/>
+      if frame.x_scale >= least_scale_for_heights {
+        <text class="height" class.uncertain={tree.is_uncertain} x={x} y={y - 9.0}>
+          "{words.tenths(tree.height)}{if tree.is_uncertain { "?" } else { "" }}"
+        </text>
+      }
+    }
+  }
+}

@@ -1,0 +1,20 @@
+// How lengths and counts are written.
+import ../rules/strip { Span }
+
+// A height or another short length, to the nearest tenth of a meter.
+pub fn tenths(centimeters: Int) -> Text {
+  (F64((centimeters + 5).floor_div(10)) / 10.0).to_fixed(1)
+}
+
+pub fn short_length(centimeters: Int?) -> Text {
+  if centimeters is some(known) { "{tenths(known)} m" } else { "–" }
+}
+
+pub fn place(meter: Int) -> Text { "{meter.with_commas()} m" }
+
+pub fn stretch(span: Span) -> Text { "{span.start.with_commas()}–{place(span.end)}" }
+
+expect [some(1844), some(1845), some(5), none].map(short_length)
+  == ["18.4 m", "18.5 m", "0.1 m", "–"]
+
+expect stretch(Span { start: 940, end: 1110 }) == "940–1,110 m"
