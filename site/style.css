@@ -15,10 +15,15 @@
 
 .viewer {
   display: grid;
-  grid-template: auto minmax(0, 1fr) / minmax(0, 1fr);
+  grid-template: auto auto minmax(0, 1fr) / minmax(0, 1fr);
   height: clamp(38rem, 100dvh - 7rem, 62rem);
   border: 1px solid var(--border);
   border-radius: var(--radius);
   background: var(--card);
   overflow: clip;
 }
+
+.swatch { display: inline-block; width: 0.65em; height: 0.65em; margin-right: 0.45em; border-radius: 2px; background: currentColor; }
+
+.stand-table { display: grid; grid-template-columns: minmax(0, 1fr); gap: 0.5rem; margin-top: 0.75rem; }
+.stand-table h2 { margin: 0; }

@@ -1,7 +1,9 @@
 // A Slice of Forest: a strip of airborne laser points, resolved into ground, trees and stands.
 import icons { Icon }
 import ./views/chart { Chart }
+import ./views/overview { Overview }
 import ./views/picture_bar { PictureBar }
+import ./views/stand_table { StandTable }
 
 view Page() {
   <div class="app dark">
@@ -9,10 +11,12 @@ view Page() {
       <h1><Icon name={icons.trees}/>"A Slice of Forest"</h1>
     </header>
     <main>
-      <section class="viewer" aria-label="The strip">
+      <section id="viewer" class="viewer" aria-label="The strip">
+        <Overview/>
         <PictureBar/>
         <Chart/>
       </section>
+      <StandTable/>
     </main>
   </div>
 }

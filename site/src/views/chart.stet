@@ -5,6 +5,7 @@ import ../picture/viewport { Frame, Stage }
 import ../state/camera
 import ../state/parcel
 import ./canvas { PointCanvas }
+import ./stand_band { StandBand }
 import ./tree_marks { CrownOutlines, TopMarks }
 
 pub view Chart() {
@@ -12,6 +13,7 @@ pub view Chart() {
     <SideView/>
     <PlanView/>
     <DistanceAxis/>
+    <StandBand/>
   </div>
 }
 

@@ -51,3 +51,20 @@ pub fn expected_trees(settings: Settings = Settings {}) -> List<Tree> {
 pub fn within(all: [Tree], start: Int, end: Int) -> List<Tree> {
   all.filter(tree => start <= tree.top.distance / 100 < end)
 }
+
+// Where the first parcel's stands start, under the usual settings.
+pub const usual_starts = [0, 116, 234, 408, 590, 784, 942, 1110, 1416, 1614, 1758, 1900, 2130, 2294]
+
+// The numbers in one of the stand table's columns, which are counted from 1.
+pub fn table_column(tab: BrowserTab, column: Int) -> List<Int> {
+  tab.texts(css(".stand-table tbody td:nth-child({column})")).map(text => {
+    text.replace(",", "").replace(" m", "").to_int() else panic("it's a whole number")
+  })
+}
+
+pub fn starts(tab: BrowserTab) -> List<Int> { table_column(tab, 3) }
+
+pub fn in_meters(centimeters: Int) -> Text {
+  decimeters = (centimeters + 5) / 10
+  "{decimeters / 10}.{decimeters % 10}"
+}

@@ -1,5 +1,5 @@
 import test_tabs { BrowserTab, css }
-import ./helpers { click_and_settle, expected_trees, open_page, side, within, x_of }
+import ./helpers { click_and_settle, expected_trees, in_meters, open_page, side, within, x_of }
 
 with test_tabs
 
@@ -36,7 +36,6 @@ test "close up, each top has its height, with a question mark if that's uncertai
   for _ in 0..3 { click_and_settle(tab, "Zoom in") }
   expect shown.any(tree => tree.is_uncertain) and shown.any(tree => not tree.is_uncertain)
   expect tab.texts(css("text.height")) == shown.map(tree => {
-    decimeters = (tree.height + 5) / 10
-    "{decimeters / 10}.{decimeters % 10}{if tree.is_uncertain { "?" } else { "" }}"
+    "{in_meters(tree.height)}{if tree.is_uncertain { "?" } else { "" }}"
   })
 }

@@ -1,5 +1,6 @@
 // How lengths and counts are written.
 import ../rules/strip { Span }
+import ../rules/trees { Group }
 
 // A height or another short length, to the nearest tenth of a meter.
 pub fn tenths(centimeters: Int) -> Text {
@@ -8,6 +9,10 @@ pub fn tenths(centimeters: Int) -> Text {
 
 pub fn short_length(centimeters: Int?) -> Text {
   if centimeters is some(known) { "{tenths(known)} m" } else { "–" }
+}
+
+pub fn density(group: Group) -> Text {
+  if group.per_hectare() is some(count) { "{count.with_commas()}/ha" } else { "–" }
 }
 
 pub fn place(meter: Int) -> Text { "{meter.with_commas()} m" }

@@ -1,0 +1,41 @@
+// The stands' names along the top of the chart, and the boundaries between them.
+import ../rules/stands
+import ../rules/trees { Group }
+import ../state/camera
+import ../state/parcel
+import ../state/selection
+import ./words
+
+pub view StandBand() {
+  <div class="band" role="group" aria-label="Stands in view">
+    for index, stand in parcel.survey.stands key index {
+      <StandName index={index} stand={stand}/>
+    }
+  </div>
+  for index, stand in parcel.survey.stands key index {
+    left = camera.shown.percent(F64(stand.span.start))
+    if index > 0 and 0.0 <= left <= 100.0 { <div class="boundary" style.left="{left}%"></div> }
+  }
+}
+
+// A name is cut to the view, so that it stays in sight while any of its stand does.
+view StandName(index: Int, stand: Group) {
+  left = max(camera.shown.percent(F64(stand.span.start)), 0.0)
+  right = min(camera.shown.percent(F64(stand.span.end)), 100.0)
+  if left < right {
+    stage = stands.stage_of(stand)
+    <button
+      class="plain name"
+      style.left="{left}%"
+      style.width="{right - left}%"
+      style.color={stage.color}
+      aria-label="Stand {index + 1}"
+      aria-pressed={selection.stand_index == index}
+      on.click={selection.pick_stand(index)}
+    >
+      <b>"{index + 1}"</b>
+      <span>" {stage.label}"</span>
+      <small>" {words.short_length(stand.mean_height())} · {words.density(stand)}"</small>
+    </button>
+  }
+}

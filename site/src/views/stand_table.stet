@@ -1,0 +1,123 @@
+// A row for each stand, to sort, and to take into the field as a file.
+import browser
+import csv
+import fields
+import icons { Icon }
+import extra/data_table { column }
+import ../picture/viewport { Viewport }
+import ../rules/stands { Stage }
+import ../rules/trees { Group }
+import ../state/camera
+import ../state/parcel
+import ../state/selection
+import ./words
+
+// Heights are in centimeters.
+pub data StandRow {
+  number: Int,
+  stage: Stage,
+  start: Int,
+  end: Int,
+  trees: Int,
+  per_hectare: Int,
+  mean_height: Int?,
+  tallest: Int?,
+  uncertain: Int,
+}
+
+pub StandRow is fields.Fields
+
+fn StandRow.new(index: Int, stand: Group) -> StandRow {
+  StandRow {
+    number: index + 1,
+    stage: stands.stage_of(stand),
+    start: stand.span.start,
+    end: stand.span.end,
+    trees: stand.trees.size,
+    per_hectare: stand.per_hectare() else 0,
+    mean_height: stand.mean_height(),
+    tallest: stand.tallest()?.height,
+    uncertain: stand.uncertain(),
+  }
+}
+
+pub view StandTable() {
+  live rows = List.filled_by(parcel.survey.stands.size, i => StandRow(i, parcel.survey.stands[i]))
+  live columns = [
+    column("number", "Stand", cell_class: "card-top"),
+    column("stage", "Stage"),
+    column("start", "From"),
+    column("end", "To"),
+    column("trees", "Trees"),
+    column("per_hectare", "Per hectare"),
+    column("mean_height", "Mean height"),
+    column("tallest", "Tallest"),
+    column("uncertain", "Uncertain"),
+  ]
+  live table = data_table.table(@rows, row => "{row.number}", @columns, is_paged: false)
+
+  <section class="stand-table" aria-label="Stands">
+    <header class="row">
+      <h2>"Stands"</h2>
+      <button
+        class="end"
+        on.click={Files.download(File([as_csv(@rows)], "parcel-{parcel.number}-stands.csv"))}
+      >
+        <Icon name={icons.download}/>"Download CSV"
+      </button>
+    </header>
+    <data_table.Table table={@table} label="Stands">
+      view cell(row, field) { <StandCell row={row} field={field}/> }
+    </data_table.Table>
+  </section>
+}
+
+view StandCell(row: StandRow, field: Str) {
+  match field {
+    "number" => <button
+      class="link row-link"
+      aria-label="Show stand {row.number}"
+      aria-current={selection.stand_index == row.number - 1}
+      on.click={show(row.number - 1)}
+    >
+      "{row.number}"
+    </button>
+    "stage" => <span><i class="swatch" style.color={row.stage.color}></i>{row.stage.label}</span>
+    "start" => "{words.place(row.start)}"
+    "end" => "{words.place(row.end)}"
+    "trees" => "{row.trees.with_commas()}"
+    "per_hectare" => "{row.per_hectare.with_commas()}"
+    "mean_height" => "{words.short_length(row.mean_height)}"
+    "tallest" => "{words.short_length(row.tallest)}"
+    else => "{row.uncertain.with_commas()}"
+  }
+}
+
+fn show(index: Int) {
+  selection.pick_stand(index)
+  camera.glide_to(Viewport.showing(parcel.survey.stands[index].span))
+  Window.scroll_into_view("viewer")
+}
+
+fn as_csv(rows: [StandRow]) -> Text {
+  var file = csv.Writer.for_people(',')
+  file.write_row([
+    "stand", "stage", "from_m", "to_m", "trees", "trees_per_ha", "mean_height_m", "tallest_m",
+    "uncertain_heights",
+  ])
+  for row in rows {
+    file.write_row([
+      "{row.number}",
+      row.stage.label,
+      "{row.start}",
+      "{row.end}",
+      "{row.trees}",
+      "{row.per_hectare}",
+      row.mean_height.map(words.tenths) else "",
+      row.tallest.map(words.tenths) else "",
+      "{row.uncertain}",
+    ])
+  }
+
+  file.take_text()
+}

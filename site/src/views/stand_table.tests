@@ -1,0 +1,56 @@
+import test_tabs { css }
+import ./helpers {
+  axis, click_and_settle, expected_trees, in_meters, open_page, side, starts, table_column,
+  usual_starts, within, x_of,
+}
+
+with test_tabs
+
+test "the table and its file give each stand's figures, and account for every tree" {
+  all = expected_trees()
+  tab = open_page()
+  tab.click("Download CSV")
+  lines = tab.downloads()[0].text().lines()
+  rows = tab.texts(css(".stand-table tbody tr:has(td + td)"))
+  expect starts(tab) == usual_starts and lines.size == 15
+  expect table_column(tab, 5).sum() == all.size
+
+  stages = [
+    "Saplings", "Middle-aged", "Open", "Young", "Saplings", "Young", "Middle-aged", "Mature",
+  ]
+  for i, stage in stages {
+    (start, end) = (usual_starts[i], usual_starts[i + 1])
+    heights = within(all, start, end).map(tree => tree.height)
+    density = (F64(heights.size) * 1000.0 / F64(end - start)).round().to_int_clamped()
+    (mean, tallest) = (in_meters(heights.sum() / heights.size), in_meters(heights.max() else 0))
+    uncertain = within(all, start, end).count(tree => tree.is_uncertain)
+    figures = "{heights.size} {density} {mean} {tallest} {uncertain}"
+    expect rows[i].replace(",", "").replace(" m", "") == "{i + 1} {stage} {start} {end} {figures}"
+    expect lines[i + 1].replace(",", " ") == "{i + 1} {stage} {start} {end} {figures}"
+  }
+}
+
+test "a row shows its own stand, however the table is sorted" {
+  tab = open_page()
+  tab.click("Per hectare")
+  expect table_column(tab, 6).is_sorted() and starts(tab) != usual_starts
+  click_and_settle(tab, "Show stand 3")
+  expect tab.attribute("Stand 3", "aria-pressed") == "true"
+  expect axis(tab).has("300 m")
+}
+
+test "the band names the stands in view, and the boundary is drawn between them" {
+  tab = open_page()
+  expect tab.texts(css(".band b")) == ["8", "9"]
+  line = tab.bounding_box(css(".boundary"))
+  expect (line.x - tab.bounding_box(side).x).is_near(x_of(tab, 1416.0), 1.0)
+}
+
+test "pressing the overview goes to that part of the strip" {
+  tab = open_page()
+  tab.point_at(css("#overview"), tab.bounding_box(css("#overview")).width / 4.0, 20.0)
+  tab.pointer_down()
+  tab.pointer_up()
+  tab.point_at(css("#overview"), 10.0, 20.0)
+  expect tab.texts(css(".band b")) == ["4", "5"] and axis(tab).has("600 m")
+}
