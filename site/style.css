@@ -15,7 +15,7 @@
 
 .viewer {
   display: grid;
-  grid-template: auto auto minmax(0, 1fr) / minmax(0, 1fr);
+  grid-template: auto auto minmax(0, 1fr) auto / minmax(0, 1fr);
   height: clamp(38rem, 100dvh - 7rem, 62rem);
   border: 1px solid var(--border);
   border-radius: var(--radius);

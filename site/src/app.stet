@@ -1,8 +1,11 @@
 // A Slice of Forest: a strip of airborne laser points, resolved into ground, trees and stands.
 import icons { Icon }
+import widgets/toasts
+import widgets/tooltips
 import ./views/chart { Chart }
 import ./views/overview { Overview }
 import ./views/picture_bar { PictureBar }
+import ./views/readout { Readout }
 import ./views/stand_table { StandTable }
 
 view Page() {
@@ -15,8 +18,11 @@ view Page() {
         <Overview/>
         <PictureBar/>
         <Chart/>
+        <Readout/>
       </section>
       <StandTable/>
     </main>
+    <toasts.ToastList/>
+    <tooltips.Tooltips/>
   </div>
 }

@@ -5,6 +5,7 @@ import ../picture/viewport { Frame, Stage }
 import ../state/camera
 import ../state/parcel
 import ./canvas { PointCanvas }
+import ./cursor_marks { CursorMarks }
 import ./stand_band { StandBand }
 import ./tree_marks { CrownOutlines, TopMarks }
 
@@ -14,6 +15,7 @@ pub view Chart() {
     <PlanView/>
     <DistanceAxis/>
     <StandBand/>
+    <CursorMarks/>
   </div>
 }
 

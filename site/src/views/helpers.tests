@@ -68,3 +68,12 @@ pub fn in_meters(centimeters: Int) -> Text {
   decimeters = (centimeters + 5) / 10
   "{decimeters / 10}.{decimeters % 10}"
 }
+
+pub fn put_cursors(tab: BrowserTab, a: Int, b: Int) {
+  for (letter, at) in [("A", a), ("B", b)] {
+    tab.type("Cursor {letter}, in meters", "{at}")
+    tab.press("enter")
+  }
+}
+
+pub fn readout(tab: BrowserTab) -> List<Text> { tab.texts(css(".readout dd")) }

@@ -1,6 +1,6 @@
 // How lengths and counts are written.
 import ../rules/strip { Span }
-import ../rules/trees { Group }
+import ../rules/trees { Group, Tree }
 
 // A height or another short length, to the nearest tenth of a meter.
 pub fn tenths(centimeters: Int) -> Text {
@@ -9,6 +9,10 @@ pub fn tenths(centimeters: Int) -> Text {
 
 pub fn short_length(centimeters: Int?) -> Text {
   if centimeters is some(known) { "{tenths(known)} m" } else { "–" }
+}
+
+pub fn height_of(tree: Tree) -> Text {
+  "{short_length(tree.height)}{if tree.is_uncertain { "?" } else { "" }}"
 }
 
 pub fn density(group: Group) -> Text {

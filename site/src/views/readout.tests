@@ -1,0 +1,90 @@
+import test_tabs { BrowserTab, css }
+import ./helpers {
+  axis, drag_across, expected_trees, in_meters, open_page, put_cursors, readout, side, within, x_of,
+}
+
+with test_tabs
+
+const cursor_a = css(".cursor", text: "A")
+
+fn places(tab: BrowserTab) -> List<Text> {
+  ["A", "B"].map(letter => tab.value("Cursor {letter}, in meters"))
+}
+
+test "the figures are those of the trees between the cursors, whichever comes first" {
+  between = within(expected_trees(), 1380, 1430)
+  heights = between.map(tree => tree.height)
+  tallest = between.max_by(tree => tree.height) else panic("there are trees")
+  tab = open_page()
+  for (a, b) in [(1380, 1430), (1430, 1380)] {
+    put_cursors(tab, a, b)
+    expect readout(tab) == [
+      "50 m",
+      "{between.size}",
+      "{(between.size * 20).with_commas()}/ha",
+      "{in_meters(heights.sum() / heights.size)} m",
+      "{in_meters(tallest.height)} m{if tallest.is_uncertain { "?" } else { "" }}",
+      "{between.count(tree => tree.is_uncertain)}",
+    ]
+  }
+
+  classes = List.filled_by(17, i => (2 * i, heights.count(height => height / 200 == i)))
+  for i, (from, count) in classes.filter(class => class.1 > 0) {
+    bar = css(".histogram rect:nth-of-type({i + 1})")
+    expect tab.name_of(bar) == "{from}–{from + 2} m: {count.with_noun("tree", "trees")}"
+    expect tab.attribute(bar, "x") == "{from * 5}"
+  }
+}
+
+test "cursors at one place have nothing between them" {
+  tab = open_page()
+  put_cursors(tab, 1400, 1400)
+  expect readout(tab) == ["0 m", "0", "–", "–", "–", "0"]
+}
+
+test "a place that isn't on the strip leaves the cursor where it was" {
+  tab = open_page()
+  for typed in ["2401", "-1", "far", ""] {
+    tab.type("Cursor A, in meters", typed)
+    tab.press("enter")
+    expect readout(tab)[0] == "60 m"
+  }
+}
+
+test "a cursor is dragged, even past the other, without moving the view" {
+  tab = open_page()
+  before = axis(tab)
+  drag_across(tab, cursor_a, (5.0, 10.0), x_of(tab, 1425.0) - x_of(tab, 1340.0))
+  expect places(tab) == ["1425", "1400"] and readout(tab)[0] == "25 m" and axis(tab) == before
+  shade = tab.bounding_box(css(".between"))
+  expect (shade.x - tab.bounding_box(side).x).is_near(x_of(tab, 1400.0), 1.0)
+}
+
+test "Escape puts back a cursor that's being dragged" {
+  tab = open_page()
+  tab.hover(cursor_a)
+  tab.pointer_down()
+  tab.point_at(side, x_of(tab, 1360.0), 100.0)
+  expect places(tab) == ["1360", "1400"]
+  tab.press("escape")
+  tab.point_at(side, x_of(tab, 1370.0), 100.0)
+  tab.pointer_up()
+  expect places(tab) == ["1340", "1400"]
+}
+
+test "the arrow keys move a cursor, and stop at the end of the strip" {
+  tab = open_page()
+  tab.press_in(cursor_a, "right")
+  tab.press("shift+left")
+  expect places(tab)[0] == "1331"
+  put_cursors(tab, 4, 100)
+  tab.press_in(cursor_a, "shift+left")
+  expect places(tab)[0] == "0" and tab.texts(css(".band b"))[0] == "1"
+}
+
+test "cursors that are far away can be brought into view" {
+  tab = open_page()
+  put_cursors(tab, 0, 10)
+  tab.click("Bring the cursors into view")
+  expect places(tab) == ["1343", "1438"]
+}
