@@ -3,27 +3,53 @@
 /* Laser points read best on black, so the page is always dark. */
 @palette { color: #3fae7a; }
 
-:root { --font-size: 14px; --radius: 8px; --uncertain: #ff8fb1; --cursor: #7fd4ff; font-variant-numeric: tabular-nums; }
+:root {
+  --font-size: 14px;
+  --radius: 8px;
+  --uncertain: #ff8fb1;
+  --cursor: #7fd4ff;
+  --own: #ffc857;
+  font-variant-numeric: tabular-nums;
+}
 
 .fill { position: absolute; inset: 0; width: 100%; height: 100%; max-width: none; }
+.swatch { display: inline-block; width: 0.65em; height: 0.65em; margin-right: 0.45em; border-radius: 2px; background: currentColor; }
 
 .app { padding: 0 1rem 2rem; }
 
-.top { display: flex; align-items: center; gap: 0.5rem 1rem; min-height: 3.5rem; }
+.top { display: flex; flex-wrap: wrap; align-items: center; gap: 0.4rem 1rem; padding-block: 0.6rem; }
 .top h1 { display: flex; align-items: center; gap: 0.5rem; margin: 0; font-size: 1.25rem; white-space: nowrap; }
 .top h1 svg { color: var(--primary-text); }
+.top select { width: auto; }
+.top p { margin: 0; }
 
-.viewer {
-  display: grid;
-  grid-template: auto auto minmax(0, 1fr) auto / minmax(0, 1fr);
+main { display: grid; grid-template-columns: minmax(0, 1fr) 20rem; gap: 0.75rem; }
+
+.viewer, .sidebar {
   height: clamp(38rem, 100dvh - 7rem, 62rem);
   border: 1px solid var(--border);
   border-radius: var(--radius);
   background: var(--card);
-  overflow: clip;
 }
 
-.swatch { display: inline-block; width: 0.65em; height: 0.65em; margin-right: 0.45em; border-radius: 2px; background: currentColor; }
+.viewer { display: grid; grid-template: auto auto minmax(0, 1fr) auto / minmax(0, 1fr); overflow: clip; }
 
-.stand-table { display: grid; grid-template-columns: minmax(0, 1fr); gap: 0.5rem; margin-top: 0.75rem; }
+.sidebar { --gap: 0.75rem; display: grid; grid-template: auto minmax(0, 1fr) / minmax(0, 1fr); overflow: clip; }
+.sidebar [role="tablist"] { padding-inline: 0.9rem; }
+.sidebar [role="tabpanel"] { margin: 0; padding: 0.9rem; overflow-y: auto; }
+.sidebar :is(h2, h3, p) { margin: 0; }
+.sidebar h3 { margin-top: 0.25rem; color: var(--muted-foreground); font-size: 11px; letter-spacing: 0.07em; text-transform: uppercase; }
+
+.dial { gap: 0.15rem; }
+.dial span { display: flex; justify-content: space-between; }
+.dial output { color: var(--primary-text); font-weight: 600; }
+
+.stand-table { grid-column: 1 / -1; display: grid; grid-template-columns: minmax(0, 1fr); gap: 0.5rem; }
 .stand-table h2 { margin: 0; }
+
+@media (width < 62rem) {
+  .app { padding-inline: 0.5rem; }
+  main { grid-template-columns: minmax(0, 1fr); }
+  .viewer { height: auto; grid-template-rows: auto auto clamp(22rem, 52dvh, 34rem) auto; }
+  .sidebar { height: auto; }
+}
