@@ -8,7 +8,7 @@
   --radius: 8px;
   --uncertain: #ff8fb1;
   --cursor: #7fd4ff;
-  --own: #ffc857;
+  --own: #c9a6ff;
   font-variant-numeric: tabular-nums;
 }
 
@@ -22,6 +22,7 @@
 .top h1 svg { color: var(--primary-text); }
 .top select { width: auto; }
 .top p { margin: 0; }
+.top .row { --gap: 0.15rem; }
 
 main { display: grid; grid-template-columns: minmax(0, 1fr) 20rem; gap: 0.75rem; }
 
@@ -39,6 +40,13 @@ main { display: grid; grid-template-columns: minmax(0, 1fr) 20rem; gap: 0.75rem;
 .sidebar [role="tabpanel"] { margin: 0; padding: 0.9rem; overflow-y: auto; }
 .sidebar :is(h2, h3, p) { margin: 0; }
 .sidebar h3 { margin-top: 0.25rem; color: var(--muted-foreground); font-size: 11px; letter-spacing: 0.07em; text-transform: uppercase; }
+
+.sidebar h2 { font-size: 1.15rem; }
+.sidebar .own { color: var(--own); }
+
+.pair { display: grid; grid-template-columns: repeat(2, minmax(0, 1fr)); gap: 0.5rem; align-items: start; }
+.pair button { padding-inline: 0.25rem; }
+.pair label { gap: 0.15rem; }
 
 .dial { gap: 0.15rem; }
 .dial span { display: flex; justify-content: space-between; }

@@ -3,7 +3,8 @@ import storage
 import ../made_up/forest
 import ../made_up/laser
 import ../rules/detection { Scan, Settings }
-import ../rules/survey as surveying { Corrections }
+import ../rules/survey as surveying
+import ./notebook
 
 pub const count = 99
 pub type Number = Int where 1 <= it <= count
@@ -18,7 +19,9 @@ pub live settings = @saved_settings.value
 pub live woods = forest.grow(@number)
 pub live scan = Scan(laser.fly_over(@woods, @number))
 live detected = detection.detect(@scan, @settings)
-pub live survey = surveying.resolve(@scan.ground, @detected, Corrections {}, @settings.hits_needed)
+
+pub live survey =
+  surveying.resolve(@scan.ground, @detected, notebook.corrections, @settings.hits_needed)
 
 pub fn open(chosen: Number) {
   @number = chosen

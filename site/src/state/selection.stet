@@ -3,6 +3,12 @@
 import ../rules/strip { Meter }
 import ./parcel
 
+pub table Panel | label: Str {
+  inspect       | "Inspect"
+  detection     | "Detection"
+}
+
+pub var panel = Panel.inspect
 pub var place: Meter? = none
 
 pub live stand_index = @place.map(at => stand_index_at(at))
@@ -11,7 +17,10 @@ fn stand_index_at(at: Meter) -> Int {
   parcel.survey.stands.partition_point(stand => stand.span.start <= at) - 1
 }
 
-pub fn pick_place(at: Meter) { @place = at }
+pub fn pick_place(at: Meter) {
+  @place = at
+  @panel = :inspect
+}
 
 pub fn pick_stand(index: Int) {
   span = parcel.survey.stands[index].span
@@ -19,3 +28,5 @@ pub fn pick_stand(index: Int) {
 }
 
 pub fn clear() { @place = none }
+
+pub fn show_panel(chosen: Panel) { @panel = chosen }

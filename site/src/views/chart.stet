@@ -2,8 +2,11 @@
 import extra/gestures { Motion }
 import extra/zoomable/buttons
 import ../picture/viewport { Frame, Stage }
+import ../rules/strip
 import ../state/camera
 import ../state/parcel
+import ../state/selection
+import ./boundary_marks { BoundaryMarks }
 import ./canvas { PointCanvas }
 import ./cursor_marks { CursorMarks }
 import ./stand_band { StandBand }
@@ -15,13 +18,14 @@ pub view Chart() {
     <PlanView/>
     <DistanceAxis/>
     <StandBand/>
+    <BoundaryMarks/>
     <CursorMarks/>
   </div>
 }
 
 view SideView() {
   <div class="side-view">
-    <Pannable id="side" label="The strip from the side">
+    <Pannable id="side" label="The strip from the side" on.tap={pick(camera.frame, value)}>
       <svg class="fill" aria-hidden="true">
         <path class="soil" d={soil_outline(camera.frame)}/><CrownOutlines frame={camera.frame}/>
       </svg>
@@ -44,7 +48,7 @@ view PlanView() {
   live frame = camera.shown.plan_frame(Stage { width: camera.stage.width, height: @height })
 
   <div class="plan-view">
-    <Pannable id="plan" label="The strip from above">
+    <Pannable id="plan" label="The strip from above" on.tap={pick(@frame, value)}>
       <PointCanvas frame={@frame} angle={:above} on.resize={@height = value.1}/>
     </Pannable>
     <p class="caption">"From above, 10 m wide"</p>
@@ -52,7 +56,7 @@ view PlanView() {
 }
 
 // A picture that's panned by a drag or the arrow keys, and zoomed by the wheel, a pinch, + and -.
-view Pannable(id: HtmlName, label: Str, children: view()) {
+view Pannable(id: HtmlName, label: Str, on.tap: (F64, F64), children: view()) {
   var pointers = gestures.Pointers.new()
 
   fn press_key(event: KeyEvent) {
@@ -69,13 +73,17 @@ view Pannable(id: HtmlName, label: Str, children: view()) {
     tabindex="0"
     on.pointerdown={if event.button == 0 { @pointers.press(event) }}
     on.pointermove={if @pointers.move(event) is some(motion) { camera.follow(motion) }}
-    on.pointerup={@pointers.lift(event)}
+    on.pointerup={if @pointers.lift(event) { on.tap((event.x, event.y)) }}
     on.pointercancel={@pointers.cancel(event)}
     on.wheel.prevent={camera.follow(wheel_motion(event))}
     on.keydown={press_key(event)}
   >
     children()
   </div>
+}
+
+fn pick(frame: Frame, spot: (F64, F64)) {
+  selection.pick_place(frame.distance_at(spot.0).round().to_int_clamped(0, strip.length_in_meters))
 }
 
 // The wheel zooms, but a sideways swipe on a trackpad pans.

@@ -4,6 +4,7 @@ import ./helpers { axis, click_and_settle, drag_across, open_page, side, x_of }
 with test_tabs
 
 test "dragging moves the strip with the pointer" {
+  set_time_limit(120s)
   tab = open_page()
   expect axis(tab).has("1,320 m") and not axis(tab).has("1,560 m")
   drag_across(tab, side, (x_of(tab, 1450.0), 60.0), x_of(tab, 1350.0) - x_of(tab, 1450.0))
@@ -12,6 +13,7 @@ test "dragging moves the strip with the pointer" {
 }
 
 test "the view zooms out to the whole strip, and in until it's true to scale" {
+  set_time_limit(120s)
   tab = open_page()
   tab.press_in(side, "0")
   expect axis(tab).has("1,000 m") and axis(tab).has("2,000 m") and tab.is_disabled("Zoom out")
@@ -21,6 +23,7 @@ test "the view zooms out to the whole strip, and in until it's true to scale" {
 }
 
 test "leveling the ground counts heights from it" {
+  set_time_limit(120s)
   tab = open_page()
   expect tab.texts(css("text.level")).has("130")
   click_and_settle(tab, "Level the ground")

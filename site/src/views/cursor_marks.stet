@@ -9,6 +9,7 @@ import ./words
 pub view CursorMarks() {
   left = camera.shown.percent(F64(cursors.between.span.start)).clamp(-1.0, 101.0)
   right = camera.shown.percent(F64(cursors.between.span.end)).clamp(-1.0, 101.0)
+
   <div class="between" style.left="{left}%" style.width="{right - left}%"></div>
   for cursor in Cursor.all {
     at = cursors.place_of(cursor)

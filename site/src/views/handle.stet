@@ -8,7 +8,15 @@ data Grab { pointer: Int, from: Meter, slip: F64 }
 
 // `on.drag` follows the pointer. Then comes `on.drop`, or else `on.cancel` with where it began, if
 // the drag is interrupted or Escape is pressed.
-pub view Handle(at: Meter, room: Span, on.drag: Meter, on.drop: Meter, on.cancel: Meter, children: view(), ...div) {
+pub view Handle(
+  at: Meter,
+  room: Span,
+  on.drag: Meter,
+  on.drop: Meter,
+  on.cancel: Meter,
+  children: view(),
+  ...div,
+) {
   var grab: Grab? = none
 
   fn take_hold(event: PointerEvent) {

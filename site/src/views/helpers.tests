@@ -37,10 +37,13 @@ pub fn axis(tab: BrowserTab) -> List<Text> { tab.texts(css(".axis span")) }
 // The first parcel's trees, measured here from its points, without the page's state or its survey.
 pub fn expected_trees(settings: Settings = Settings {}) -> List<Tree> {
   scan = Scan(laser.fly_over(forest.grow(1), 1))
+  hits_by_meter = scan.ground.hits.points.group_by(hit => hit.distance / 100)
   detection.detect(scan, settings).tops.map(top => {
-    ground_hits = scan.ground.hits.points.count(hit => {
-      (hit.distance - top.distance).abs() <= 250
-        and (hit.distance - top.distance).pow(2) + (hit.offset - top.offset).pow(2) <= 62_500
+    nearby = [-3, -2, -1, 0, 1, 2, 3].flat_map(
+      step => hits_by_meter.get(top.distance / 100 + step) else []
+    )
+    ground_hits = nearby.count(hit => {
+      (hit.distance - top.distance).pow(2) + (hit.offset - top.offset).pow(2) <= 62_500
     })
 
     height = top.elevation - scan.ground.surface.beneath(top)
@@ -53,7 +56,9 @@ pub fn within(all: [Tree], start: Int, end: Int) -> List<Tree> {
 }
 
 // Where the first parcel's stands start, under the usual settings.
-pub const usual_starts = [0, 116, 234, 408, 590, 784, 942, 1110, 1416, 1614, 1758, 1900, 2130, 2294]
+pub const usual_starts: List<Int> = [
+  0, 116, 234, 408, 590, 784, 942, 1110, 1416, 1614, 1758, 1900, 2130, 2294,
+]
 
 // The numbers in one of the stand table's columns, which are counted from 1.
 pub fn table_column(tab: BrowserTab, column: Int) -> List<Int> {
@@ -77,3 +82,22 @@ pub fn put_cursors(tab: BrowserTab, a: Int, b: Int) {
 }
 
 pub fn readout(tab: BrowserTab) -> List<Text> { tab.texts(css(".readout dd")) }
+
+pub fn click_at(tab: BrowserTab, target: Str, x: F64, y: F64) {
+  tab.point_at(target, x, y)
+  tab.pointer_down()
+  tab.pointer_up()
+}
+
+// Clicks the sky over a place in the first view.
+pub fn pick_place(tab: BrowserTab, distance: F64) { click_at(tab, side, x_of(tab, distance), 30.0) }
+
+// Goes through the settings that find the fewest and the most of everything, and back to the usual.
+pub fn under_extreme_settings(tab: BrowserTab, check: fn()) {
+  dials = ["Sensitivity", "Shortest stand", "Lowest tree", "Crown width"]
+  tab.click("Detection")
+  for values in [[1, 300, 15, 200], [10, 20, 2, 60], [5, 40, 2, 100]] {
+    for i, dial in dials { tab.type(dial, "{values[i]}") }
+    check()
+  }
+}

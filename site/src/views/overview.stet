@@ -46,7 +46,11 @@ pub view Overview() {
         style.color={stands.stage_of(stand).color}
       ></div>
     }
-    <div class="in-view" style.left="{percent(camera.shown.start)}%" style.width="{percent(camera.shown.width)}%"></div>
+    <div
+      class="in-view"
+      style.left="{percent(camera.shown.start)}%"
+      style.width="{percent(camera.shown.width)}%"
+    ></div>
   </div>
 }
 

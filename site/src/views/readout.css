@@ -2,8 +2,9 @@
 .readout .figures { flex: 1 1 26rem; grid-template-columns: repeat(6, auto); }
 
 .places { display: flex; gap: 0.35rem; }
-.places label { display: flex; width: 6.4rem; }
-.places b { color: var(--cursor); }
+.places label { display: flex; width: 6.6rem; padding-inline: 0.5rem; gap: 0.25rem; }
+.places .letter { color: var(--cursor); font-weight: 700; }
+.places span { padding: 0; }
 .places input { min-width: 0; padding-inline: 0; text-align: right; }
 
 .figures { display: grid; grid-template-columns: repeat(3, auto); gap: 0.6rem 0.75rem; margin: 0; }

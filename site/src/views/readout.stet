@@ -12,14 +12,14 @@ pub view Readout() {
       for cursor in Cursor.all {
         at: Meter = cursors.place_of(cursor)
         <label class="input">
-          <b>{cursor.letter}</b>
+          <span class="letter">{cursor.letter}</span>
           <input
             inputmode="numeric"
             aria-label="Cursor {cursor.letter}, in meters"
             value={at}
             on.change={cursors.move(cursor, value)}
           />
-          "m"
+          <span>"m"</span>
         </label>
       }
       <button

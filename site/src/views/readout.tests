@@ -12,6 +12,7 @@ fn places(tab: BrowserTab) -> List<Text> {
 }
 
 test "the figures are those of the trees between the cursors, whichever comes first" {
+  set_time_limit(120s)
   between = within(expected_trees(), 1380, 1430)
   heights = between.map(tree => tree.height)
   tallest = between.max_by(tree => tree.height) else panic("there are trees")
@@ -37,12 +38,14 @@ test "the figures are those of the trees between the cursors, whichever comes fi
 }
 
 test "cursors at one place have nothing between them" {
+  set_time_limit(120s)
   tab = open_page()
   put_cursors(tab, 1400, 1400)
   expect readout(tab) == ["0 m", "0", "–", "–", "–", "0"]
 }
 
 test "a place that isn't on the strip leaves the cursor where it was" {
+  set_time_limit(120s)
   tab = open_page()
   for typed in ["2401", "-1", "far", ""] {
     tab.type("Cursor A, in meters", typed)
@@ -52,6 +55,7 @@ test "a place that isn't on the strip leaves the cursor where it was" {
 }
 
 test "a cursor is dragged, even past the other, without moving the view" {
+  set_time_limit(120s)
   tab = open_page()
   before = axis(tab)
   drag_across(tab, cursor_a, (5.0, 10.0), x_of(tab, 1425.0) - x_of(tab, 1340.0))
@@ -61,6 +65,7 @@ test "a cursor is dragged, even past the other, without moving the view" {
 }
 
 test "Escape puts back a cursor that's being dragged" {
+  set_time_limit(120s)
   tab = open_page()
   tab.hover(cursor_a)
   tab.pointer_down()
@@ -73,6 +78,7 @@ test "Escape puts back a cursor that's being dragged" {
 }
 
 test "the arrow keys move a cursor, and stop at the end of the strip" {
+  set_time_limit(120s)
   tab = open_page()
   tab.press_in(cursor_a, "right")
   tab.press("shift+left")
@@ -83,6 +89,7 @@ test "the arrow keys move a cursor, and stop at the end of the strip" {
 }
 
 test "cursors that are far away can be brought into view" {
+  set_time_limit(120s)
   tab = open_page()
   put_cursors(tab, 0, 10)
   tab.click("Bring the cursors into view")

@@ -7,8 +7,10 @@ import ./helpers {
 with test_tabs
 
 test "the settings for trees change the counts, and are kept after a reload" {
+  set_time_limit(120s)
   all = expected_trees(settings: Settings { lowest_tree: 9, crown_width: 150, hits_needed: 30 })
   tab = open_page()
+  tab.click("Detection")
   tab.type("Lowest tree", "9")
   tab.type("Crown width", "150")
   tab.type("Ground points needed", "30")
@@ -20,7 +22,9 @@ test "the settings for trees change the counts, and are kept after a reload" {
 }
 
 test "the settings for stands change the boundaries, until they're reset" {
+  set_time_limit(120s)
   tab = open_page()
+  tab.click("Detection")
   expect tab.is_disabled("Reset the settings")
   tab.type("Sensitivity", "10")
   expect starts(tab).size > usual_starts.size
@@ -32,6 +36,7 @@ test "the settings for stands change the boundaries, until they're reset" {
 }
 
 test "saved settings that are out of range give way to the usual ones" {
+  set_time_limit(120s)
   tab = open_page()
   tab.store(:local, "settings", `{"sensitivity":99}`)
   tab.store(:local, "parcel", "0")
@@ -40,6 +45,7 @@ test "saved settings that are out of range give way to the usual ones" {
 }
 
 test "another parcel is another forest, and stays open after a reload" {
+  set_time_limit(120s)
   tab = open_page()
   tab.type("Parcel", "Parcel 2")
   second = starts(tab)

@@ -1,6 +1,32 @@
 // The panels beside the chart.
+import widgets/tabs
+import ../state/parcel
+import ../state/selection { Panel }
 import ./settings_panel { SettingsPanel }
+import ./stand_panel { StandPanel }
 
 pub view Sidebar() {
-  <aside class="sidebar"><SettingsPanel/></aside>
+  <aside class="sidebar">
+    <tabs.Tabs
+      id="panels"
+      aria-label="Panels"
+      items={Panel.all}
+      selected={selection.panel}
+      on.select={selection.show_panel(value)}
+    >
+      view label(panel) { {panel.label} }
+    </tabs.Tabs>
+    <tabs.Panel id="panels">
+      match selection.panel {
+        :inspect => <Inspector/>
+        :detection => <SettingsPanel/>
+      }
+    </tabs.Panel>
+  </aside>
+}
+
+view Inspector() {
+  if selection.stand_index is some(index) and parcel.survey.stands.get(index) is some(stand) {
+    <StandPanel index={index} stand={stand}/>
+  }
 }

@@ -23,5 +23,3 @@
 
 @container (width < 17rem) { .name small { display: none; } }
 @container (width < 8.5rem) { .name span { display: none; } }
-
-.boundary { position: absolute; inset-block: 0 1.9rem; width: 0; border-left: 1px dashed #ffffff90; pointer-events: none; }

@@ -1,4 +1,4 @@
-// The stands' names along the top of the chart, and the boundaries between them.
+// The stands' names along the top of the chart.
 import ../rules/stands
 import ../rules/trees { Group }
 import ../state/camera
@@ -12,16 +12,13 @@ pub view StandBand() {
       <StandName index={index} stand={stand}/>
     }
   </div>
-  for index, stand in parcel.survey.stands key index {
-    left = camera.shown.percent(F64(stand.span.start))
-    if index > 0 and 0.0 <= left <= 100.0 { <div class="boundary" style.left="{left}%"></div> }
-  }
 }
 
 // A name is cut to the view, so that it stays in sight while any of its stand does.
 view StandName(index: Int, stand: Group) {
   left = max(camera.shown.percent(F64(stand.span.start)), 0.0)
   right = min(camera.shown.percent(F64(stand.span.end)), 100.0)
+
   if left < right {
     stage = stands.stage_of(stand)
     <button

@@ -45,7 +45,7 @@ pub view StandTable() {
   live rows = List.filled_by(parcel.survey.stands.size, i => StandRow(i, parcel.survey.stands[i]))
   live columns = [
     column("number", "Stand", cell_class: "card-top"),
-    column("stage", "Stage"),
+    column("stage", "Stage", width: 150),
     column("start", "From"),
     column("end", "To"),
     column("trees", "Trees"),

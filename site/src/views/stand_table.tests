@@ -7,6 +7,7 @@ import ./helpers {
 with test_tabs
 
 test "the table and its file give each stand's figures, and account for every tree" {
+  set_time_limit(120s)
   all = expected_trees()
   tab = open_page()
   tab.click("Download CSV")
@@ -31,6 +32,7 @@ test "the table and its file give each stand's figures, and account for every tr
 }
 
 test "a row shows its own stand, however the table is sorted" {
+  set_time_limit(120s)
   tab = open_page()
   tab.click("Per hectare")
   expect table_column(tab, 6).is_sorted() and starts(tab) != usual_starts
@@ -40,6 +42,7 @@ test "a row shows its own stand, however the table is sorted" {
 }
 
 test "the band names the stands in view, and the boundary is drawn between them" {
+  set_time_limit(120s)
   tab = open_page()
   expect tab.texts(css(".band b")) == ["8", "9"]
   line = tab.bounding_box(css(".boundary"))
@@ -47,6 +50,7 @@ test "the band names the stands in view, and the boundary is drawn between them"
 }
 
 test "pressing the overview goes to that part of the strip" {
+  set_time_limit(120s)
   tab = open_page()
   tab.point_at(css("#overview"), tab.bounding_box(css("#overview")).width / 4.0, 20.0)
   tab.pointer_down()

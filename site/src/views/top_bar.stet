@@ -1,5 +1,6 @@
 // The page's name, the choice of parcel, and that parcel's totals.
 import icons { Icon }
+import ../state/notebook
 import ../state/parcel
 import ../state/selection
 
@@ -12,6 +13,14 @@ pub view TopBar() {
       }
     </select>
     <p class="muted" id="totals">{totals()}</p>
+    <div class="row end">
+      <button class="ghost" disabled={not notebook.can_undo} on.click={notebook.undo_last()}>
+        <Icon name={icons.undo_2}/>"Undo"
+      </button>
+      <button class="ghost" disabled={not notebook.can_redo} on.click={notebook.redo_last()}>
+        <Icon name={icons.redo_2}/>"Redo"
+      </button>
+    </div>
   </header>
 }
 

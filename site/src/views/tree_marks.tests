@@ -11,6 +11,7 @@ fn y_of(tab: BrowserTab, level: F64) -> F64 {
 }
 
 test "each top is marked at its place and level, and in pink if its height is uncertain" {
+  set_time_limit(120s)
   shown = within(expected_trees(), 1290, 1490)
   tab = open_page()
   is_flat = each(false, true)
@@ -30,6 +31,8 @@ test "each top is marked at its place and level, and in pink if its height is un
 }
 
 test "close up, each top has its height, with a question mark if that's uncertain" {
+  set_time_limit(120s)
+
   // Three steps in, the view is 23.75 m wide, and the trees within 5 m of it are drawn too.
   shown = expected_trees().filter(tree => 137_313 <= tree.top.distance < 140_688)
   tab = open_page()

@@ -1,0 +1,43 @@
+// The surveyor's corrections to each parcel. They're saved apart from the settings, and nothing
+// here reads those, so no change of settings can touch them.
+import json { Json }
+import storage
+import extra/undo { History }
+import ../rules/stand_fixes { StandFix }
+import ../rules/survey { Corrections }
+import ./parcel
+
+data Notebook { parcels: Map<Int, Corrections> = Map() }
+Notebook is Json
+
+// Undoing after another tab's change would erase that change, so the history starts over.
+live saved = storage.slot("corrections", Notebook {}, on.outside_change: @histories.clear())
+var histories = Map<Int, History<Corrections>>()
+
+pub live corrections = @saved.value.parcels.get(parcel.number) else Corrections {}
+pub live can_undo = @histories.get(parcel.number)?.can_undo() else false
+pub live can_redo = @histories.get(parcel.number)?.can_redo() else false
+
+pub fn fix_stands(fix: StandFix) { change(it => it.stands.push(fix)) }
+
+pub fn undo_last() {
+  revise((edit history, edit fixes) => history.undo(edit fixes))
+}
+
+pub fn redo_last() {
+  revise((edit history, edit fixes) => history.redo(edit fixes))
+}
+
+fn change(make_change: fn(edit Corrections)) {
+  revise((edit history, edit fixes) => history.change(edit fixes, make_change))
+}
+
+fn revise(step: fn(edit History<Corrections>, edit Corrections)) {
+  @saved.read_again()
+  number = parcel.number
+  var fixes = copy @corrections
+  var history = @histories.get(number) else History<Corrections>.new()
+  step(edit history, edit fixes)
+  @histories[number] = history
+  @saved.change(notebook => notebook.parcels[number] = copy fixes)
+}

@@ -1,0 +1,118 @@
+import test_tabs { BrowserTab, css, role, wait }
+import ./helpers {
+  click_and_settle, drag_across, expected_trees, open_page, pick_place, readout, side, starts,
+  table_column, under_extreme_settings, usual_starts, within, x_of,
+}
+
+with test_tabs
+
+const grip = css(".grip")
+
+fn enter(tab: BrowserTab, field: Str, text: Str) {
+  tab.type(field, text)
+  tab.press("enter")
+}
+
+test "a click picks a stand, whose figures are those of its trees" {
+  set_time_limit(120s)
+  tab = open_page()
+  pick_place(tab, 1450.0)
+  expect tab.texts(css("#stand h2")) == ["Stand 9: Saplings"]
+  expect tab.texts(css("#stand dd"))[..2]
+    == ["198 m", "{within(expected_trees(), 1416, 1614).size}"]
+  tab.click("Cursors to its ends")
+  expect readout(tab) == tab.texts(css("#stand dd"))
+}
+
+test "a split shares out the stand's trees, and outlasts any settings and a reload" {
+  set_time_limit(120s)
+  all = expected_trees()
+  tab = open_page()
+  pick_place(tab, 1330.0)
+  tab.click("Split at 1,330 m")
+  expect starts(tab) == (usual_starts + [1330]).sorted()
+  expect table_column(tab, 5)[7..9] == [within(all, 1110, 1330).size, within(all, 1330, 1416).size]
+  expect tab.texts(css("#stand label small")) == ["Detected", "Yours"]
+  tab.reload()
+  under_extreme_settings(tab, () => { expect starts(tab).has(1330) })
+}
+
+test "a merged stand outlasts any settings" {
+  set_time_limit(120s)
+  tab = open_page()
+  pick_place(tab, 1450.0)
+  tab.click(each("Merge with previous", "Merge with next"))
+  (start, end) = (tab.value("Starts at").to_int() else 0, tab.value("Ends at").to_int() else 0)
+  expect (start, end) == (1110, 1614) or (start, end) == (1416, 1758)
+  under_extreme_settings(tab, () => {
+    expect starts(tab).filter(at => start <= at <= end) == [start, end]
+  })
+}
+
+test "a split that's asked for beside a boundary is kept clear of it" {
+  set_time_limit(120s)
+  tab = open_page()
+  pick_place(tab, 1419.0)
+  tab.click("Split at 1,426 m")
+  expect tab.is_visible("This stand is too short to split. Each part needs 10 m.")
+  expect starts(tab) == (usual_starts + [1426]).sorted()
+}
+
+test "the slider chooses where to split" {
+  set_time_limit(120s)
+  tab = open_page()
+  tab.click("Stand 8")
+  tab.type("Where to split", "1250")
+  tab.click("Split at 1,250 m")
+  expect starts(tab) == (usual_starts + [1250]).sorted()
+}
+
+test "a boundary is dragged, and stays there under any settings" {
+  set_time_limit(120s)
+  tab = open_page()
+  drag_across(tab, grip, (3.0, 10.0), x_of(tab, 1440.0) - x_of(tab, 1416.0))
+  expect starts(tab) == usual_starts.map(at => if at == 1416 { 1440 } else { at })
+  under_extreme_settings(tab, () => {
+    expect starts(tab).filter(at => 1410 <= at < 1450) == [1440]
+  })
+}
+
+test "a boundary that's only clicked, or whose drag is cut short, isn't corrected" {
+  set_time_limit(120s)
+  tab = open_page()
+  tab.click(grip)
+  tab.hover(grip)
+  tab.pointer_down()
+  tab.point_at(side, x_of(tab, 1440.0), 100.0)
+  expect tab.texts(css(".boundary")) == ["1,440 m"]
+  tab.press("escape")
+  tab.pointer_up()
+  tab.finger_down(grip, 7.0, 10.0)
+  tab.finger_move(grip, 90.0, 10.0)
+  tab.cancel_touch()
+  expect starts(tab) == usual_starts
+    and tab.is_disabled("Undo")
+    and tab.count(css(".boundary.own")) == 0
+}
+
+test "a boundary is moved by typing, but not onto its neighbor" {
+  set_time_limit(120s)
+  tab = open_page()
+  pick_place(tab, 1420.0)
+  enter(tab, "Starts at", "1605")
+  expect tab.is_visible("That boundary can go from 1,120 m to 1,604 m.")
+  expect starts(tab) == usual_starts and tab.value("Starts at") == "1416"
+  enter(tab, "Starts at", "1604")
+  expect tab.is_focused("Starts at")
+  enter(tab, "Ends at", "1700")
+  expect starts(tab)[7..11] == [1110, 1604, 1700, 1758]
+}
+
+test "the ends of the strip can't be moved or merged away" {
+  set_time_limit(120s)
+  tab = open_page()
+  click_and_settle(tab, "Show stand 1")
+  expect tab.is_disabled("Starts at") and tab.is_disabled("Merge with previous")
+  click_and_settle(tab, "Show stand 14")
+  expect tab.is_disabled("Ends at") and tab.is_disabled("Merge with next")
+}
