@@ -42,6 +42,7 @@ main { display: grid; grid-template-columns: minmax(0, 1fr) 20rem; gap: 0.75rem;
 .sidebar h3 { margin-top: 0.25rem; color: var(--muted-foreground); font-size: 11px; letter-spacing: 0.07em; text-transform: uppercase; }
 
 .sidebar h2 { font-size: 1.15rem; }
+.sidebar .uncertain { color: var(--uncertain); }
 .sidebar .own { color: var(--own); }
 
 .pair { display: grid; grid-template-columns: repeat(2, minmax(0, 1fr)); gap: 0.5rem; align-items: start; }

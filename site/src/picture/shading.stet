@@ -59,5 +59,18 @@ pub fn stand_colors(all: [Group]) -> List<Color> {
   })
 }
 
+const night = Color(0x0b171a)
+
+// Brightens one tree's points, and dims all the others.
+pub fn spotlight(colors: [Color], owners: [i32], tree: Int) -> List<Color> {
+  List.filled_by(colors.size, i => {
+    if owners[i] == tree {
+      colors[i].toward(Color(0xffffff), 0.3)
+    } else {
+      colors[i].toward(night, 0.45)
+    }
+  })
+}
+
 expect [15, 500, 750, 9000].map(height_color)
   == [ground_color, Color(0x2f8cc4), Color(0x279ab0), Color(0xfff8e0)]

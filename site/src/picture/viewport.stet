@@ -27,6 +27,10 @@ pub fn Viewport.end(self) -> F64 { @start + @width }
 
 pub fn Viewport.middle(self) -> F64 { @start + @width / 2.0 }
 
+pub fn Viewport.holds(self, point: Point) -> Bool {
+  @start <= F64(point.distance) / 100.0 <= @end()
+}
+
 // How far across the view a place is, where 0 is the left edge and 100 the right.
 pub fn Viewport.percent(self, distance: F64) -> F64 { (distance - @start) / @width * 100.0 }
 
@@ -104,6 +108,11 @@ pub fn Frame.level_at(self, y: F64) -> F64 { @bottom + (@stage.height - y) / @y_
 pub fn Frame.top_of(self, tree: Tree) -> (F64, F64) {
   level = @stage.level(F64(tree.top.elevation - tree.height) / 100.0, F64(tree.height) / 100.0)
   (@x(F64(tree.top.distance) / 100.0), @y(level))
+}
+
+// Where a point is drawn, from above.
+pub fn Frame.from_above(self, point: Point) -> (F64, F64) {
+  (@x(F64(point.distance) / 100.0), @y(F64(point.offset) / 100.0))
 }
 
 // The level at which to draw something that's `height` above ground of the given elevation.

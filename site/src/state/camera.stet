@@ -1,7 +1,9 @@
 // Where the surveyor is looking.
 import extra/gestures { Motion }
 import ../picture/viewport { Stage, Viewport }
+import ../rules/trees { Tree }
 import ./parcel
+import ./selection
 
 const glide_ms = 350.0
 
@@ -24,10 +26,29 @@ pub fn jump_to(goal: Viewport) {
   @shown = goal
 }
 
-// A scale of 0 goes all the way out.
+// Zooms about the picked tree's top if that's in view, or else at the level of the tops in the
+// middle, so as not to close in on empty sky. A scale of 0 goes all the way out.
 pub fn zoom(scale: F64) {
-  motion = Motion { x: @stage.width / 2.0, y: @stage.height * 0.7, scale: max(scale, 0.001) }
+  (x, y) = point_of_interest()
+  motion = Motion { x, y, scale: max(scale, 0.001) }
   glide_to(@shown.follow(motion, @stage, parcel.scan.ground.surface))
+}
+
+fn point_of_interest() -> (F64, F64) {
+  if selection.tree is some(tree) and @shown.holds(tree.top) { return @frame.top_of(tree) }
+  middle = @stage.width / 2.0
+  nearest = parcel.survey.trees.min_by(tree => (@frame.top_of(tree).0 - middle).abs())
+  level = nearest.map(tree => @frame.top_of(tree).1) else @stage.height
+  (middle, level.clamp(0.0, @stage.height))
+}
+
+// Closes in until the tree, from its foot to its top, nearly fills the picture.
+pub fn show_tree(tree: Tree) {
+  height = F64(tree.height) / 100.0
+  width = (height * 1.2 + 3.0) * @stage.width / @stage.height
+  halfway = @stage.level(F64(tree.top.elevation - tree.height) / 100.0, height / 2.0)
+  goal = Viewport.around(F64(tree.top.distance) / 100.0, width)
+  glide_to(goal.holding(halfway, @stage.height * 0.54, @stage, parcel.scan.ground.surface))
 }
 
 pub action glide_to(goal: Viewport) {

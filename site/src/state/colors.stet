@@ -2,6 +2,7 @@
 import ../picture/crowns
 import ../picture/shading { Coloring }
 import ./parcel
+import ./selection
 
 pub var coloring = Coloring.height
 
@@ -9,10 +10,16 @@ pub live heights = shading.heights_of(parcel.scan)
 live owners = crowns.owners(parcel.scan.cloud, @heights, parcel.survey.trees)
 pub live outlines = crowns.outlines(parcel.scan.cloud, @owners, parcel.survey.trees)
 
-pub live of_points = match @coloring {
+live plain = match @coloring {
   :height => shading.by_height(@heights)
   :trees => shading.by_tree(@heights, @owners, shading.tree_colors(parcel.survey.trees.size))
   :stands => shading.by_tree(@heights, @owners, shading.stand_colors(parcel.survey.stands))
+}
+
+pub live of_points = if selection.tree_index is some(index) {
+  shading.spotlight(@plain, @owners, index)
+} else {
+  @plain
 }
 
 pub fn color_by(chosen: Coloring) { @coloring = chosen }

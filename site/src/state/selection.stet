@@ -1,6 +1,6 @@
 // What the surveyor has picked. It's kept as a place, and not as a position in a list, so that it
 // stays put when the trees and stands around it change.
-import ../rules/strip { Meter }
+import ../rules/strip { Meter, Point }
 import ./parcel
 
 pub table Panel | label: Str {
@@ -9,16 +9,35 @@ pub table Panel | label: Str {
 }
 
 pub var panel = Panel.inspect
-pub var place: Meter? = none
+
+// A stand is picked by a place in it, and a tree by its top.
+type Picked = nothing | place(Meter) | top(Point)
+
+var picked = Picked.nothing
+
+pub live place: Meter? = if @picked is :place(at) { at } else { none }
+
+pub live tree_index: Int? = if @picked is :top(top) {
+  parcel.survey.trees.find_where(tree => tree.top == top)
+} else {
+  none
+}
+
+pub live tree = @tree_index.map(index => parcel.survey.trees[index])
 
 pub live stand_index = @place.map(at => stand_index_at(at))
 
-fn stand_index_at(at: Meter) -> Int {
+pub fn stand_index_at(at: Meter) -> Int {
   parcel.survey.stands.partition_point(stand => stand.span.start <= at) - 1
 }
 
 pub fn pick_place(at: Meter) {
-  @place = at
+  @picked = :place(at)
+  @panel = :inspect
+}
+
+pub fn pick_tree(top: Point) {
+  @picked = :top(top)
   @panel = :inspect
 }
 
@@ -27,6 +46,6 @@ pub fn pick_stand(index: Int) {
   pick_place((span.start + span.end) / 2)
 }
 
-pub fn clear() { @place = none }
+pub fn clear() { @picked = :nothing }
 
 pub fn show_panel(chosen: Panel) { @panel = chosen }

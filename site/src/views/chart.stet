@@ -1,7 +1,9 @@
 // The main picture: the strip from the side, and under it the same stretch from above.
 import extra/gestures { Motion }
 import extra/zoomable/buttons
-import ../picture/viewport { Frame, Stage }
+import ../picture/paint { Angle }
+import ../picture/picking
+import ../picture/viewport { Frame, Stage, Viewport }
 import ../rules/strip
 import ../state/camera
 import ../state/parcel
@@ -10,7 +12,7 @@ import ./boundary_marks { BoundaryMarks }
 import ./canvas { PointCanvas }
 import ./cursor_marks { CursorMarks }
 import ./stand_band { StandBand }
-import ./tree_marks { CrownOutlines, TopMarks }
+import ./tree_marks { CrownOutlines, Ruler, TopMarks }
 
 pub view Chart() {
   <div class="chart">
@@ -25,13 +27,14 @@ pub view Chart() {
 
 view SideView() {
   <div class="side-view">
-    <Pannable id="side" label="The strip from the side" on.tap={pick(camera.frame, value)}>
+    <Pannable id="side" label="The strip from the side" on.tap={pick(camera.frame, :side, value)}>
       <svg class="fill" aria-hidden="true">
         <path class="soil" d={soil_outline(camera.frame)}/><CrownOutlines frame={camera.frame}/>
       </svg>
       <PointCanvas frame={camera.frame} angle={:side} on.resize={camera.resize(value.0, value.1)}/>
       <svg class="fill" aria-hidden="true">
         <LevelLines frame={camera.frame}/><TopMarks frame={camera.frame}/>
+        if selection.tree is some(tree) { <Ruler frame={camera.frame} tree={tree}/> }
       </svg>
     </Pannable>
     <p class="caption" id="scale">{scale_note(camera.frame)}</p>
@@ -48,7 +51,7 @@ view PlanView() {
   live frame = camera.shown.plan_frame(Stage { width: camera.stage.width, height: @height })
 
   <div class="plan-view">
-    <Pannable id="plan" label="The strip from above" on.tap={pick(@frame, value)}>
+    <Pannable id="plan" label="The strip from above" on.tap={pick(@frame, :above, value)}>
       <PointCanvas frame={@frame} angle={:above} on.resize={@height = value.1}/>
     </Pannable>
     <p class="caption">"From above, 10 m wide"</p>
@@ -62,7 +65,7 @@ view Pannable(id: HtmlName, label: Str, on.tap: (F64, F64), children: view()) {
   fn press_key(event: KeyEvent) {
     motion = gestures.key(event, camera.stage.width, camera.stage.height) else return
     event.prevent_default()
-    camera.follow(Motion { ..motion, scale: max(motion.scale, 0.001) })
+    if motion.scale == 1.0 { camera.follow(motion) } else { camera.zoom(motion.scale) }
   }
 
   <div
@@ -77,13 +80,27 @@ view Pannable(id: HtmlName, label: Str, on.tap: (F64, F64), children: view()) {
     on.pointercancel={@pointers.cancel(event)}
     on.wheel.prevent={camera.follow(wheel_motion(event))}
     on.keydown={press_key(event)}
+    on.dblclick={zoom_to_picked()}
   >
     children()
   </div>
 }
 
-fn pick(frame: Frame, spot: (F64, F64)) {
+// A click on a crown picks its tree, and one anywhere else picks the stand.
+fn pick(frame: Frame, angle: Angle, spot: (F64, F64)) {
+  if picking.tree_at(parcel.survey.trees, frame, angle, spot.0, spot.1) is some(tree) {
+    return selection.pick_tree(tree.top)
+  }
+
   selection.pick_place(frame.distance_at(spot.0).round().to_int_clamped(0, strip.length_in_meters))
+}
+
+fn zoom_to_picked() {
+  if selection.tree is some(tree) {
+    camera.show_tree(tree)
+  } else if selection.place is some(at) {
+    camera.glide_to(Viewport.around(F64(at), camera.shown.width / 3.0))
+  }
 }
 
 // The wheel zooms, but a sideways swipe on a trackpad pans.

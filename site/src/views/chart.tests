@@ -16,6 +16,7 @@ test "the view zooms out to the whole strip, and in until it's true to scale" {
   set_time_limit(120s)
   tab = open_page()
   tab.press_in(side, "0")
+  wait(1s)
   expect axis(tab).has("1,000 m") and axis(tab).has("2,000 m") and tab.is_disabled("Zoom out")
   for _ in 0..8 { click_and_settle(tab, "Zoom in") }
   expect axis(tab).has("1,200 m") and axis(tab).has("1,202 m") and tab.is_disabled("Zoom in")

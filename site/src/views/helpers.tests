@@ -101,3 +101,9 @@ pub fn under_extreme_settings(tab: BrowserTab, check: fn()) {
     check()
   }
 }
+
+// Clicks the place of a tree's top in the picture from above, in the first view.
+pub fn pick_tree(tab: BrowserTab, tree: Tree) {
+  y = (0.5 - F64(tree.top.offset) / 1000.0) * tab.bounding_box(css("#plan")).height
+  click_at(tab, css("#plan"), x_of(tab, F64(tree.top.distance) / 100.0), y)
+}

@@ -4,6 +4,7 @@ import ../state/parcel
 import ../state/selection { Panel }
 import ./settings_panel { SettingsPanel }
 import ./stand_panel { StandPanel }
+import ./tree_panel { TreePanel }
 
 pub view Sidebar() {
   <aside class="sidebar">
@@ -28,5 +29,7 @@ pub view Sidebar() {
 view Inspector() {
   if selection.stand_index is some(index) and parcel.survey.stands.get(index) is some(stand) {
     <StandPanel index={index} stand={stand}/>
+  } else if selection.tree is some(tree) {
+    <TreePanel tree={tree}/>
   }
 }

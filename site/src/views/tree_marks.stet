@@ -1,13 +1,15 @@
 // What's drawn over the points for each tree in view: its outline and a mark at its top.
 import ../picture/crowns { Corner }
+import ../picture/picking
 import ../picture/viewport { Frame }
 import ../rules/trees { Tree }
 import ../state/colors
 import ../state/parcel
+import ../state/selection
 import ./words
 
 // Below these scales, in pixels to a meter, the marks would hide the trees.
-pub const least_scale_for_tops = 1.6
+
 const least_scale_for_outlines = 4.0
 const least_scale_for_heights = 16.0
 
@@ -25,7 +27,11 @@ pub view CrownOutlines(frame: Frame) {
     for index in trees_in(frame) {
       tree = parcel.survey.trees.get(index) else continue
       corners = colors.outlines.get(index) else continue
-      <path class="crown" d={outline(frame, tree, corners)}/>
+      <path
+        class="crown"
+        class.picked={selection.tree_index == index}
+        d={outline(frame, tree, corners)}
+      />
     }
   }
 }
@@ -45,17 +51,28 @@ fn outline(frame: Frame, tree: Tree, corners: [Corner]) -> Text {
 }
 
 pub view TopMarks(frame: Frame) {
-  if frame.x_scale >= least_scale_for_tops {
+  if frame.x_scale >= picking.least_scale {
     for index in trees_in(frame) {
       tree = parcel.survey.trees.get(index) else continue
       (x, y) = frame.top_of(tree)
       size = (1.0 + 0.2 * frame.x_scale * F64(crowns.reach_of(tree)) / 200.0).clamp(1.8, 4.5)
       <circle class="top-mark" class.uncertain={tree.is_uncertain} cx={x} cy={y} r={size}/>
-      if frame.x_scale >= least_scale_for_heights {
+      if frame.x_scale >= least_scale_for_heights and selection.tree_index != index {
         <text class="height" class.uncertain={tree.is_uncertain} x={x} y={y - 9.0}>
           "{words.tenths(tree.height)}{if tree.is_uncertain { "?" } else { "" }}"
         </text>
       }
     }
   }
+}
+
+// The line that the picked tree's height is measured along, from the ground beneath it to its top.
+pub view Ruler(frame: Frame, tree: Tree) {
+  (x, top) = frame.top_of(tree)
+  foot = top + F64(tree.height) / 100.0 * frame.y_scale
+
+  <g class="ruler" class.uncertain={tree.is_uncertain}>
+    <path d="M{x - 9.0} {top}h18M{x} {top}V{foot}M{x - 9.0} {foot}h18"/>
+    <text x={x} y={top - 11.0}>{words.height_of(tree)}</text>
+  </g>
 }

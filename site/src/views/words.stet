@@ -1,5 +1,5 @@
 // How lengths and counts are written.
-import ../rules/strip { Span }
+import ../rules/strip { Point, Span }
 import ../rules/trees { Group, Tree }
 
 // A height or another short length, to the nearest tenth of a meter.
@@ -20,6 +20,10 @@ pub fn density(group: Group) -> Text {
 }
 
 pub fn place(meter: Int) -> Text { "{meter.with_commas()} m" }
+
+pub fn spot(point: Point) -> Text {
+  "{(point.distance / 100).with_commas()}.{point.distance / 10 % 10} m"
+}
 
 pub fn stretch(span: Span) -> Text { "{span.start.with_commas()}–{place(span.end)}" }
 
