@@ -65,7 +65,7 @@ const night = Color(0x0b171a)
 pub fn spotlight(colors: [Color], owners: [i32], tree: Int) -> List<Color> {
   List.filled_by(colors.size, i => {
     if owners[i] == tree {
-      colors[i].toward(Color(0xffffff), 0.3)
+      colors[i].toward(Color(0xffffff), 0.12)
     } else {
       colors[i].toward(night, 0.45)
     }

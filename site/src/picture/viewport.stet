@@ -104,11 +104,13 @@ pub fn Frame.distance_at(self, x: F64) -> F64 { @start + x / @x_scale }
 
 pub fn Frame.level_at(self, y: F64) -> F64 { @bottom + (@stage.height - y) / @y_scale }
 
-// Where a tree's top is drawn, from the side.
-pub fn Frame.top_of(self, tree: Tree) -> (F64, F64) {
-  level = @stage.level(F64(tree.top.elevation - tree.height) / 100.0, F64(tree.height) / 100.0)
-  (@x(F64(tree.top.distance) / 100.0), @y(level))
+// Where a point is drawn from the side, given its height above the ground.
+pub fn Frame.from_side(self, point: Point, height: Int) -> (F64, F64) {
+  level = @stage.level(F64(point.elevation - height) / 100.0, F64(height) / 100.0)
+  (@x(F64(point.distance) / 100.0), @y(level))
 }
+
+pub fn Frame.top_of(self, tree: Tree) -> (F64, F64) { @from_side(tree.top, tree.height) }
 
 // Where a point is drawn, from above.
 pub fn Frame.from_above(self, point: Point) -> (F64, F64) {

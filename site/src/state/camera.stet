@@ -42,13 +42,13 @@ fn point_of_interest() -> (F64, F64) {
   (middle, level.clamp(0.0, @stage.height))
 }
 
-// Closes in until the tree, from its foot to its top, nearly fills the picture.
-pub fn show_tree(tree: Tree) {
+// Closes in on the whole of a small tree, or on the upper part of a tall one.
+pub fn show_crown(tree: Tree) {
   height = F64(tree.height) / 100.0
-  width = (height * 1.2 + 3.0) * @stage.width / @stage.height
-  halfway = @stage.level(F64(tree.top.elevation - tree.height) / 100.0, height / 2.0)
+  top = @stage.level(F64(tree.top.elevation - tree.height) / 100.0, height)
+  width = (min(height, 15.0) * 1.15 + 2.0) * @stage.width / @stage.height
   goal = Viewport.around(F64(tree.top.distance) / 100.0, width)
-  glide_to(goal.holding(halfway, @stage.height * 0.54, @stage, parcel.scan.ground.surface))
+  glide_to(goal.holding(top, @stage.height * 0.16, @stage, parcel.scan.ground.surface))
 }
 
 pub action glide_to(goal: Viewport) {

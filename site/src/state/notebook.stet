@@ -3,6 +3,7 @@
 import json { Json }
 import storage
 import extra/undo { History }
+import ../rules/crown_fixes { CrownFix }
 import ../rules/stand_fixes { StandFix }
 import ../rules/survey { Corrections }
 import ./parcel
@@ -19,6 +20,8 @@ pub live can_undo = @histories.get(parcel.number)?.can_undo() else false
 pub live can_redo = @histories.get(parcel.number)?.can_redo() else false
 
 pub fn fix_stands(fix: StandFix) { change(it => it.stands.push(fix)) }
+
+pub fn fix_crowns(fix: CrownFix) { change(it => it.crowns.push(fix)) }
 
 pub fn undo_last() {
   revise((edit history, edit fixes) => history.undo(edit fixes))

@@ -10,9 +10,13 @@ import ../state/parcel
 import ../state/selection
 import ./boundary_marks { BoundaryMarks }
 import ./canvas { PointCanvas }
+import ./choice_marks { ChoiceMarks }
 import ./cursor_marks { CursorMarks }
 import ./stand_band { StandBand }
 import ./tree_marks { CrownOutlines, Ruler, TopMarks }
+
+// Below this scale, in pixels to a meter, the numbers would pile up on each other.
+const least_scale_for_choices = 9.0
 
 pub view Chart() {
   <div class="chart">
@@ -34,6 +38,9 @@ view SideView() {
       <PointCanvas frame={camera.frame} angle={:side} on.resize={camera.resize(value.0, value.1)}/>
       <svg class="fill" aria-hidden="true">
         <LevelLines frame={camera.frame}/><TopMarks frame={camera.frame}/>
+        if camera.frame.x_scale >= least_scale_for_choices {
+          <ChoiceMarks frame={camera.frame} angle={:side}/>
+        }
         if selection.tree is some(tree) { <Ruler frame={camera.frame} tree={tree}/> }
       </svg>
     </Pannable>
@@ -97,7 +104,7 @@ fn pick(frame: Frame, angle: Angle, spot: (F64, F64)) {
 
 fn zoom_to_picked() {
   if selection.tree is some(tree) {
-    camera.show_tree(tree)
+    camera.show_crown(tree)
   } else if selection.place is some(at) {
     camera.glide_to(Viewport.around(F64(at), camera.shown.width / 3.0))
   }

@@ -4,6 +4,7 @@ import ../rules/strip { Point }
 import ../rules/trees { Tree }
 import ../state/parcel
 import ./canvas { PointCanvas }
+import ./choice_marks { ChoiceMarks }
 
 // The picture has the same shape as this stretch of the strip, which is 10 m wide.
 const meters_shown = 16.0
@@ -20,10 +21,13 @@ pub view Closeup(tree: Tree) {
       <circle class="footing" cx={x} cy={y} r={F64(trees.footing_radius) / 100.0 * @frame.x_scale}/>
       for i, hit in hits_around(tree.top) key i {
         (hit_x, hit_y) = @frame.from_above(hit)
-        <circle class="hit" cx={hit_x} cy={hit_y} r="2"/>
+        <circle class="hit" cx={hit_x} cy={hit_y} r="2.5"/>
       }
-      <path class="picked" d="M{x - 7.0} {y}h14M{x} {y - 7.0}v14"/>
+      <circle class="picked" cx={x} cy={y} r="7"/>
+      <path class="picked" d="M{x - 4.0} {y}h8M{x} {y - 4.0}v8"/>
+      <ChoiceMarks frame={@frame} angle={:above}/>
     </svg>
+    <small>"From above, with the ground points in orange"</small>
   </div>
 }
 

@@ -10,6 +10,7 @@ import ../state/cursors
 import ../state/parcel
 import ../state/selection
 import ../state/stand_edits
+import ./clicks
 import ./readout { Figures }
 import ./words
 
@@ -45,10 +46,16 @@ pub view StandPanel(index: Int, stand: Group) {
       />
     </div>
     <div class="pair">
-      <button disabled={index == 0} on.click={stand_edits.merge_across(index)}>
+      <button
+        disabled={index == 0}
+        on.click={if clicks.is_single(event) { stand_edits.merge_across(index) }}
+      >
         "Merge with previous"
       </button>
-      <button disabled={is_last} on.click={stand_edits.merge_across(index + 1)}>
+      <button
+        disabled={is_last}
+        on.click={if clicks.is_single(event) { stand_edits.merge_across(index + 1) }}
+      >
         "Merge with next"
       </button>
     </div>
@@ -100,7 +107,7 @@ view Splitter(stand: Group) {
       value={at}
       on.input={selection.pick_place(value)}
     />
-    <button id="split" on.click={stand_edits.split()}>
+    <button id="split" on.click={if clicks.is_single(event) { stand_edits.split() }}>
       <Icon name={icons.scissors}/>"Split at {words.place(at)}"
     </button>
   } else {

@@ -116,3 +116,13 @@ test "the ends of the strip can't be moved or merged away" {
   click_and_settle(tab, "Show stand 14")
   expect tab.is_disabled("Ends at") and tab.is_disabled("Merge with next")
 }
+
+test "a double click makes one correction" {
+  set_time_limit(120s)
+  tab = open_page()
+  tab.click("Stand 8")
+  tab.double_click("Merge with next")
+  expect starts(tab).size == 13
+  tab.double_click(css("#split"))
+  expect starts(tab).size == 14
+}

@@ -1,9 +1,14 @@
 // The picked tree: how it was measured, and the ways to correct it.
 import icons { Icon }
+import widgets/toasts
+import ../rules/crown_choices { Choice }
+import ../rules/strip
 import ../rules/trees { Tree }
 import ../state/camera
+import ../state/crown_edits
 import ../state/parcel
 import ../state/selection
+import ./clicks
 import ./closeup { Closeup }
 import ./words
 
@@ -24,11 +29,39 @@ pub view TreePanel(tree: Tree) {
     </p>
     <Closeup tree={tree}/>
     <div class="pair">
-      <button class="small" on.click={camera.show_tree(tree)}>
+      <button class="small" on.click={camera.show_crown(tree)}>
         <Icon name={icons.zoom_in}/>"Zoom to crown"
       </button>
+      <button class="small" on.click={remove(tree)}><Icon name={icons.x}/>"Not a tree"</button>
+    </div>
+    <h3>"Merge or split its crown"</h3>
+    <div class="choices" tabindex="-1">
+      for i, choice in crown_edits.choices key i {
+        <button
+          class="small"
+          class.lesser={choice.fix is :split(..)}
+          on.click={if clicks.is_single(event) { crown_edits.make(choice.fix) }}
+        >
+          <b>"{i + 1}"</b>" {describe(choice, tree)}"
+        </button>
+      }
+      if crown_edits.choices.is_empty() {
+        <p class="muted">"It stands alone, and has only one peak."</p>
+      }
     </div>
   </div>
+}
+
+fn remove(tree: Tree) {
+  crown_edits.make(:remove(tree.top))
+  toasts.show("The top at {words.spot(tree.top)} no longer counts as a tree.")
+}
+
+fn describe(choice: Choice, tree: Tree) -> Text {
+  height = words.short_length(parcel.scan.ground.surface.height_of(choice.other))
+  gap = words.short_length(F64(strip.squared_gap(tree.top, choice.other)).sqrt().to_int_clamped())
+  verb = if choice.fix is :split(..) { "Split off" } else { "Merge with" }
+  "{verb} {height} top, {gap} away"
 }
 
 fn footing(tree: Tree) -> Text {

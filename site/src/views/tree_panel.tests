@@ -1,7 +1,8 @@
 import test_tabs { BrowserTab, css, wait }
 import ../rules/trees { Tree }
 import ./helpers {
-  click_and_settle, click_at, expected_trees, in_meters, open_page, pick_tree, side, within,
+  click_and_settle, click_at, expected_trees, in_meters, open_page, pick_tree, put_cursors, readout,
+  side, starts, table_column, under_extreme_settings, usual_starts, within,
 }
 
 with test_tabs
@@ -36,7 +37,7 @@ test "a tree's panel shows how it was measured, and what makes it uncertain" {
   }
 }
 
-test "a click on a top picks that tree, and zooming shows the whole of it" {
+test "a click on a top picks that tree, and zooming fills the picture with its crown" {
   set_time_limit(120s)
   tree = tallest_between(1345, 1395)
   index = within(expected_trees(), 1290, 1490).find(tree) else panic("it's in view")
@@ -47,8 +48,9 @@ test "a click on a top picks that tree, and zooming shows the whole of it" {
   click_and_settle(tab, "Zoom to crown")
   ruler = tab.bounding_box(css(".ruler path"))
   expect (ruler.x + ruler.width / 2.0).is_near(picture.x + picture.width / 2.0, 2.0)
-  expect picture.y < ruler.y and ruler.y + ruler.height < picture.y + picture.height
-  expect ruler.height > picture.height * 0.65
+  expect 0.05 < (ruler.y - picture.y) / picture.height < 0.2
+  expect tab.bounding_box(css(".crown.picked")).width > 70.0
+    and tab.has_text(css("#scale"), "true to scale")
 }
 
 test "a picked tree that new settings leave out is no longer shown" {
@@ -60,4 +62,62 @@ test "a picked tree that new settings leave out is no longer shown" {
   tab.type("Lowest tree", "10")
   tab.click("Inspect")
   expect tab.count(css(".ruler")) == 0 and tab.count(css("#tree")) == 0
+}
+
+// The stand table's total, which has to agree with the one at the top of the page.
+fn tree_count(tab: BrowserTab) -> Int {
+  count = table_column(tab, 5).sum()
+  expect tab.has_text(css("#totals"), "· {count.with_commas()} trees ·")
+  count
+}
+
+fn choice(tab: BrowserTab, verb: Str) -> Text {
+  label = tab.texts(css(".choices button")).first_where(text => text.contains(verb))
+    else panic("it's offered")
+  css(".choices button", text: label)
+}
+
+test "a split crown is two trees, even when settings would leave both out" {
+  set_time_limit(120s)
+  all = expected_trees()
+  tab = open_page()
+  for sapling in within(all, 1434, 1456) {
+    pick_tree(tab, sapling)
+    if tab.count(css(".choices .lesser")) > 0 { break }
+  }
+
+  tab.double_click(choice(tab, "Split off"))
+  expect tree_count(tab) == all.size + 1 and starts(tab) == usual_starts
+  put_cursors(tab, 1430, 1460)
+  tab.click("Detection")
+  tab.type("Lowest tree", "15")
+  expect readout(tab)[1] == "2"
+}
+
+test "merged crowns are one tree with the higher top, under any settings" {
+  set_time_limit(120s)
+  all = expected_trees()
+  tree = tallest_between(1440, 1450)
+  tab = open_page()
+  pick_tree(tab, tree)
+  absorbed = tab.texts(choice(tab, "Merge with"))[0]
+  tab.click(choice(tab, "Merge with"))
+  expect tree_count(tab) == all.size - 1
+  under_extreme_settings(tab, () => {
+    tab.click("Inspect")
+    expect tab.has_text(css("#tree h2"), "{in_meters(tree.height)} m")
+    expect not tab.texts(css(".choices button")).any(text => text[1..] == absorbed[1..])
+    tab.click("Detection")
+  })
+}
+
+test "a top that isn't a tree is left out, until that's undone" {
+  set_time_limit(120s)
+  all = expected_trees()
+  tab = open_page()
+  pick_tree(tab, tallest_between(1345, 1395))
+  tab.click("Not a tree")
+  expect tree_count(tab) == all.size - 1
+  tab.click("Undo")
+  expect tree_count(tab) == all.size and tab.is_visible("Not a tree")
 }
