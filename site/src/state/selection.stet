@@ -6,6 +6,7 @@ import ./parcel
 pub table Panel | label: Str {
   inspect       | "Inspect"
   detection     | "Detection"
+  corrections   | "Corrections"
 }
 
 pub var panel = Panel.inspect

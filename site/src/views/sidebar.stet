@@ -1,7 +1,9 @@
 // The panels beside the chart.
 import widgets/tabs
+import ../state/notebook
 import ../state/parcel
 import ../state/selection { Panel }
+import ./corrections_panel { CorrectionsPanel }
 import ./settings_panel { SettingsPanel }
 import ./stand_panel { StandPanel }
 import ./tree_panel { TreePanel }
@@ -15,12 +17,18 @@ pub view Sidebar() {
       selected={selection.panel}
       on.select={selection.show_panel(value)}
     >
-      view label(panel) { {panel.label} }
+      view label(panel) {
+        {panel.label}
+        if panel == :corrections and notebook.corrections.count() > 0 {
+          " "<span class="badge">"{notebook.corrections.count()}"</span>
+        }
+      }
     </tabs.Tabs>
     <tabs.Panel id="panels">
       match selection.panel {
         :inspect => <Inspector/>
         :detection => <SettingsPanel/>
+        :corrections => <CorrectionsPanel/>
       }
     </tabs.Panel>
   </aside>
