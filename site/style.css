@@ -41,6 +41,7 @@ main { display: grid; grid-template-columns: minmax(0, 1fr) 20rem; gap: 0.75rem;
 .sidebar :is(h2, h3, p) { margin: 0; }
 .sidebar h3 { margin-top: 0.25rem; color: var(--muted-foreground); font-size: 11px; letter-spacing: 0.07em; text-transform: uppercase; }
 
+.sidebar #split { width: 100%; }
 .sidebar h2 { font-size: 1.15rem; }
 .sidebar .uncertain { color: var(--uncertain); }
 .sidebar .own { color: var(--own); }

@@ -1,7 +1,10 @@
 // A Slice of Forest: a strip of airborne laser points, resolved into ground, trees and stands.
+import widgets/shortcuts
 import widgets/toasts
 import widgets/tooltips
+import ./state/commands
 import ./views/chart { Chart }
+import ./views/help { Help }
 import ./views/overview { Overview }
 import ./views/picture_bar { PictureBar }
 import ./views/readout { Readout }
@@ -10,7 +13,12 @@ import ./views/stand_table { StandTable }
 import ./views/top_bar { TopBar }
 
 view Page() {
-  <div class="app dark">
+  var keys = shortcuts.Listener()
+
+  <div
+    class="app dark"
+    on.keydown={if @keys.press(event, commands.all) is some(id) { commands.run(id) }}
+  >
     <TopBar/>
     <main>
       <section id="viewer" class="viewer" aria-label="The strip">
@@ -22,6 +30,7 @@ view Page() {
       <Sidebar/>
       <StandTable/>
     </main>
+    if commands.shows_help { <Help/> }
     <toasts.ToastList/>
     <tooltips.Tooltips/>
   </div>

@@ -6,8 +6,13 @@ import ./parcel
 import ./selection
 
 const glide_ms = 350.0
+const first_view = Viewport.around(1390.0, 190.0)
 
-pub var shown = Viewport.around(1390.0, 190.0)
+pub var shown = first_view
+
+// Where the view will come to rest, which differs from what's shown only during a glide.
+pub var goal = first_view
+
 pub var is_flat = false
 var flatness = 0.0
 var size = (900.0, 400.0)
@@ -21,9 +26,9 @@ pub fn follow(motion: Motion) {
   jump_to(@shown.follow(motion, @stage, parcel.scan.ground.surface))
 }
 
-pub fn jump_to(goal: Viewport) {
+pub fn jump_to(target: Viewport) {
   glide_to.stop()
-  @shown = goal
+  (@shown, @goal) = (target, target)
 }
 
 // Zooms about the picked tree's top if that's in view, or else at the level of the tops in the
@@ -47,25 +52,26 @@ pub fn show_crown(tree: Tree) {
   height = F64(tree.height) / 100.0
   top = @stage.level(F64(tree.top.elevation - tree.height) / 100.0, height)
   width = (min(height, 15.0) * 1.15 + 2.0) * @stage.width / @stage.height
-  goal = Viewport.around(F64(tree.top.distance) / 100.0, width)
-  glide_to(goal.holding(top, @stage.height * 0.16, @stage, parcel.scan.ground.surface))
+  centered = Viewport.around(F64(tree.top.distance) / 100.0, width)
+  glide_to(centered.holding(top, @stage.height * 0.16, @stage, parcel.scan.ground.surface))
 }
 
-pub action glide_to(goal: Viewport) {
+pub action glide_to(target: Viewport) {
   restart if running
 
   from = @shown
-  await animate(share => @shown = from.toward(goal, share))
-  @shown = goal
+  @goal = target
+  await animate(share => @shown = from.toward(target, share))
+  @shown = target
 }
 
 pub action set_flat(is_on: Bool) {
   restart if running
 
   @is_flat = is_on
-  (from, goal) = (@flatness, if is_on { 1.0 } else { 0.0 })
-  await animate(share => @flatness = from + (goal - from) * share)
-  @flatness = goal
+  (from, to) = (@flatness, if is_on { 1.0 } else { 0.0 })
+  await animate(share => @flatness = from + (to - from) * share)
+  @flatness = to
 }
 
 // Calls `step` at each frame, with a share that eases from 0 toward 1.

@@ -4,6 +4,7 @@ import ../state/notebook
 import ../state/parcel
 import ../state/selection { Panel }
 import ./corrections_panel { CorrectionsPanel }
+import ./help { Welcome }
 import ./settings_panel { SettingsPanel }
 import ./stand_panel { StandPanel }
 import ./tree_panel { TreePanel }
@@ -39,5 +40,7 @@ view Inspector() {
     <StandPanel index={index} stand={stand}/>
   } else if selection.tree is some(tree) {
     <TreePanel tree={tree}/>
+  } else {
+    <Welcome/>
   }
 }

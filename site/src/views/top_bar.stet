@@ -1,8 +1,10 @@
-// The page's name, the choice of parcel, and that parcel's totals.
+// The page's name, the choice of parcel with its totals, and the buttons that are always at hand.
 import icons { Icon }
+import ../state/commands
 import ../state/notebook
 import ../state/parcel
 import ../state/selection
+import ../state/tour
 
 pub view TopBar() {
   <header class="top">
@@ -14,14 +16,36 @@ pub view TopBar() {
     </select>
     <p class="muted" id="totals">{totals()}</p>
     <div class="row end">
-      <button class="ghost" disabled={not notebook.can_undo} on.click={notebook.undo_last()}>
-        <Icon name={icons.undo_2}/>"Undo"
-      </button>
-      <button class="ghost" disabled={not notebook.can_redo} on.click={notebook.redo_last()}>
-        <Icon name={icons.redo_2}/>"Redo"
-      </button>
+      <Tool
+        id={:previous_boundary}
+        icon={icons.chevron_left}
+        is_off={tour.boundary_toward(:back) is none}
+      />
+      <span aria-hidden="true">"Boundary"</span>
+      <Tool
+        id={:next_boundary}
+        icon={icons.chevron_right}
+        is_off={tour.boundary_toward(:forward) is none}
+      />
+    </div>
+    <div class="row">
+      <Tool id={:undo} icon={icons.undo_2} is_off={not notebook.can_undo}/>
+      <Tool id={:redo} icon={icons.redo_2} is_off={not notebook.can_redo}/>
+      <Tool id={:help} icon={icons.circle_question_mark}/>
     </div>
   </header>
+}
+
+view Tool(id: commands.Action, icon: icons.Drawing, is_off: Bool = false) {
+  <button
+    class="ghost icon"
+    aria-label={id.label}
+    data-tip={id.label}
+    disabled={is_off}
+    on.click={commands.run(id)}
+  >
+    <Icon name={icon}/>
+  </button>
 }
 
 fn open_parcel(number: parcel.Number) {
