@@ -8,6 +8,7 @@ import ../rules/strip
 import ../state/camera
 import ../state/parcel
 import ../state/selection
+import ./answer_key { AnswerKey }
 import ./boundary_marks { BoundaryMarks }
 import ./canvas { PointCanvas }
 import ./choice_marks { ChoiceMarks }
@@ -44,6 +45,7 @@ view SideView() {
         if selection.tree is some(tree) { <Ruler frame={camera.frame} tree={tree}/> }
       </svg>
     </Pannable>
+    <AnswerKey/>
     <p class="caption" id="scale">{scale_note(camera.frame)}</p>
     <buttons.Buttons
       can_zoom_in={camera.shown.width > viewport.least_width}

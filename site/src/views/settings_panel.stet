@@ -1,6 +1,7 @@
 // The settings of the detection, which take effect as they're moved.
 import ../rules/detection { Settings }
 import ../state/parcel
+import ./answer_key { AnswerSwitch }
 
 pub view SettingsPanel() {
   live now = parcel.settings
@@ -26,6 +27,7 @@ pub view SettingsPanel() {
       step={10}
       on.pick={parcel.set_settings(Settings { ..@now, shortest_stand: value })}
     />
+    <AnswerSwitch/>
     <h3>"Trees"</h3>
     <Dial
       label="Lowest tree"
