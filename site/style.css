@@ -12,6 +12,9 @@
   font-variant-numeric: tabular-nums;
 }
 
+/* The page takes a moment to make up its first parcel. */
+body:not(:has(.app))::before { content: "Flying over the forest…"; position: fixed; inset: 0; display: grid; place-items: center; background: #111412; color: #9aa8a0; }
+
 .fill { position: absolute; inset: 0; width: 100%; height: 100%; max-width: none; }
 .swatch { display: inline-block; width: 0.65em; height: 0.65em; margin-right: 0.45em; border-radius: 2px; background: currentColor; }
 
@@ -54,7 +57,7 @@ main { display: grid; grid-template-columns: minmax(0, 1fr) 20rem; gap: 0.75rem;
 .dial span { display: flex; justify-content: space-between; }
 .dial output { color: var(--primary-text); font-weight: 600; }
 
-.stand-table { grid-column: 1 / -1; display: grid; grid-template-columns: minmax(0, 1fr); gap: 0.5rem; }
+.stand-table { grid-column: 1 / -1; display: grid; grid-template-columns: minmax(0, 1fr); gap: 0.5rem; padding-inline: 0.75rem; }
 .stand-table h2 { margin: 0; }
 
 @media (width < 62rem) {
@@ -62,4 +65,10 @@ main { display: grid; grid-template-columns: minmax(0, 1fr) 20rem; gap: 0.75rem;
   main { grid-template-columns: minmax(0, 1fr); }
   .viewer { height: auto; grid-template-rows: auto auto clamp(22rem, 52dvh, 34rem) auto; }
   .sidebar { height: auto; }
+}
+
+@media (width < 34rem) {
+  .top select { margin-left: auto; }
+  .top p { font-size: 12px; }
+  .top .end { margin-inline: 0 auto; }
 }

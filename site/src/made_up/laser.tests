@@ -15,3 +15,9 @@ test "every point lies between the ground and the tallest crown" {
     expect -0.1 < F64(point.elevation) / 100.0 - ground < 34.0
   }
 }
+
+// Saved corrections name places and points in a parcel, so a change here would strand them.
+test "a parcel's number always gives the same points" {
+  points = fly_over(forest.grow(1), 1).points
+  expect points.sum(point => point.elevation + point.offset * (point.distance % 7)) == 3_604_500_686
+}

@@ -51,9 +51,9 @@ fn point_of_interest() -> (F64, F64) {
 pub fn show_crown(tree: Tree) {
   height = F64(tree.height) / 100.0
   top = @stage.level(F64(tree.top.elevation - tree.height) / 100.0, height)
-  width = (min(height, 15.0) * 1.15 + 2.0) * @stage.width / @stage.height
+  width = (height.clamp(7.0, 15.0) * 1.15 + 2.0) * @stage.width / @stage.height
   centered = Viewport.around(F64(tree.top.distance) / 100.0, width)
-  glide_to(centered.holding(top, @stage.height * 0.16, @stage, parcel.scan.ground.surface))
+  glide_to(centered.holding(top, @stage.height * 0.19, @stage, parcel.scan.ground.surface))
 }
 
 pub action glide_to(target: Viewport) {

@@ -1,6 +1,7 @@
 // How the points are colored, and which crown each is drawn as a part of.
 import ../picture/crowns
 import ../picture/shading { Coloring }
+import ./camera
 import ./parcel
 import ./selection
 
@@ -16,7 +17,14 @@ live plain = match @coloring {
   :stands => shading.by_tree(@heights, @owners, shading.stand_colors(parcel.survey.stands))
 }
 
-pub live of_points = if selection.tree_index is some(index) {
+// The forest is dimmed round the picked tree only while that's in view.
+live spotlit: Int? = if selection.tree is some(tree) and camera.goal.holds(tree.top) {
+  selection.tree_index
+} else {
+  none
+}
+
+pub live of_points = if @spotlit is some(index) {
   shading.spotlight(@plain, @owners, index)
 } else {
   @plain

@@ -10,3 +10,8 @@ label { font-size: 0.9rem; }
 
 /* These are the colors of the ramp in picture/shading.stet. */
 .key .ramp { width: 4rem; background: linear-gradient(90deg, #4257a0, #2f8cc4, #1fa79b, #4fcb72, #b4e04f, #fbe98a, #fff8e0); }
+
+@media (width < 34rem) {
+  .key { margin: 0; }
+  .key .wide-only { display: none; }
+}

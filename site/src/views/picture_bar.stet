@@ -27,7 +27,7 @@ pub view PictureBar() {
     </label>
     <ul class="key" aria-label="Key">
       <li><i class="ground"></i>"Ground"</li>
-      if colors.coloring == :height { <li>"0"<i class="ramp"></i>"30 m"</li> }
+      if colors.coloring == :height { <li class="wide-only">"0"<i class="ramp"></i>"30 m"</li> }
       <li><i class="treetop"></i>"Treetop"</li>
       <li><i class="uncertain"></i>"Height uncertain"</li>
     </ul>

@@ -31,14 +31,14 @@ pub view Readout() {
         <Icon name={icons.fold_horizontal}/>
       </button>
     </div>
-    <Figures group={cursors.between}/>
+    <Figures group={cursors.between} length_label="A to B"/>
     <Histogram counts={cursors.between.height_classes()}/>
   </div>
 }
 
-pub view Figures(group: Group) {
+pub view Figures(group: Group, length_label: Str = "Length") {
   <dl class="figures">
-    <div><dt>"Length"</dt><dd>{words.place(group.span.meters())}</dd></div>
+    <div><dt>{length_label}</dt><dd>{words.place(group.span.meters())}</dd></div>
     <div><dt>"Trees"</dt><dd>{group.trees.size.with_commas()}</dd></div>
     <div><dt>"Density"</dt><dd>{words.density(group)}</dd></div>
     <div><dt>"Mean height"</dt><dd>{words.short_length(group.mean_height())}</dd></div>

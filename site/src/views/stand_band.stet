@@ -1,5 +1,6 @@
 // The stands' names along the top of the chart.
 import ../rules/stands
+import ../rules/strip { Meter, Span }
 import ../rules/trees { Group }
 import ../state/camera
 import ../state/parcel
@@ -28,11 +29,17 @@ view StandName(index: Int, stand: Group) {
       style.color={stage.color}
       aria-label="Stand {index + 1}"
       aria-pressed={selection.stand_index == index}
-      on.click={selection.pick_stand(index)}
+      on.click={selection.pick_place(middle_in_view(stand.span))}
     >
       <b>"{index + 1}"</b>
       <span>" {stage.label}"</span>
       <small>" {words.short_length(stand.mean_height())} · {words.density(stand)}"</small>
     </button>
   }
+}
+
+// A stand is picked at a place in view, since that's where it offers to be split.
+fn middle_in_view(span: Span) -> Meter {
+  (start, end) = (max(F64(span.start), camera.shown.start), min(F64(span.end), camera.shown.end()))
+  ((start + end) / 2.0).to_int_clamped(span.start, span.end - 1)
 }

@@ -62,6 +62,7 @@ test "the slider chooses where to split" {
   set_time_limit(120s)
   tab = open_page()
   tab.click("Stand 8")
+  expect tab.is_visible("Split at 1,355 m")
   tab.type("Where to split", "1250")
   tab.click("Split at 1,250 m")
   expect starts(tab) == (usual_starts + [1250]).sorted()

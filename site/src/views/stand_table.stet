@@ -44,8 +44,8 @@ fn StandRow.new(index: Int, stand: Group) -> StandRow {
 pub view StandTable() {
   live rows = List.filled_by(parcel.survey.stands.size, i => StandRow(i, parcel.survey.stands[i]))
   live columns = [
-    column("number", "Stand", cell_class: "card-top"),
-    column("stage", "Stage", width: 150),
+    column("number", "Stand", width: 80),
+    column("stage", "Stage", width: 176),
     column("start", "From"),
     column("end", "To"),
     column("trees", "Trees"),
@@ -66,7 +66,7 @@ pub view StandTable() {
         <Icon name={icons.download}/>"Download CSV"
       </button>
     </header>
-    <data_table.Table table={@table} label="Stands">
+    <data_table.Table table={@table} label="Stands" cards={false} class="pin-first">
       view cell(row, field) { <StandCell row={row} field={field}/> }
     </data_table.Table>
   </section>

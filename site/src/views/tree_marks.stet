@@ -1,5 +1,6 @@
 // What's drawn over the points for each tree in view: its outline and a mark at its top.
 import ../picture/crowns { Corner }
+import ../picture/labels
 import ../picture/picking
 import ../picture/viewport { Frame }
 import ../rules/trees { Tree }
@@ -8,13 +9,14 @@ import ../state/parcel
 import ../state/selection
 import ./words
 
-// Below these scales, in pixels to a meter, the marks would hide the trees.
-
+// Below this scale, in pixels to a meter, the outlines would only be a haze.
 const least_scale_for_outlines = 4.0
-const least_scale_for_heights = 16.0
+
+// A crown has its height written over it once it's this many pixels wide.
+const least_width_for_height = 100.0
 
 // The positions in the survey of the trees whose crowns may be in view.
-pub fn trees_in(frame: Frame) -> List<Int> {
+fn trees_in(frame: Frame) -> List<Int> {
   all = parcel.survey.trees
   (start, end) = (frame.start - 5.0, frame.distance_at(frame.stage.width) + 5.0)
   first = all.partition_point(tree => F64(tree.top.distance) / 100.0 < start)
@@ -55,15 +57,36 @@ pub view TopMarks(frame: Frame) {
     for index in trees_in(frame) {
       tree = parcel.survey.trees.get(index) else continue
       (x, y) = frame.top_of(tree)
-      size = (1.0 + 0.2 * frame.x_scale * F64(crowns.reach_of(tree)) / 200.0).clamp(1.8, 4.5)
+      size = (1.0 + crown_width(frame, tree) / 20.0).clamp(1.5, 4.5)
       <circle class="top-mark" class.uncertain={tree.is_uncertain} cx={x} cy={y} r={size}/>
-      if frame.x_scale >= least_scale_for_heights and selection.tree_index != index {
-        <text class="height" class.uncertain={tree.is_uncertain} x={x} y={y - 9.0}>
-          "{words.tenths(tree.height)}{if tree.is_uncertain { "?" } else { "" }}"
-        </text>
-      }
     }
+    <HeightLabels frame={frame}/>
   }
+}
+
+// The picked tree has its height on its ruler instead.
+view HeightLabels(frame: Frame) {
+  labeled = trees_in(frame).map(index => parcel.survey.trees[index]).filter(tree => {
+    crown_width(frame, tree) >= least_width_for_height and selection.tree != tree
+  })
+
+  ruler_text: List<(F64, F64)> = if selection.tree.map(tree => frame.top_of(tree)) is some((x, y)) {
+    [(x - 15.0, y - 3.0), (x + 15.0, y - 3.0)]
+  } else {
+    []
+  }
+
+  places = labels.spread_out(labeled.map(tree => frame.top_of(tree)), taken: ruler_text)
+
+  for i, tree in labeled key i {
+    <text class="height" class.uncertain={tree.is_uncertain} x={places[i].0} y={places[i].1 - 10.0}>
+      "{words.tenths(tree.height)}{if tree.is_uncertain { "?" } else { "" }}"
+    </text>
+  }
+}
+
+fn crown_width(frame: Frame, tree: Tree) -> F64 {
+  2.0 * F64(crowns.reach_of(tree)) / 100.0 * frame.x_scale
 }
 
 // The line that the picked tree's height is measured along, from the ground beneath it to its top.

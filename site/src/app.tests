@@ -1,0 +1,60 @@
+import test_tabs { BrowserTab, TestColor, css, wait }
+import ./rules/trees { Tree }
+import ./views/helpers {
+  axis, click_and_settle, expected_trees, open_page, side, table_column, within, x_of,
+}
+
+with test_tabs
+
+fn color_at_top(tab: BrowserTab, tree: Tree) -> TestColor {
+  index = within(expected_trees(), 1290, 1490).find(tree) else panic("it's in view")
+  (picture, mark) = (tab.bounding_box(side), tab.bounding_boxes(css(".top-mark"))[index])
+  (x, y) = (mark.x + mark.width / 2.0 - picture.x, mark.y + mark.height / 2.0 - picture.y)
+  tab.color_at(css("#side canvas"), x.floor(), y.floor())
+}
+
+test "the points are painted where the marks are, in the colors of their heights or stands" {
+  set_time_limit(120s)
+  all = expected_trees()
+  tall = within(all, 1340, 1400).max_by(tree => tree.height) else panic("there are trees")
+  low = within(all, 1430, 1470).max_by(tree => tree.height) else panic("there are trees")
+  tab = open_page()
+  if each(false, true) { click_and_settle(tab, "Level the ground") }
+  expect tab.color_at(css("#side canvas"), x_of(tab, 1450.0), 100.0).a == 0
+  (cream, blue) = (color_at_top(tab, tall), color_at_top(tab, low))
+  expect cream.a > 50 and cream.r > 240 and cream.b > 180
+  expect blue.a > 50 and blue.r < 80 and blue.b > 160
+
+  // These are the colors of a mature stand and of saplings.
+  tab.click(css("button", text: "Stands"))
+  (yellow, pale) = (color_at_top(tab, tall), color_at_top(tab, low))
+  expect (yellow.r - 0xf4).abs() < 6 and (yellow.b - 0x5e).abs() < 6
+  expect (pale.r - 0x6f).abs() < 6 and (pale.b - 0xe8).abs() < 6
+}
+
+test "the page fits a phone, where a pinch zooms and a tap picks" {
+  set_time_limit(120s)
+  tab = open_page()
+  tab.resize(390, 800)
+  wait(1s)
+  expect not tab.overflows_horizontally(css("html")) and not axis(tab).has("1,390 m")
+  tab.finger_down(side, 170.0, 60.0)
+  tab.finger_down(side, 200.0, 60.0, finger: 2)
+  tab.finger_move(side, 65.0, 60.0)
+  tab.finger_move(side, 305.0, 60.0, finger: 2)
+  tab.finger_up()
+  tab.finger_up(finger: 2)
+  expect axis(tab).has("1,390 m") and tab.is_visible(css("#welcome"))
+  tab.tap(css("#plan"))
+  expect not tab.is_visible(css("#welcome")) and not tab.overflows_horizontally(css("html"))
+}
+
+test "after any steps, the stands still lie end to end and hold every tree" {
+  set_time_limit(120s)
+  tab = open_page()
+  tab.click("Stand 8")
+  tab.run_random_steps(40)
+  tab.reload()
+  expect table_column(tab, 3) + [2400] == [0] + table_column(tab, 4)
+  expect tab.has_text(css("#totals"), "· {table_column(tab, 5).sum().with_commas()} trees ·")
+}
