@@ -28,6 +28,10 @@ pub fn resolve(
 
   claim stands.covers_strip(result.stands)
   claim every tree in result.trees { result.stands.count(stand => stand.trees.has(tree)) == 1 }
+  claim every stand in result.stands {
+    stand.trees == result.trees.filter(tree => stand.span.holds(tree.top))
+  }
+
   claim result.stands.sum(stand => stand.trees.size) == result.trees.size
 
   // `detected` may be anything at all, so these hold under any settings.
@@ -37,6 +41,19 @@ pub fn resolve(
 
   claim every i, fix in fixes.crowns {
     if is_last_word_on_crowns(fixes.crowns, i) { result.shows_crown_fix(fix) }
+  }
+
+  // Where she has said nothing, no tree or boundary is lost, and none is made up.
+  claim every top: Point {
+    if fixes.crowns.all(fix => not fix.covers(top)) {
+      result.has_tree(top) == detected.tops.has(top)
+    }
+  }
+
+  claim every at in 1..strip.length_in_meters {
+    if fixes.stands.all(fix => not fix.covers(at)) {
+      result.has_boundary(at) == detected.boundaries.has(at)
+    }
   }
 
   var tops = crown_fixes.apply(fixes.crowns, detected.tops)
