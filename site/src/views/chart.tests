@@ -31,3 +31,14 @@ test "leveling the ground counts heights from it" {
   expect tab.texts(css("text.level")).has("0") and not tab.texts(css("text.level")).has("130")
   expect tab.has_text(css("#scale"), "Meters above the ground")
 }
+
+test "a double click closes in on a place, and the wheel zooms back out" {
+  set_time_limit(120s)
+  tab = open_page()
+  tab.point_at(side, x_of(tab, 1450.0), 30.0)
+  tab.double_click(side)
+  wait(1s)
+  expect axis(tab).has("1,450 m") and not axis(tab).has("1,400 m")
+  tab.scroll_by(side, 0.0, 300.0)
+  expect axis(tab).has("1,420 m")
+}

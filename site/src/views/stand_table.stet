@@ -22,6 +22,7 @@ pub data StandRow {
   per_hectare: Int,
   mean_height: Int?,
   tallest: Int?,
+  is_tallest_uncertain: Bool,
   uncertain: Int,
 }
 
@@ -37,6 +38,7 @@ fn StandRow.new(index: Int, stand: Group) -> StandRow {
     per_hectare: stand.per_hectare() else 0,
     mean_height: stand.mean_height(),
     tallest: stand.tallest()?.height,
+    is_tallest_uncertain: stand.tallest()?.is_uncertain else false,
     uncertain: stand.uncertain(),
   }
 }
@@ -88,7 +90,7 @@ view StandCell(row: StandRow, field: Str) {
     "trees" => "{row.trees.with_commas()}"
     "per_hectare" => "{row.per_hectare.with_commas()}"
     "mean_height" => "{words.short_length(row.mean_height)}"
-    "tallest" => "{words.short_length(row.tallest)}"
+    "tallest" => "{words.short_length(row.tallest)}{words.doubt(row.is_tallest_uncertain)}"
     else => "{row.uncertain.with_commas()}"
   }
 }
@@ -103,7 +105,7 @@ fn as_csv(rows: [StandRow]) -> Text {
   var file = csv.Writer.for_people(',')
   file.write_row([
     "stand", "stage", "from_m", "to_m", "trees", "trees_per_ha", "mean_height_m", "tallest_m",
-    "uncertain_heights",
+    "uncertain_heights", "tallest_is_uncertain",
   ])
   for row in rows {
     file.write_row([
@@ -116,6 +118,7 @@ fn as_csv(rows: [StandRow]) -> Text {
       row.mean_height.map(words.tenths) else "",
       row.tallest.map(words.tenths) else "",
       "{row.uncertain}",
+      if row.is_tallest_uncertain { "yes" } else { "no" },
     ])
   }
 

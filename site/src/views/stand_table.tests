@@ -25,9 +25,14 @@ test "the table and its file give each stand's figures, and account for every tr
     density = (F64(heights.size) * 1000.0 / F64(end - start)).round().to_int_clamped()
     (mean, tallest) = (in_meters(heights.sum() / heights.size), in_meters(heights.max() else 0))
     uncertain = within(all, start, end).count(tree => tree.is_uncertain)
-    figures = "{heights.size} {density} {mean} {tallest} {uncertain}"
-    expect rows[i].replace(",", "").replace(" m", "") == "{i + 1} {stage} {start} {end} {figures}"
-    expect lines[i + 1].replace(",", " ") == "{i + 1} {stage} {start} {end} {figures}"
+    is_doubtful = within(all, start, end).max_by(tree => tree.height)?.is_uncertain == true
+    figures = "{i + 1} {stage} {start} {end} {heights.size} {density} {mean} {tallest}"
+    (mark, answer) = if is_doubtful { ("?", "yes") } else { ("", "no") }
+    expect rows[i].replace(",", "").replace(" m", "") == "{figures}{mark} {uncertain}"
+    expect lines[i + 1].replace(",", " ") == "{figures} {uncertain} {answer}"
+    if i == 7 {
+      expect is_doubtful and tab.texts(css(".band small"))[0] == "{mean} m · {density}/ha"
+    }
   }
 }
 

@@ -80,7 +80,7 @@ view HeightLabels(frame: Frame) {
 
   for i, tree in labeled key i {
     <text class="height" class.uncertain={tree.is_uncertain} x={places[i].0} y={places[i].1 - 10.0}>
-      "{words.tenths(tree.height)}{if tree.is_uncertain { "?" } else { "" }}"
+      "{words.tenths(tree.height)}{words.doubt(tree.is_uncertain)}"
     </text>
   }
 }

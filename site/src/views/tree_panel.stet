@@ -58,7 +58,8 @@ fn remove(tree: Tree) {
 }
 
 fn describe(choice: Choice, tree: Tree) -> Text {
-  height = words.short_length(parcel.scan.ground.surface.height_of(choice.other))
+  height =
+    words.height_of(trees.measure(choice.other, parcel.scan.ground, parcel.settings.hits_needed))
   gap = words.short_length(F64(strip.squared_gap(tree.top, choice.other)).sqrt().to_int_clamped())
   verb = if choice.fix is :split(..) { "Split off" } else { "Merge with" }
   "{verb} {height} top, {gap} away"

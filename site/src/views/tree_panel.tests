@@ -121,3 +121,22 @@ test "a top that isn't a tree is left out, until that's undone" {
   tab.click("Undo")
   expect tree_count(tab) == all.size and tab.is_visible("Not a tree")
 }
+
+test "the first merge on offer names the nearest tree, and doubts an uncertain height" {
+  set_time_limit(120s)
+  all = within(expected_trees(), 1380, 1400)
+  tree = within(all, 1391, 1392)[0]
+  gap = all.filter(other => other != tree).map(other => {
+    (
+      F64(other.top.distance - tree.top.distance).hypot(F64(other.top.offset - tree.top.offset)),
+      other,
+    )
+  })
+
+  (centimeters, nearest) = gap.min_by(pair => pair.0) else panic("it has neighbors")
+  tab = open_page()
+  pick_tree(tab, tree)
+  expect nearest.is_uncertain
+  expect tab.texts(css(".choices button"))[0]
+    == "1 Merge with {in_meters(nearest.height)} m? top, {in_meters(centimeters.to_int_clamped())} m away"
+}

@@ -11,8 +11,11 @@ pub fn short_length(centimeters: Int?) -> Text {
   if centimeters is some(known) { "{tenths(known)} m" } else { "–" }
 }
 
-pub fn height_of(tree: Tree) -> Text {
-  "{short_length(tree.height)}{if tree.is_uncertain { "?" } else { "" }}"
+pub fn height_of(tree: Tree) -> Text { "{short_length(tree.height)}{doubt(tree.is_uncertain)}" }
+
+// What follows a height, wherever one tree's is shown.
+pub fn doubt(is_uncertain: Bool) -> Str {
+  if is_uncertain { "?" } else { "" }
 }
 
 pub fn density(group: Group) -> Text {
