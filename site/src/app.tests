@@ -58,3 +58,18 @@ test "after any steps, the stands still lie end to end and hold every tree" {
   expect table_column(tab, 3) + [2400] == [0] + table_column(tab, 4)
   expect tab.has_text(css("#totals"), "· {table_column(tab, 5).sum().with_commas()} trees ·")
 }
+
+test "from above, each tall top is painted pale, at its own offset" {
+  set_time_limit(120s)
+  tall = within(expected_trees(), 1300, 1410).filter(tree => tree.height > 2600)
+  tab = open_page()
+  plan = tab.bounding_box(css("#plan"))
+  expect tall.size > 10
+  for tree in tall {
+    x = (F64(tree.top.distance) / 100.0 - 1295.0) / 190.0 * plan.width
+    y = (0.5 - F64(tree.top.offset) / 1000.0) * plan.height
+
+    // A top's red is at least 251. Its dot has a soft edge, and covers over 80% of this pixel.
+    expect tab.color_at(css("#plan canvas"), x.floor(), y.floor()).r > 200
+  }
+}

@@ -1,5 +1,7 @@
 import test_tabs { BrowserTab, css }
-import ./helpers { click_and_settle, expected_trees, in_meters, open_page, side, within, x_of }
+import ./helpers {
+  click_and_settle, expected_trees, in_meters, open_page, pick_tree, side, within, x_of,
+}
 
 with test_tabs
 
@@ -41,4 +43,17 @@ test "close up, each top has its height, with a question mark if that's uncertai
   expect tab.texts(css("text.height")) == shown.map(tree => {
     "{in_meters(tree.height)}{if tree.is_uncertain { "?" } else { "" }}"
   })
+}
+
+test "the picked tree's ruler runs from its top to the ground beneath it" {
+  set_time_limit(120s)
+  tree = within(expected_trees(), 1391, 1392)[0]
+  tab = open_page()
+  pick_tree(tab, tree)
+  ruler = tab.bounding_box(css(".ruler path"))
+  expect ruler.y.is_near(y_of(tab, F64(tree.top.elevation) / 100.0), 1.5)
+  expect (ruler.y + ruler.height).is_near(
+    y_of(tab, F64(tree.top.elevation - tree.height) / 100.0),
+    1.5,
+  )
 }
