@@ -1,0 +1,108 @@
+import test_tabs { BrowserTab, css }
+import ../views/helpers { open_page, put_cursors, readout, starts, table_column }
+
+with test_tabs
+
+const merge = "Merge with 25.9 m? top, 2.5 m away"
+
+// Puts the cursors around two trees of 25.9 m, and picks the first, which has a peak of 23.9 m.
+fn open_pair() -> BrowserTab {
+  tab = open_page()
+  put_cursors(tab, 1389, 1395)
+  tab.click("Visit a tree")
+  expect tab.has_text(css("#tree hgroup"), "At 1,391.2 m") and counts(tab) == ("2", 2075)
+  tab
+}
+
+fn choose(tab: BrowserTab, label: Str) { tab.click(css(".choices button", showing: label)) }
+
+fn set_width(tab: BrowserTab, percent: Int) {
+  tab.click("Detection")
+  tab.type("Crown width", "{percent}")
+}
+
+// The trees between the cursors, and those in the whole parcel.
+fn counts(tab: BrowserTab) -> (Text, Int) { (readout(tab)[1], table_column(tab, 5).sum()) }
+
+fn listed(tab: BrowserTab) -> List<Text> {
+  tab.click(css("[role=tab]:last-child"))
+  tab.texts(css("#corrections li"))
+}
+
+test "two merged crowns are one tree at any crown width, and after a reload" {
+  set_time_limit(120s)
+  tab = open_pair()
+  choose(tab, merge)
+  for (width, total) in [(100, 2074), (70, 2328), (200, 1038), (60, 2400)] {
+    set_width(tab, width)
+    expect counts(tab) == ("1", total) and readout(tab)[4] == "25.9 m?"
+  }
+
+  tab.reload()
+  put_cursors(tab, 1389, 1395)
+  expect counts(tab) == ("1", 2400)
+}
+
+test "other crowns still follow the settings after a merge" {
+  set_time_limit(120s)
+  tab = open_pair()
+  choose(tab, merge)
+  put_cursors(tab, 1355, 1365)
+  expect readout(tab)[1] == "5"
+  set_width(tab, 60)
+  expect readout(tab)[1] == "7"
+}
+
+test "undoing a merge or taking it back frees its lesser peaks too" {
+  set_time_limit(120s)
+  tab = open_pair()
+  choose(tab, merge)
+  set_width(tab, 60)
+  tab.click("Undo")
+  expect counts(tab) == ("3", 2402)
+  tab.click("Redo")
+  expect counts(tab) == ("1", 2400)
+  expect listed(tab) == ["Merged crowns at 1,391.2 m"]
+  tab.click("Take back: Merged crowns at 1,391.2 m")
+  expect counts(tab) == ("3", 2402)
+}
+
+test "a peak that was split off before a merge stays a tree" {
+  set_time_limit(120s)
+  tab = open_pair()
+  choose(tab, "Split off 23.9 m?")
+  expect readout(tab)[1] == "3"
+  choose(tab, merge)
+  for width in [100, 60, 200] {
+    set_width(tab, width)
+    expect readout(tab)[1] == "2"
+  }
+}
+
+test "a split after a merge frees just the top that it names" {
+  set_time_limit(120s)
+  tab = open_pair()
+  choose(tab, merge)
+  choose(tab, "Split off 25.9 m? top, 2.5 m away")
+  for width in [100, 60, 200] {
+    set_width(tab, width)
+    expect readout(tab)[1] == "2"
+  }
+}
+
+test "a merge that was saved as two bare tops still opens and holds" {
+  set_time_limit(120s)
+  kept = `{"distance":139372,"offset":-148,"elevation":13849}`
+  absorbed = `{"distance":139125,"offset":-92,"elevation":13842}`
+  crowns = `"crowns":[{"merge":[` + "{kept},{absorbed}" + `]}]`
+  tab = open_page()
+  tab.store(:local, "corrections", `{"parcels":[[1,{"stands":[{"split":1250}],` + crowns + `}]]}`)
+  tab.reload()
+  put_cursors(tab, 1389, 1395)
+  expect listed(tab) == ["Split at 1,250 m", "Merged crowns at 1,391.2 m"]
+  expect counts(tab) == ("1", 2074) and starts(tab).size == 15
+  for (width, total) in [(200, 1038), (60, 2401)] {
+    set_width(tab, width)
+    expect counts(tab).1 == total
+  }
+}
