@@ -12,7 +12,16 @@ const split_reach = 350
 pub data Choice { fix: CrownFix, other: Point }
 
 // The nearest neighbors that have no third tree in between. The higher top is the one that's kept.
-pub fn merges(top: Point, all: [Tree]) -> List<Choice> {
+pub fn merges(top: Point, all: [Tree], peaks: [Peak]) -> List<Choice> {
+  // The settings only choose among `peaks`, so none can make a second tree in either crown.
+  claim every choice in result {
+    every peak in peaks {
+      if is_in_crown(peak.point, top, all) or is_in_crown(peak.point, choice.other, all) {
+        choice.fix.covers(peak.point)
+      }
+    }
+  }
+
   near = tops_near(top, all, merge_reach).sorted_by(other => strip.squared_gap(top, other))
   choices = near.filter(other => other != top).map(other => Choice {
     fix: if other.elevation > top.elevation { :merge(other, top) } else { :merge(top, other) },
@@ -40,4 +49,10 @@ pub fn splits(top: Point, all: [Tree], peaks: [Peak]) -> List<Choice> {
 
 fn tops_near(top: Point, all: [Tree], reach: Int) -> List<Point> {
   all.map(tree => tree.top).filter(other => strip.squared_gap(top, other) <= reach * reach)
+}
+
+// A lesser peak is part of a crown if it's within 3.5 m of the top, and no other top is nearer.
+spec fn is_in_crown(point: Point, top: Point, all: [Tree]) -> Bool {
+  gap = strip.squared_gap(top, point)
+  0 < gap <= 350 * 350 and every tree in all { strip.squared_gap(tree.top, point) >= gap }
 }

@@ -1,3 +1,7 @@
+import ../made_up/forest
+import ../made_up/laser
+import ./detection { Scan, Settings }
+
 type Small = Int where 0 <= it <= 9
 
 fn at(distance: Int, offset: Int = 0, elevation: Int = 1000) -> Point {
@@ -11,7 +15,7 @@ fn trees_at(tops: [Point]) -> List<Tree> {
 test "a merge is offered with near neighbors only, and keeps the higher top" {
   (top, taller, shorter) = (at(1000), at(1200, elevation: 1100), at(850, elevation: 900))
   all = trees_at([shorter, top, taller, at(1400), at(1000, offset: 500), at(1001, offset: -500)])
-  expect merges(top, all).map(choice => choice.fix)
+  expect merges(top, all, []).map(choice => choice.fix)
     == [:merge(top, shorter), :merge(taller, top), :merge(top, at(1000, offset: 500))]
 }
 
@@ -32,12 +36,102 @@ test "each choice changes the count by one" (spots: Map<(Small, Small), Bool>) {
 
   tops = spots.filter((_, is_top) => is_top).map((spot, _) => at(spot.0 * 90, offset: spot.1 * 50))
   for top in tops {
-    for choice in merges(top, trees_at(tops)) {
+    for choice in merges(top, trees_at(tops), peaks) {
       expect crown_fixes.apply([choice.fix], tops).size == tops.size - 1
     }
 
     for choice in splits(top, trees_at(tops), peaks) {
       expect crown_fixes.apply([choice.fix], tops).size == tops.size + 1
     }
+  }
+}
+
+// The rest checks merges against the rule as the surveyor put it, with geometry of its own.
+fn apart(a: Point, b: Point) -> Int {
+  (a.distance - b.distance).pow(2) + (a.offset - b.offset).pow(2)
+}
+
+// Whether a point is in the crown of `a` or of `b`, or between them, among trees with these tops.
+fn is_merged(point: Point, a: Point, b: Point, tops: [Point]) -> Bool {
+  to_nearer = min(apart(point, a), apart(point, b))
+  apart(point, a) + apart(point, b) <= apart(a, b)
+    or (to_nearer <= 122_500 and tops.all(top => apart(point, top) >= to_nearer))
+}
+
+// `seen` is the tops when she merges, and `before` and `after` are those under some other settings.
+fn expect_one_tree(a: Point, b: Point, seen: [Point], before: [Point], after: [Point]) {
+  higher = if b.elevation > a.elevation { b } else { a }
+  expect after.filter(top => is_merged(top, a, b, seen)) == [higher]
+  expect after.filter(top => not is_merged(top, a, b, seen))
+    == before.filter(top => not is_merged(top, a, b, seen))
+}
+
+// A peak is a top at every width up to its room.
+type Width = Int where 0 <= it <= 3
+
+type Step =
+  | set_width(Width)
+  | merge(tree: Small, choice: Small)
+  | split(tree: Small, choice: Small)
+  | remove(tree: Small)
+  | take_back(Small)
+
+fn tops_at(width: Int, peaks: [Peak], fixes: [CrownFix]) -> List<Point> {
+  crown_fixes.apply(fixes, peaks.filter(peak => peak.room >= width).map(peak => peak.point))
+}
+
+fn nth<T: Copy>(items: [T], index: Int) -> T? {
+  if items.is_empty() { none } else { items[index % items.size] }
+}
+
+// On a grid of 70 cm, many peaks are exactly 3.5 m from a top, or as near to one top as to another.
+test "whatever she did before, a merge leaves one tree in both crowns at any width" (
+  spots: Map<(Small, Small), (Width, Small)>,
+  steps: List<Step>,
+) {
+  peaks = spots.map((spot, kind) => Peak {
+    point: at(spot.0 * 70, offset: spot.1 * 70 - 300, elevation: 1000 + kind.1),
+    height: 1000,
+    room: kind.0,
+  })
+
+  var fixes = List<CrownFix>(), width = 2
+  for step in steps {
+    tops = tops_at(width, peaks, fixes)
+    match step {
+      :set_width(chosen) => width = chosen
+      :merge(tree, index) => {
+        top = nth(tops, tree) else continue
+        choice = nth(merges(top, trees_at(tops), peaks), index) else continue
+        merged = fixes + [choice.fix]
+        expect tops_at(width, peaks, merged).size == tops.size - 1
+        for other_width in 0..=4 {
+          (before, after) =
+            (tops_at(other_width, peaks, fixes), tops_at(other_width, peaks, merged))
+          expect_one_tree(top, choice.other, tops, before, after)
+        }
+
+        fixes = merged
+      }
+      :split(tree, index) => {
+        top = nth(tops, tree) else continue
+        choice = nth(splits(top, trees_at(tops), peaks), index) else continue
+        fixes.push(choice.fix)
+      }
+      :remove(tree) => fixes.push(:remove(nth(tops, tree) else continue))
+      :take_back(index) => if index < fixes.size { fixes.remove(index) }
+    }
+  }
+}
+
+test "in the first parcel, each tree and its nearest neighbor stay one tree at any width" {
+  set_time_limit(120s)
+  scan = Scan(laser.fly_over(forest.grow(1), 1))
+  seen = detection.detect(scan, Settings {}).tops
+  detected = detection.detect(scan, Settings { crown_width: each(60, 90, 200) }).tops
+  all = trees_at(seen)
+  for top in seen {
+    choice = merges(top, all, scan.peaks).first() else continue
+    expect_one_tree(top, choice.other, seen, detected, crown_fixes.apply([choice.fix], detected))
   }
 }

@@ -7,7 +7,7 @@ import ./selection
 
 // The merges come first. Each is known on the page by its place in this list, counted from 1.
 pub live choices: List<Choice> = if selection.tree is some(tree) {
-  crown_choices.merges(tree.top, parcel.survey.trees)
+  crown_choices.merges(tree.top, parcel.survey.trees, parcel.scan.peaks)
     + crown_choices.splits(tree.top, parcel.survey.trees, parcel.scan.peaks)
 } else {
   []
