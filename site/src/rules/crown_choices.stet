@@ -1,18 +1,30 @@
 // The corrections that are offered for one tree. Each changes the count of trees by exactly one.
-import ./crown_fixes { CrownFix }
+import ./crown_fixes { Crown, CrownFix }
 import ./strip { Point }
 import ./trees { Tree }
 import ./treetops { Peak }
 
 const most_offered = 3
 const merge_reach = 500
-const split_reach = 350
+const crown_reach = 350
 
 // `other` is the second top that the correction is about.
 pub data Choice { fix: CrownFix, other: Point }
 
 // The nearest neighbors that have no third tree in between. The higher top is the one that's kept.
 pub fn merges(top: Point, all: [Tree], peaks: [Peak]) -> List<Choice> {
+  // Two trees become one, and no third is lost.
+  claim every choice in result {
+    higher = if choice.other.elevation > top.elevation { choice.other } else { top }
+    choice.other != top and is_a_top(choice.other, all) and choice.fix.tops() == [higher]
+  }
+
+  claim every choice in result {
+    every tree in all {
+      choice.fix.covers(tree.top) == (tree.top == top or tree.top == choice.other)
+    }
+  }
+
   // The settings only choose among `peaks`, so none can make a second tree in either crown.
   claim every choice in result {
     every peak in peaks {
@@ -22,30 +34,89 @@ pub fn merges(top: Point, all: [Tree], peaks: [Peak]) -> List<Choice> {
     }
   }
 
-  near = tops_near(top, all, merge_reach).sorted_by(other => strip.squared_gap(top, other))
-  choices = near.filter(other => other != top).map(other => Choice {
-    fix: if other.elevation > top.elevation { :merge(other, top) } else { :merge(top, other) },
-    other,
-  })
+  // All else still follows the settings.
+  claim every choice in result {
+    every point: Point {
+      if choice.fix.covers(point) {
+        crown_fixes.is_between(point, top, choice.other)
+          or is_in_crown(point, top, all)
+          or is_in_crown(point, choice.other, all)
+      }
+    }
+  }
 
-  choices
-    .filter(choice => near.count(point => choice.fix.covers(point)) == 2)
-    .first_items(most_offered)
+  near = tops_near(top, all, merge_reach).sorted_by(other => strip.squared_gap(top, other))
+  neighbors = near.filter(other => other != top and not has_third_between(top, other, all))
+  prove every other in neighbors.first_items(most_offered) {
+    other != top and is_a_top(other, all) and not has_third_between(top, other, all)
+  }
+
+  own = crown_of(top, all, peaks)
+  neighbors.first_items(most_offered).map(other => {
+    theirs = crown_of(other, all, peaks)
+    Choice {
+      fix: if other.elevation > top.elevation { :merge(theirs, own) } else { :merge(own, theirs) },
+      other,
+    }
+  })
 }
 
-// The lesser peaks that are nearer to this top than to any other, with the most distinct first.
+// The lesser peaks of this crown, with the most distinct first.
 pub fn splits(top: Point, all: [Tree], peaks: [Peak]) -> List<Choice> {
-  rivals = tops_near(top, all, 2 * split_reach)
-  lesser = peaks.filter(peak => {
-    gap = strip.squared_gap(top, peak.point)
-    0 < gap <= split_reach * split_reach
-      and rivals.all(rival => strip.squared_gap(rival, peak.point) >= gap)
-  })
-
-  best = lesser.sorted_by(peak => -peak.room)
+  best = lesser_peaks(top, all, peaks).sorted_by(peak => -peak.room)
   best.first_items(most_offered)
     .map(peak => Choice { fix: :split(top, peak.point), other: peak.point })
 }
+
+fn crown_of(top: Point, all: [Tree], peaks: [Peak]) -> Crown {
+  claim result.top() == top
+  claim every peak in peaks {
+    if is_in_crown(peak.point, top, all) { result.peaks.has(peak.point) }
+  }
+
+  claim every point in result.peaks { not is_a_top(point, all) and is_in_crown(point, top, all) }
+
+  Crown(top, peaks: lesser_peaks(top, all, peaks).map(peak => peak.point))
+}
+
+// The peaks that are within reach of this top, and no nearer to any other.
+fn lesser_peaks(top: Point, all: [Tree], peaks: [Peak]) -> List<Peak> {
+  claim every peak: Peak {
+    result.has(peak) == (peaks.has(peak) and is_in_crown(peak.point, top, all))
+  }
+
+  // A top that's nearer to such a peak can't be more than twice the reach away.
+  prove every peak in peaks {
+    every tree in all {
+      if strip.squared_gap(tree.top, peak.point) < strip.squared_gap(top, peak.point) <= 350 * 350 {
+        strip.squared_gap(top, tree.top) <= 700 * 700
+      }
+    }
+  } by {
+    gap_by_way_of(top, peak.point, tree.top)
+  }
+
+  rivals = tops_near(top, all, 2 * crown_reach)
+  peaks.filter(peak => {
+    gap = strip.squared_gap(top, peak.point)
+    0 < gap <= crown_reach * crown_reach
+      and rivals.all(rival => strip.squared_gap(rival, peak.point) >= gap)
+  })
+}
+
+proof fn gap_by_way_of(a: Point, via: Point, b: Point) {
+  claim strip.squared_gap(a, b) <= 2 * (strip.squared_gap(a, via) + strip.squared_gap(b, via))
+
+  along = a.distance + b.distance - 2 * via.distance
+  across = a.offset + b.offset - 2 * via.offset
+  prove along * along >= 0 and across * across >= 0
+}
+
+fn has_third_between(a: Point, b: Point, all: [Tree]) -> Bool {
+  all.any(tree => tree.top != a and tree.top != b and crown_fixes.is_between(tree.top, a, b))
+}
+
+fn is_a_top(point: Point, all: [Tree]) -> Bool { all.any(tree => tree.top == point) }
 
 fn tops_near(top: Point, all: [Tree], reach: Int) -> List<Point> {
   all.map(tree => tree.top).filter(other => strip.squared_gap(top, other) <= reach * reach)

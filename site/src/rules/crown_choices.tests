@@ -16,7 +16,24 @@ test "a merge is offered with near neighbors only, and keeps the higher top" {
   (top, taller, shorter) = (at(1000), at(1200, elevation: 1100), at(850, elevation: 900))
   all = trees_at([shorter, top, taller, at(1400), at(1000, offset: 500), at(1001, offset: -500)])
   expect merges(top, all, []).map(choice => choice.fix)
-    == [:merge(top, shorter), :merge(taller, top), :merge(top, at(1000, offset: 500))]
+    == [(top, shorter), (taller, top), (top, at(1000, offset: 500))].map(
+      ((kept, absorbed)) => CrownFix.merge(Crown(kept), Crown(absorbed))
+    )
+}
+
+test "a merge holds the peaks within 3.5 m, even those that aren't offered or that are shared" {
+  (top, other, third) = (at(1000), at(1200), at(1600))
+  own: List<Point> = [at(650), at(790, offset: 280), at(900), at(1000, offset: -350)]
+  theirs: List<Point> = [at(1300), at(1400)]
+  outside: List<Point> = [at(649), at(790, offset: 281), at(1401)]
+  peaks = (own + theirs + outside + [top, other, third]).map(point => Peak {
+    point,
+    height: 1000,
+    room: 90,
+  })
+
+  expect merges(top, trees_at([top, other, third]), peaks).map(choice => choice.fix)
+    == [:merge(Crown(top, peaks: own), Crown(other, peaks: theirs))]
 }
 
 test "a split is offered at the peaks of this crown, and not its neighbor's" {

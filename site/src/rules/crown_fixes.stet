@@ -1,10 +1,22 @@
 // The surveyor's corrections to single trees. Each names laser points, which no setting changes.
+import format { Flat }
 import json { Json }
 import ./strip { Point }
 
+// A tree's top and its lesser peaks, as they were when she merged it. A bare point reads as a crown
+// with no peaks, which is how merges were first saved.
+pub data Crown { point: Flat<Point>, peaks: List<Point> = [] }
+pub Crown is Json
+
+pub fn Crown.new(top: Point, take peaks: List<Point> = []) -> Crown {
+  Crown { point: Flat(top), peaks }
+}
+
+pub fn Crown.top(self) -> Point { @point.value }
+
 pub type CrownFix =
   | split(top: Point, added: Point)
-  | merge(kept: Point, absorbed: Point)
+  | merge(kept: Crown, absorbed: Crown)
   | remove(top: Point)
 
 pub CrownFix is Json
@@ -13,13 +25,15 @@ pub CrownFix is Json
 pub fn CrownFix.covers(self, point: Point) -> Bool {
   match self {
     :split(top, added) => point == top or point == added
-    :merge(kept, absorbed) => is_between(point, kept, absorbed)
+    :merge(kept, absorbed) => is_between(point, kept.top(), absorbed.top())
+      or kept.peaks.has(point)
+      or absorbed.peaks.has(point)
     :remove(top) => point == top
   }
 }
 
 // Whether a point is in the circle that reaches from `a` across to `b`, as seen from above.
-fn is_between(point: Point, a: Point, b: Point) -> Bool {
+pub fn is_between(point: Point, a: Point, b: Point) -> Bool {
   claim if point == a or point == b { result }
 
   (point.distance - a.distance) * (point.distance - b.distance)
@@ -30,7 +44,7 @@ fn is_between(point: Point, a: Point, b: Point) -> Bool {
 pub fn CrownFix.tops(self) -> List<Point> {
   match self {
     :split(top, added) => [top, added]
-    :merge(kept, _) => [kept]
+    :merge(kept, _) => [kept.top()]
     :remove(_) => []
   }
 }

@@ -8,8 +8,16 @@ test "a split crown is two trees, whether neither, one or both are detected" {
 test "merged crowns are one tree, even if a third top is then detected between them" {
   beside = at(200, offset: 101)
   detected = [at(100), at(200, offset: 99), beside, at(300), at(301)]
-  expect apply([:merge(at(100), at(300))], detected) == [beside, at(301), at(100)]
-  expect apply([:merge(at(100), at(300))], []) == [at(100)]
+  fix = CrownFix.merge(Crown(at(100)), Crown(at(300)))
+  expect apply([fix], detected) == [beside, at(301), at(100)]
+  expect apply([fix], []) == [at(100)]
+}
+
+test "a merged crown's lesser peak is no tree until she splits it off" {
+  detected = [at(10), at(100), at(300), at(400), at(500)]
+  fix = CrownFix.merge(Crown(at(100), peaks: [at(10)]), Crown(at(300), peaks: [at(400)]))
+  expect apply([fix], detected) == [at(500), at(100)]
+  expect apply([fix, :split(at(100), at(10))], detected) == [at(500), at(100), at(10)]
 }
 
 test "a removed top stays away until she brings it back" {

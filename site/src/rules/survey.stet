@@ -67,7 +67,21 @@ pub fn resolve(
     stands_follow_fix(survey, boundaries, fix)
   }
 
+  prove every i, fix in fixes.crowns {
+    if is_last_word_on_crowns(fixes.crowns, i) { survey.shows_crown_fix(fix) }
+  } by {
+    trees_follow_fix(survey, fix)
+  }
+
   survey
+}
+
+proof fn trees_follow_fix(survey: Survey, fix: CrownFix) {
+  spec is_obeyed = every point: Point {
+    if fix.covers(point) { survey.has_tree(point) == fix.tops().has(point) }
+  }
+
+  claim if is_obeyed { survey.shows_crown_fix(fix) }
 }
 
 proof fn stands_follow_fix(survey: Survey, boundaries: [Meter], fix: StandFix) {
@@ -109,7 +123,8 @@ pub fn Survey.shows_stand_fix(self, fix: StandFix) -> Bool {
 pub fn Survey.shows_crown_fix(self, fix: CrownFix) -> Bool {
   match fix {
     :split(top, added) => @has_tree(top) and @has_tree(added)
-    :merge(kept, absorbed) => @has_tree(kept) and (kept == absorbed or not @has_tree(absorbed))
+    :merge(kept, _) => @has_tree(kept.top())
+      and @trees.all(tree => tree.top == kept.top() or not fix.covers(tree.top))
     :remove(top) => not @has_tree(top)
   }
 }

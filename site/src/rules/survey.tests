@@ -1,5 +1,6 @@
 import ../made_up/forest
 import ../made_up/laser
+import ./crown_fixes { Crown }
 import ./detection { Scan, Settings }
 import ./strip { Span }
 
@@ -21,7 +22,11 @@ test "on a real scan, corrections outlast the most extreme settings" {
   hidden = scan.peaks.first_where(peak => not tops.has(peak.point))?.point else panic("there's one")
   fixes = Corrections {
     stands: [:split(1250), :merge(Span { start: 408, end: 784 }), :move(116, 140)],
-    crowns: [:split(tops[0], hidden), :merge(tops[500], tops[501]), :remove(tops[900])],
+    crowns: [
+      :split(tops[0], hidden),
+      :merge(Crown(tops[500]), Crown(tops[501])),
+      :remove(tops[900]),
+    ],
   }
 
   for settings in extremes {
@@ -36,6 +41,15 @@ test "on a real scan, corrections outlast the most extreme settings" {
     expect Set.of(shown).size == shown.size
     expect survey.stands.flat_map(stand => stand.trees) == survey.trees
   }
+}
+
+test "a merge no longer shows once a lesser peak of its crowns is a tree" {
+  top = Point { distance: 100, offset: 0, elevation: 900 }
+  (other, peak) = (Point { ..top, distance: 300 }, Point { ..top, distance: 10 })
+  fix = CrownFix.merge(Crown(top, peaks: [peak]), Crown(other))
+  tops: List<Point> = each([], [top], [top, other], [peak, top])
+  all = tops.map(it => Tree { top: it, height: 900, ground_hits: 0, is_uncertain: true })
+  expect Survey { trees: all, stands: [] }.shows_crown_fix(fix) == (tops == [top])
 }
 
 // Where undergrowth stops nearly every pulse, its lowest twigs, 30 cm up, can pass for the ground.

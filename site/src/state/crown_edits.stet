@@ -15,5 +15,5 @@ pub live choices: List<Choice> = if selection.tree is some(tree) {
 
 pub fn make(fix: CrownFix) {
   notebook.fix_crowns(fix)
-  if fix is :merge(kept, _) { selection.pick_tree(kept) }
+  if fix is :merge(kept, _) { selection.pick_tree(kept.top()) }
 }

@@ -77,7 +77,7 @@ fn describe_stand_fix(fix: StandFix) -> Text {
 fn describe_crown_fix(fix: CrownFix) -> Text {
   match fix {
     :split(_, added) => "Split a crown at {words.spot(added)}"
-    :merge(_, absorbed) => "Merged crowns at {words.spot(absorbed)}"
+    :merge(_, absorbed) => "Merged crowns at {words.spot(absorbed.top())}"
     :remove(top) => "Not a tree at {words.spot(top)}"
   }
 }
@@ -89,7 +89,8 @@ fn visit_stand_fix(fix: StandFix) {
 
 fn visit_crown_fix(fix: CrownFix) {
   top: Point = match fix {
-    :split(_, point) | :merge(point, _) | :remove(point) => point
+    :split(_, point) | :remove(point) => point
+    :merge(kept, _) => kept.top()
   }
 
   camera.show_crown(trees.measure(top, parcel.scan.ground, parcel.settings.hits_needed))
