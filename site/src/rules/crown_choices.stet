@@ -12,7 +12,7 @@ const crown_reach = 350
 pub data Choice { fix: CrownFix, other: Point }
 
 // The nearest neighbors that have no third tree in between. The higher top is the one that's kept.
-pub fn merges(top: Point, all: [Tree], peaks: [Peak]) -> List<Choice> {
+pub fn merges(top: Point, all: [Tree], peaks: [Peak], fixes: [CrownFix]) -> List<Choice> {
   // Two trees become one, and no third is lost.
   claim every choice in result {
     higher = if choice.other.elevation > top.elevation { choice.other } else { top }
@@ -34,6 +34,15 @@ pub fn merges(top: Point, all: [Tree], peaks: [Peak]) -> List<Choice> {
     }
   }
 
+  // Each tree brings along what it has from her earlier merges.
+  claim every choice in result {
+    every point: Point {
+      if still_has(top, point, fixes) or still_has(choice.other, point, fixes) {
+        choice.fix.covers(point) or is_a_top(point, all)
+      }
+    }
+  }
+
   // All else still follows the settings.
   claim every choice in result {
     every point: Point {
@@ -41,6 +50,7 @@ pub fn merges(top: Point, all: [Tree], peaks: [Peak]) -> List<Choice> {
         crown_fixes.is_between(point, top, choice.other)
           or is_in_crown(point, top, all)
           or is_in_crown(point, choice.other, all)
+          or fixes.any(fix => gave(fix, top, point) or gave(fix, choice.other, point))
       }
     }
   }
@@ -51,9 +61,9 @@ pub fn merges(top: Point, all: [Tree], peaks: [Peak]) -> List<Choice> {
     other != top and is_a_top(other, all) and not has_third_between(top, other, all)
   }
 
-  own = crown_of(top, all, peaks)
+  own = crown_of(top, all, peaks, fixes)
   neighbors.first_items(most_offered).map(other => {
-    theirs = crown_of(other, all, peaks)
+    theirs = crown_of(other, all, peaks, fixes)
     Choice {
       fix: if other.elevation > top.elevation { :merge(theirs, own) } else { :merge(own, theirs) },
       other,
@@ -68,15 +78,26 @@ pub fn splits(top: Point, all: [Tree], peaks: [Peak]) -> List<Choice> {
     .map(peak => Choice { fix: :split(top, peak.point), other: peak.point })
 }
 
-fn crown_of(top: Point, all: [Tree], peaks: [Peak]) -> Crown {
+// A tree's whole crown: its own lesser peaks, and all that it has from earlier merges.
+fn crown_of(top: Point, all: [Tree], peaks: [Peak], fixes: [CrownFix]) -> Crown {
   claim result.top() == top
   claim every peak in peaks {
     if is_in_crown(peak.point, top, all) { result.peaks.has(peak.point) }
   }
 
-  claim every point in result.peaks { not is_a_top(point, all) and is_in_crown(point, top, all) }
+  claim every point: Point {
+    if still_has(top, point, fixes) { result.peaks.has(point) or is_a_top(point, all) }
+  }
 
-  Crown(top, peaks: lesser_peaks(top, all, peaks).map(peak => peak.point))
+  claim every point in result.peaks {
+    not is_a_top(point, all)
+      and (is_in_crown(point, top, all) or fixes.any(fix => gave(fix, top, point)))
+  }
+
+  nearby = lesser_peaks(top, all, peaks).map(peak => peak.point)
+  merged =
+    merged_into(top, fixes).filter(point => not nearby.has(point) and not is_a_top(point, all))
+  Crown(top, peaks: nearby + merged)
 }
 
 // The peaks that are within reach of this top, and no nearer to any other.
@@ -112,6 +133,37 @@ proof fn gap_by_way_of(a: Point, via: Point, b: Point) {
   prove along * along >= 0 and across * across >= 0
 }
 
+// What her earlier merges gave this tree, less what has gone with a top that she split off since.
+fn merged_into(top: Point, fixes: [CrownFix]) -> List<Point> {
+  claim every point: Point {
+    if still_has(top, point, fixes) { result.has(point) }
+  }
+
+  claim every point in result { fixes.any(fix => gave(fix, top, point)) }
+
+  var merged = List<Point>()
+  for fix in fixes {
+    match fix {
+      :merge(kept, absorbed) if kept.top() == top => {
+        points = kept.peaks + absorbed.points()
+        merged.retain(point => not points.has(point))
+        merged.extend(points)
+      }
+      :split(_, added) if merged.has(added) =>
+        merged.retain(point => not goes_with(added, point, top))
+      else => {}
+    }
+  }
+
+  merged
+}
+
+// A top that's split off takes the points within its reach that are nearer to it.
+fn goes_with(added: Point, point: Point, top: Point) -> Bool {
+  gap = strip.squared_gap(added, point)
+  gap <= crown_reach * crown_reach and gap < strip.squared_gap(top, point)
+}
+
 fn has_third_between(a: Point, b: Point, all: [Tree]) -> Bool {
   all.any(tree => tree.top != a and tree.top != b and crown_fixes.is_between(tree.top, a, b))
 }
@@ -126,4 +178,20 @@ fn tops_near(top: Point, all: [Tree], reach: Int) -> List<Point> {
 spec fn is_in_crown(point: Point, top: Point, all: [Tree]) -> Bool {
   gap = strip.squared_gap(top, point)
   0 < gap <= 350 * 350 and every tree in all { strip.squared_gap(tree.top, point) >= gap }
+}
+
+// Whether this correction is a merge that made the point part of the tree at `top`.
+spec fn gave(fix: CrownFix, top: Point, point: Point) -> Bool {
+  fix is :merge(kept, absorbed)
+    and kept.top() == top
+    and (kept.peaks.has(point) or absorbed.points().has(point))
+}
+
+// Whether a merge gave the point to this tree, and no split since could have taken it away.
+spec fn still_has(top: Point, point: Point, fixes: [CrownFix]) -> Bool {
+  any i in 0..fixes.size {
+    gave(fixes[i], top, point) and every later in i + 1..fixes.size {
+      not (fixes[later] is :split(_, added) and goes_with(added, point, top))
+    }
+  }
 }

@@ -15,7 +15,7 @@ fn trees_at(tops: [Point]) -> List<Tree> {
 test "a merge is offered with near neighbors only, and keeps the higher top" {
   (top, taller, shorter) = (at(1000), at(1200, elevation: 1100), at(850, elevation: 900))
   all = trees_at([shorter, top, taller, at(1400), at(1000, offset: 500), at(1001, offset: -500)])
-  expect merges(top, all, []).map(choice => choice.fix)
+  expect merges(top, all, [], []).map(choice => choice.fix)
     == [(top, shorter), (taller, top), (top, at(1000, offset: 500))].map(
       ((kept, absorbed)) => CrownFix.merge(Crown(kept), Crown(absorbed))
     )
@@ -32,8 +32,33 @@ test "a merge holds the peaks within 3.5 m, even those that aren't offered or th
     room: 90,
   })
 
-  expect merges(top, trees_at([top, other, third]), peaks).map(choice => choice.fix)
+  expect merges(top, trees_at([top, other, third]), peaks, []).map(choice => choice.fix)
     == [:merge(Crown(top, peaks: own), Crown(other, peaks: theirs))]
+}
+
+// Five peaks in a row: a neighbor, a tree, the top that it absorbed, that top's peak, and a
+// stranger.
+fn merged_again(neighbor: Point, since: List<CrownFix>) -> List<Int> {
+  tops: List<Point> = [neighbor, at(1000), at(1400), at(2100)]
+  points = tops + [at(1700)]
+  peaks = points.map(point => Peak { point, height: 1000, room: 90 })
+  first = CrownFix.merge(Crown(at(1000)), Crown(at(1400), peaks: [at(1700)]))
+  fixes = [first] + since
+  second = merges(neighbor, trees_at(crown_fixes.apply(fixes, tops)), peaks, fixes)[0].fix
+
+  // With the first merge taken back and every peak detected, only the second holds them.
+  crown_fixes.apply([second], points).map(top => top.distance).sorted()
+}
+
+test "a tree that's merged again keeps all that it had, whichever top is the higher" {
+  expect merged_again(at(700, elevation: 900), []) == [1000, 2100]
+  expect merged_again(at(700, elevation: 1100), []) == [700, 2100]
+}
+
+test "a tree that's merged again doesn't bring what she has split off" {
+  expect merged_again(at(700), [:split(at(1000), at(1400))]) == [700, 1400, 1700, 2100]
+  expect merged_again(at(700), [:split(at(1000), at(1400)), :remove(at(1400))])
+    == [700, 1400, 1700, 2100]
 }
 
 test "a split is offered at the peaks of this crown, and not its neighbor's" {
@@ -53,7 +78,7 @@ test "each choice changes the count by one" (spots: Map<(Small, Small), Bool>) {
 
   tops = spots.filter((_, is_top) => is_top).map((spot, _) => at(spot.0 * 90, offset: spot.1 * 50))
   for top in tops {
-    for choice in merges(top, trees_at(tops), peaks) {
+    for choice in merges(top, trees_at(tops), peaks, []) {
       expect crown_fixes.apply([choice.fix], tops).size == tops.size - 1
     }
 
@@ -119,7 +144,7 @@ test "whatever she did before, a merge leaves one tree in both crowns at any wid
       :set_width(chosen) => width = chosen
       :merge(tree, index) => {
         top = nth(tops, tree) else continue
-        choice = nth(merges(top, trees_at(tops), peaks), index) else continue
+        choice = nth(merges(top, trees_at(tops), peaks, fixes), index) else continue
         merged = fixes + [choice.fix]
         expect tops_at(width, peaks, merged).size == tops.size - 1
         for other_width in 0..=4 {
@@ -148,7 +173,7 @@ test "in the first parcel, each tree and its nearest neighbor stay one tree at a
   detected = detection.detect(scan, Settings { crown_width: each(60, 90, 200) }).tops
   all = trees_at(seen)
   for top in seen {
-    choice = merges(top, all, scan.peaks).first() else continue
+    choice = merges(top, all, scan.peaks, []).first() else continue
     expect_one_tree(top, choice.other, seen, detected, crown_fixes.apply([choice.fix], detected))
   }
 }

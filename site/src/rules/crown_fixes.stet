@@ -14,6 +14,8 @@ pub fn Crown.new(top: Point, take peaks: List<Point> = []) -> Crown {
 
 pub fn Crown.top(self) -> Point { @point.value }
 
+pub fn Crown.points(self) -> List<Point> { [@top()] + @peaks }
+
 pub type CrownFix =
   | split(top: Point, added: Point)
   | merge(kept: Crown, absorbed: Crown)

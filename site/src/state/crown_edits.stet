@@ -7,8 +7,9 @@ import ./selection
 
 // The merges come first. Each is known on the page by its place in this list, counted from 1.
 pub live choices: List<Choice> = if selection.tree is some(tree) {
-  crown_choices.merges(tree.top, parcel.survey.trees, parcel.scan.peaks)
-    + crown_choices.splits(tree.top, parcel.survey.trees, parcel.scan.peaks)
+  crown_choices.merges(
+    tree.top, parcel.survey.trees, parcel.scan.peaks, notebook.corrections.crowns,
+  ) + crown_choices.splits(tree.top, parcel.survey.trees, parcel.scan.peaks)
 } else {
   []
 }

@@ -90,6 +90,20 @@ test "a split after a merge frees just the top that it names" {
   }
 }
 
+test "a tree that's merged again keeps all that it had, even if the first merge is taken back" {
+  set_time_limit(120s)
+  tab = open_pair()
+  choose(tab, merge)
+  choose(tab, "Merge with 25.6 m? top, 3.2 m away")
+  set_width(tab, 60)
+  expect counts(tab) == ("1", 2399)
+  expect listed(tab) == ["Merged crowns at 1,391.2 m", "Merged crowns at 1,396.3 m"]
+  tab.click("Take back: Merged crowns at 1,391.2 m")
+  expect counts(tab) == ("1", 2399)
+  tab.click("Take back: Merged crowns at 1,396.3 m")
+  expect counts(tab) == ("3", 2402)
+}
+
 test "a merge that was saved as two bare tops still opens and holds" {
   set_time_limit(120s)
   kept = `{"distance":139372,"offset":-148,"elevation":13849}`
