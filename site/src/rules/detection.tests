@@ -1,0 +1,61 @@
+import ../made_up/forest { Forest }
+import ../made_up/laser
+import ./trees
+
+// Boundaries that were planted, that were detected, and that were planted and then detected.
+data Tally { planted: Int = 0, found: Int = 0, matched: Int = 0 }
+
+// Scanning is the slow part, so one pass over the parcels checks all that README.md says of them.
+test "every parcel keeps its peaks, and its ground, trees and boundaries are found" {
+  set_time_limit(5m)
+  var fingerprint = 0, boundaries = Tally {}
+  for parcel in 1..=99 {
+    woods = forest.grow(parcel)
+    scan = Scan(laser.fly_over(woods, parcel))
+    for peak in scan.peaks { fingerprint = mix_in(fingerprint, peak.point) }
+
+    detected = detect(scan, Settings {})
+    expect_most_trees(woods, scan, detected.tops)
+    tally = tally_boundaries(woods, detected.boundaries)
+    expect tally.matched * 100 >= tally.planted * if parcel == 64 { 50 } else { 75 }
+    boundaries.planted += tally.planted
+    boundaries.found += tally.found
+    boundaries.matched += tally.matched
+  }
+
+  expect boundaries.matched * 100 > 90 * max(boundaries.planted, boundaries.found)
+
+  // A saved merge holds the peaks that there were when she made it. So a change that finds a new
+  // one could bring a second tree into her merged crowns.
+  expect fingerprint == 947_771_605
+}
+
+fn mix_in(fingerprint: Int, point: Point) -> Int {
+  (fingerprint * 31 + point.distance * 7 + point.offset * 3 + point.elevation) % 1_000_000_007
+}
+
+fn expect_most_trees(woods: Forest, scan: Scan, tops: [Point]) {
+  planted = woods.crowns.filter(crown => not crown.is_fork and crown.species != :boulder)
+  matches = tops.filter_map(top => {
+    (along, across) = (F64(top.distance) / 100.0, F64(top.offset) / 100.0)
+    height = F64(scan.ground.surface.height_of(top)) / 100.0
+    first = planted.partition_point(crown => crown.distance <= along - 0.8)
+    past = planted.partition_point(crown => crown.distance < along + 0.8)
+    first + try planted[first..past].find_where(
+      crown => (across - crown.offset).abs() < 0.8 and (height - crown.height).abs() < 1.5
+    )
+  })
+
+  // Two tops on one planted tree count as one that's found and one that's made up.
+  matched = Set.of(matches).size
+  expect matched * 100 > planted.size * 78 and matched * 100 > tops.size * 90
+}
+
+fn tally_boundaries(woods: Forest, found: [Meter]) -> Tally {
+  planted = woods.plots[1..]
+  Tally {
+    planted: planted.size,
+    found: found.size,
+    matched: planted.count(plot => found.any(at => (F64(at) - plot.start).abs() <= 10.0)),
+  }
+}
