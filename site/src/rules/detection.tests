@@ -13,6 +13,7 @@ test "every parcel keeps its peaks, and its ground, trees and boundaries are fou
     woods = forest.grow(parcel)
     scan = Scan(laser.fly_over(woods, parcel))
     for peak in scan.peaks { fingerprint = mix_in(fingerprint, peak.point) }
+    expect_true_ground(woods, scan)
 
     detected = detect(scan, Settings {})
     expect_most_trees(woods, scan, detected.tops)
@@ -32,6 +33,15 @@ test "every parcel keeps its peaks, and its ground, trees and boundaries are fou
 
 fn mix_in(fingerprint: Int, point: Point) -> Int {
   (fingerprint * 31 + point.distance * 7 + point.offset * 3 + point.elevation) % 1_000_000_007
+}
+
+// Under some settings or after a split, any peak is a tree, and one ground point makes it certain.
+fn expect_true_ground(woods: Forest, scan: Scan) {
+  for peak in scan.peaks {
+    tree = trees.measure(peak.point, scan.ground, 1)
+    truth = woods.terrain.elevation(F64(tree.top.distance) / 100.0, F64(tree.top.offset) / 100.0)
+    expect tree.is_uncertain or (F64(tree.top.elevation - tree.height) / 100.0 - truth).abs() < 0.5
+  }
 }
 
 fn expect_most_trees(woods: Forest, scan: Scan, tops: [Point]) {

@@ -60,12 +60,14 @@ fn sink_plane(take guesses: List<Guess>) -> Plane {
 // A guess, with x measured from the post.
 data Guess { x: F64, y: F64, z: F64, weight: F64 = 1.0 }
 
-// Looks further afield on a side that has too few guesses close by, so that a gap is bridged.
+// Looks further afield on a side that has too few guesses close by, so that a gap is bridged. Near
+// an end of the strip it looks further the other way, or a few twigs could tip the plane.
 fn guesses_near(guesses: Cloud, distance: Int, reach: Int) -> List<Guess> {
-  middle = guesses.first_from(distance)
-  first = min(guesses.first_from(distance - reach), max(middle - fewest_each_side, 0))
+  center = distance.clamp(reach, strip.length - reach)
+  middle = guesses.first_from(center)
+  first = min(guesses.first_from(center - reach), max(middle - fewest_each_side, 0))
   past =
-    max(guesses.first_from(distance + reach), min(middle + fewest_each_side, guesses.points.size))
+    max(guesses.first_from(center + reach), min(middle + fewest_each_side, guesses.points.size))
   guesses.points[first..past].map(point => Guess {
     x: F64(point.distance - distance),
     y: F64(point.offset),

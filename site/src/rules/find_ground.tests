@@ -53,3 +53,16 @@ test "the ground that's found is close to the true one" {
   expect misses.all(miss => miss < 0.6)
   expect misses.count(miss => miss > 0.15) < misses.size / 50
 }
+
+// Few pulses get through these old spruces, and the ground was once 1.7 m out under one of them.
+test "the ground is found at the very start of the strip, where it can only look one way" {
+  woods = forest.grow(39)
+  surface = find_surface(laser.fly_over(woods, 39))
+  for distance in 0..600 by 33 {
+    for offset in [-480, 0, 480] {
+      truth = woods.terrain.elevation(F64(distance) / 100.0, F64(offset) / 100.0)
+      found = surface.beneath(Point { distance, offset, elevation: 0 })
+      expect (F64(found) / 100.0 - truth).abs() < 0.25
+    }
+  }
+}
