@@ -160,6 +160,9 @@ fn merged_into(top: Point, fixes: [CrownFix]) -> List<Point> {
 
 // A top that's split off takes the points within its reach that are nearer to it.
 fn goes_with(added: Point, point: Point, top: Point) -> Bool {
+  claim result
+    == (strip.squared_gap(added, point) < min(350 * 350 + 1, strip.squared_gap(top, point)))
+
   gap = strip.squared_gap(added, point)
   gap <= crown_reach * crown_reach and gap < strip.squared_gap(top, point)
 }

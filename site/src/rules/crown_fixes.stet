@@ -25,6 +25,13 @@ pub CrownFix is Json
 
 // Whether the correction has a say about this point. It clears all but its own tops there.
 pub fn CrownFix.covers(self, point: Point) -> Bool {
+  claim result == match self {
+    :split(top, added) => [top, added].has(point)
+    :merge(kept, absorbed) => (kept.peaks + absorbed.peaks).has(point)
+      or is_between(point, kept.point.value, absorbed.point.value)
+    :remove(top) => point == top
+  }
+
   match self {
     :split(top, added) => point == top or point == added
     :merge(kept, absorbed) => is_between(point, kept.top(), absorbed.top())
@@ -37,6 +44,8 @@ pub fn CrownFix.covers(self, point: Point) -> Bool {
 // Whether a point is in the circle that reaches from `a` across to `b`, as seen from above.
 pub fn is_between(point: Point, a: Point, b: Point) -> Bool {
   claim if point == a or point == b { result }
+  claim result
+    == (strip.squared_gap(point, a) + strip.squared_gap(point, b) <= strip.squared_gap(a, b))
 
   (point.distance - a.distance) * (point.distance - b.distance)
       + (point.offset - a.offset) * (point.offset - b.offset)
@@ -44,6 +53,14 @@ pub fn is_between(point: Point, a: Point, b: Point) -> Bool {
 }
 
 pub fn CrownFix.tops(self) -> List<Point> {
+  claim every point: Point {
+    result.has(point) == match self {
+      :split(top, added) => point == top or point == added
+      :merge(kept, _) => point == kept.point.value
+      :remove(_) => false
+    }
+  }
+
   match self {
     :split(top, added) => [top, added]
     :merge(kept, _) => [kept.top()]

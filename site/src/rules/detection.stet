@@ -10,6 +10,13 @@ import ./treetops { Peak }
 pub data Scan { cloud: Cloud, ground: Ground, peaks: List<Peak> }
 
 pub fn Scan.new(take cloud: Cloud) -> Scan {
+  // The points that vouch for the ground are this scan's, and lie on the ground that was found.
+  claim identical(result.cloud, cloud)
+  claim is_permutation(
+    result.ground.hits.points,
+    cloud.points.filter(point => point.elevation <= result.ground.surface.beneath(point) + 15),
+  )
+
   surface = find_ground.find_surface(cloud)
   peaks = treetops.find_peaks(cloud, surface)
   Scan { ground: Ground(surface, cloud), peaks, cloud }

@@ -21,11 +21,23 @@ pub fn Surface.beneath(self, point: Point) -> Elevation {
   claim result >= min(min(before.right, before.left), min(after.right, after.left))
   claim result <= max(max(before.right, before.left), max(after.right, after.left))
 
+  // Each corner counts by how near it is, and rounding takes off less than 2 cm.
+  spec x = point.distance % 200
+  spec y = point.offset + 500
+  spec exact = (before.right * (200 - x) + after.right * x) * (1000 - y)
+    + (before.left * (200 - x) + after.left * x) * y
+  claim 0 <= exact - result * 200_000 < 2 * 200_000
+
   (behind, ahead) =
     (@posts[point.distance / post_spacing], @posts[point.distance / post_spacing + 1])
   along = point.distance % post_spacing
   right = blend(behind.right, ahead.right, along, post_spacing)
   left = blend(behind.left, ahead.left, along, post_spacing)
+  spec right_lost = before.right * (200 - x) + after.right * x - right * 200
+  spec left_lost = before.left * (200 - x) + after.left * x - left * 200
+  prove 0 <= right_lost < 200 and 0 <= left_lost < 200
+  prove 0 <= right_lost * (1000 - y) + left_lost * y < 200_000
+  prove exact == (right * (1000 - y) + left * y) * 200 + right_lost * (1000 - y) + left_lost * y
   blend(right, left, point.offset + strip.half_width, 2 * strip.half_width)
 }
 
@@ -34,6 +46,7 @@ type Steps = Int where 0 <= it <= 2 * strip.half_width
 fn blend(from: Elevation, to: Elevation, part: Steps, whole: Steps) -> Elevation {
   require part <= whole and whole > 0
   claim min(from, to) <= result <= max(from, to)
+  claim 0 <= from * (whole - part) + to * part - result * whole < whole
 
   (from * (whole - part) + to * part) / whole
 }
@@ -46,7 +59,7 @@ pub fn Ground.new(take surface: Surface, cloud: Cloud) -> Ground {
   claim identical(result.surface, surface)
   claim is_permutation(
     result.hits.points,
-    cloud.points.filter(point => surface.height_of(point) <= tolerance),
+    cloud.points.filter(point => point.elevation <= surface.beneath(point) + 15),
   )
 
   hits = Cloud(cloud.points.filter(point => surface.height_of(point) <= tolerance))

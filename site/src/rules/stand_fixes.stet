@@ -22,11 +22,24 @@ pub fn StandFix.span(self) -> Span {
 
 // Whether the correction has a say about this place. It clears all but its own boundaries there.
 pub fn StandFix.covers(self, at: Meter) -> Bool {
+  claim result == match self {
+    :split(place) => (at - place).abs() < 10
+    :merge(span) => span.start - 10 < at < span.end + 10
+    :move(from, to) => from - 10 < at < to + 10 or to - 10 < at < from + 10
+  }
+
   @span().start - clearance < at < @span().end + clearance
 }
 
 // A merged stand keeps both of its ends, so that it stays the stand that she saw.
 pub fn StandFix.boundaries(self) -> List<Meter> {
+  claim every at: Meter {
+    result.has(at) == match self {
+      :split(place) | :move(_, place) => at == place
+      :merge(span) => at == span.start or at == span.end
+    }
+  }
+
   match self {
     :split(at) => [at]
     :merge(span) => [span.start, span.end]
@@ -68,10 +81,8 @@ pub fn apply(fixes: [StandFix], detected: [Meter]) -> List<Meter> {
 
 // Where a stand may be split, or a boundary within a pair of stands be put, if there's room at all.
 pub fn room_within(span: Span) -> Span? {
-  claim (result is none) == (span.meters() < 2 * clearance)
-  claim if result is some(room) {
-    room.start == span.start + clearance and room.end == span.end - clearance
-  }
+  claim (result is none) == (span.end - span.start < 20)
+  claim if result is some(room) { room.start == span.start + 10 and room.end == span.end - 10 }
 
   if span.meters() < 2 * clearance { return none }
   Span { start: span.start + clearance, end: span.end - clearance }

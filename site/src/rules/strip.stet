@@ -16,6 +16,10 @@ pub Point is Json
 
 // The square of how far apart two points are, as seen from above.
 pub fn squared_gap(a: Point, b: Point) -> Int {
+  claim result
+    == (b.distance - a.distance) * (b.distance - a.distance)
+      + (b.offset - a.offset) * (b.offset - a.offset)
+
   along = a.distance - b.distance
   across = a.offset - b.offset
   along * along + across * across
@@ -29,11 +33,19 @@ pub Span is Json
 
 pub const whole = Span { start: 0, end: length_in_meters }
 
-pub fn Span.between(a: Meter, b: Meter) -> Span { Span { start: min(a, b), end: max(a, b) } }
+pub fn Span.between(a: Meter, b: Meter) -> Span {
+  claim (result.start, result.end) == if a <= b { (a, b) } else { (b, a) }
+
+  Span { start: min(a, b), end: max(a, b) }
+}
 
 pub fn Span.meters(self) -> Int { @end - @start }
 
-pub fn Span.holds(self, point: Point) -> Bool { @start * 100 <= point.distance < @end * 100 }
+pub fn Span.holds(self, point: Point) -> Bool {
+  claim result == (@start <= point.distance / 100 < @end)
+
+  @start * 100 <= point.distance < @end * 100
+}
 
 // Points in order along the strip, so that those near a place can be found by bisection.
 pub type Cloud { pub readonly points: List<Point> }

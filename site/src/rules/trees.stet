@@ -10,9 +10,7 @@ pub data Tree { top: Point, height: Int, ground_hits: Int, is_uncertain: Bool }
 // The brief's first rule: a tree's height is measured from the ground beneath it, and is uncertain
 // where few points reached the ground.
 pub spec fn is_measured(tree: Tree, ground: Ground, hits_needed: Int) -> Bool {
-  hits = ground.hits.points.count(hit => {
-    strip.squared_gap(hit, tree.top) <= footing_radius * footing_radius
-  })
+  hits = ground.hits.points.count(hit => strip.squared_gap(hit, tree.top) <= 250 * 250)
 
   tree.height == tree.top.elevation - ground.surface.beneath(tree.top)
     and tree.ground_hits == hits
@@ -24,7 +22,7 @@ pub fn measure(top: Point, ground: Ground, hits_needed: Int) -> Tree {
 
   // No height is passed off as certain unless some point really did reach the ground close by.
   claim if hits_needed > 0 and not result.is_uncertain {
-    any hit in ground.hits.points { (hit.distance - top.distance).abs() <= footing_radius }
+    any hit in ground.hits.points { (hit.distance - top.distance).abs() <= 250 }
   }
 
   ground_hits = ground.hits.count_around(top, footing_radius)
