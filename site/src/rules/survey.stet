@@ -43,6 +43,23 @@ pub fn resolve(
     if is_last_word_on_crowns(fixes.crowns, i) { result.shows_crown_fix(fix) }
   }
 
+  // A correction that a later one partly opposes still holds everywhere else.
+  claim every i, fix in fixes.stands {
+    every at in 1..strip.length_in_meters {
+      if fix.covers(at) and stand_fixes.is_unopposed(fixes.stands, i, at) {
+        result.has_boundary(at) == fix.boundaries().has(at)
+      }
+    }
+  }
+
+  claim every i, fix in fixes.crowns {
+    every top: Point {
+      if fix.covers(top) and crown_fixes.is_unopposed(fixes.crowns, i, top) {
+        result.has_tree(top) == fix.tops().has(top)
+      }
+    }
+  }
+
   // Where she has said nothing, no tree or boundary is lost, and none is made up.
   claim every top: Point {
     if fixes.crowns.all(fix => not fix.covers(top)) {

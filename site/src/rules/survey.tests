@@ -43,6 +43,28 @@ test "on a real scan, corrections outlast the most extreme settings" {
   }
 }
 
+test "a later split takes back only its own part of a merge" {
+  scan = Scan(laser.fly_over(forest.grow(1), 1))
+  (kept, absorbed) = (peak_at(scan, 139_372), peak_at(scan, 139_125))
+  held = scan.peaks.map(peak => peak.point).filter(point => 138_900 < point.distance < 139_500)
+  fixes = Corrections {
+    stands: [:merge(Span { start: 1110, end: 1614 }), :split(1250)],
+    crowns: [:merge(Crown(kept), Crown(absorbed, peaks: held)), :split(kept, absorbed)],
+  }
+
+  expect held.size > 2
+  for settings in extremes {
+    survey = resolve(scan.ground, detection.detect(scan, settings), fixes, settings.hits_needed)
+    starts = survey.stands.map(stand => stand.span.start)
+    expect starts.filter(start => 1100 < start < 1624) == [1110, 1250, 1614]
+    expect survey.trees.map(tree => tree.top).filter(top => held.has(top)) == [absorbed, kept]
+  }
+}
+
+fn peak_at(scan: Scan, distance: Int) -> Point {
+  scan.peaks.first_where(peak => peak.point.distance == distance)?.point else panic("it's there")
+}
+
 test "a merge no longer shows once a lesser peak of its crowns is a tree" {
   top = Point { distance: 100, offset: 0, elevation: 900 }
   (other, peak) = (Point { ..top, distance: 300 }, Point { ..top, distance: 10 })
