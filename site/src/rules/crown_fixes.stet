@@ -62,6 +62,7 @@ pub fn CrownFix.tops(self) -> List<Point> {
   }
 
   match self {
+    :split(top, added) if top == added => [top]  // Only a save that was edited could say this.
     :split(top, added) => [top, added]
     :merge(kept, _) => [kept.top()]
     :remove(_) => []
@@ -90,6 +91,9 @@ pub fn apply(fixes: [CrownFix], detected: [Point]) -> List<Point> {
   claim every point: Point {
     if fixes.all(fix => not fix.covers(point)) { result.has(point) == detected.has(point) }
   }
+
+  // No correction has a tree counted twice.
+  claim if detected.all_distinct(top => top) { result.all_distinct(top => top) }
 
   var tops = detected.list()
   for fix in fixes {

@@ -24,3 +24,7 @@ test "a removed top stays away until she brings it back" {
   expect apply([:remove(at(100))], [at(100), at(200)]) == [at(200)]
   expect apply([:remove(at(100)), :split(at(200), at(100))], [at(100)]) == [at(200), at(100)]
 }
+
+test "a split that names one top twice makes one tree of it" {
+  expect apply([:split(at(100), at(100))], [at(100)]) == [at(100)]
+}

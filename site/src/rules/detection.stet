@@ -7,7 +7,12 @@ import ./strip { Cloud, Meter, Point }
 import ./treetops { Peak }
 
 // The part that's slow, and that no setting changes.
-pub data Scan { cloud: Cloud, ground: Ground, peaks: List<Peak> }
+pub type Scan {
+  pub readonly cloud: Cloud,
+  pub readonly ground: Ground,
+  pub readonly peaks: List<Peak>,
+}
+  claim @peaks.all_distinct(peak => peak.point)
 
 pub fn Scan.new(take cloud: Cloud) -> Scan {
   // The points that vouch for the ground are this scan's, and lie on the ground that was found.
@@ -41,6 +46,10 @@ pub data Detection { tops: List<Point>, boundaries: List<Meter> }
 
 // Boundaries are found from the tops as detected, so correcting a crown never moves one.
 pub fn detect(scan: Scan, settings: Settings) -> Detection {
+  // The settings only choose among the scan's peaks, and choose none twice.
+  claim every top in result.tops { scan.peaks.any(peak => peak.point == top) }
+  claim result.tops.all_distinct(top => top)
+
   tops = treetops.pick_tops(scan.peaks, settings.lowest_tree, settings.crown_width)
   Detection {
     tops: tops.map(top => top.point),

@@ -26,6 +26,13 @@ pub fn resolve(
 ) -> Survey {
   claim every tree in result.trees { trees.is_measured(tree, ground, hits_needed) }
 
+  // The trees are in order along the strip, and no top is listed twice.
+  claim every i in 1..result.trees.size {
+    result.trees[i - 1].top.distance <= result.trees[i].top.distance
+  }
+
+  claim if detected.tops.all_distinct(top => top) { result.trees.all_distinct(tree => tree.top) }
+
   claim stands.covers_strip(result.stands)
   claim every tree in result.trees { result.stands.count(stand => stand.trees.has(tree)) == 1 }
   claim every stand in result.stands {

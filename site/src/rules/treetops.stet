@@ -12,11 +12,18 @@ const most_room = 500
 pub data Peak { point: Point, height: Int, room: Int }
 
 pub fn find_peaks(cloud: Cloud, surface: Surface) -> List<Peak> {
+  // Each peak is a laser point, and none is listed twice.
+  claim every peak in result { cloud.points.has(peak.point) }
+  claim result.all_distinct(peak => peak.point)
+
   var peaks = List<Peak>()
   for i, point in cloud.points {
+    invariant every peak in peaks { cloud.points[..i].has(peak.point) }
+    invariant peaks.all_distinct(peak => peak.point)
+
     height = surface.height_of(point)
     if height < lowest_peak { continue }
-    if room_around(cloud.points, i) is some(room) { peaks.push(Peak { point, height, room }) }
+    if room_around(cloud, i) is some(room) { peaks.push(Peak { point, height, room }) }
   }
 
   peaks
@@ -24,10 +31,18 @@ pub fn find_peaks(cloud: Cloud, surface: Surface) -> List<Peak> {
 
 // Searches outward in both directions, and gives up as soon as the point is known to be no peak.
 // Of two points that are equally high, the earlier counts as the higher.
-fn room_around(points: [Point], index: Size) -> Int? {
+fn room_around(cloud: Cloud, index: Size) -> Int? {
+  claim if result is not none {
+    every earlier in 0..index { cloud.points[earlier] != cloud.points[index] }
+  }
+
+  points = cloud.points
   point = points[index]
   var nearest = most_room * most_room
   for step in 1..points.size {
+    invariant nearest >= least_room * least_room
+    invariant every earlier in 0..index { earlier <= index - step or points[earlier] != point }
+
     var is_in_reach = false
     for other_index in [index - step, index + step] {
       other = points.get(other_index) else continue
