@@ -50,6 +50,8 @@ pub fn detect(scan: Scan, settings: Settings) -> Detection {
   claim every top in result.tops { scan.peaks.any(peak => peak.point == top) }
   claim result.tops.all_distinct(top => top)
 
+  claim strip.are_spaced(result.boundaries, settings.shortest_stand)
+
   tops = treetops.pick_tops(scan.peaks, settings.lowest_tree, settings.crown_width)
   Detection {
     tops: tops.map(top => top.point),

@@ -14,6 +14,8 @@ const density_weight = 3.0
 
 // The result is in order, and leaves out the two ends of the strip.
 pub fn find_boundaries(tops: [Peak], sensitivity: Int, shortest_stand: Meter) -> List<Meter> {
+  claim strip.are_spaced(result, shortest_stand)
+
   totals = running_totals(tops)
   price = 500.0 * F64(0.55).powi(sensitivity - 1)
   shortest = max(shortest_stand.ceil_div(slice_meters), 1)
@@ -24,7 +26,13 @@ pub fn find_boundaries(tops: [Peak], sensitivity: Int, shortest_stand: Meter) ->
   var last_cut = List.filled(slice_count + 1, 0)
   least_cost[0] = 0.0
   for end in shortest..=slice_count {
+    invariant leave_room(last_cut, shortest)
+    invariant every start in 1..shortest { least_cost[start] == F64.infinity() }
+
     for start in 0..=end - shortest {
+      invariant leave_room(last_cut, shortest)
+      invariant every early in 1..shortest { least_cost[early] == F64.infinity() }
+
       cost = least_cost[start] + price + unevenness(totals[start], totals[end], end - start, logs)
       if cost < least_cost[end] { (least_cost[end], last_cut[end]) = (cost, start) }
     }
@@ -63,9 +71,26 @@ fn unevenness(before: Totals, through: Totals, slices: Int, logs: [F64]) -> F64 
   -(by_height + by_density)
 }
 
+// Each cut leaves at least `shortest` slices on both sides of it.
+spec fn leave_room(last_cut: [Int], shortest: Int) -> Bool {
+  every end, cut in last_cut { cut == 0 or shortest <= cut <= end - shortest }
+}
+
 fn trace_back(last_cut: [Int]) -> List<Meter> {
+  claim every shortest: Meter {
+    if leave_room(last_cut, shortest) { strip.are_spaced(result, shortest * slice_meters) }
+  }
+
   var boundaries = List<Meter>(), cut = last_cut[slice_count]
   while cut > 0 {
+    invariant every shortest: Meter {
+      if leave_room(last_cut, shortest) {
+        strip.are_spaced(boundaries, shortest * slice_meters)
+          and (cut == 0 or shortest <= cut <= slice_count - shortest)
+          and every at in boundaries { (cut + shortest) * slice_meters <= at }
+      }
+    }
+
     boundaries.push(cut * slice_meters)
     cut = last_cut[cut]
   }

@@ -55,6 +55,15 @@ pub spec fn is_unopposed(fixes: [StandFix], index: Int, at: Meter) -> Bool {
   }
 }
 
+pub spec fn is_hers(fixes: [StandFix], at: Meter) -> Bool {
+  fixes.any(fix => fix.boundaries().has(at))
+}
+
+// Whether no correction cuts off a sliver all by itself, as a merge of 100 m to 101 m would.
+pub spec fn leave_room(fixes: [StandFix]) -> Bool {
+  every fix in fixes { strip.are_spaced(fix.boundaries(), 10) }
+}
+
 pub fn apply(fixes: [StandFix], detected: [Meter]) -> List<Meter> {
   // Where she has had her say, only she can change it.
   claim every i, fix in fixes {
@@ -69,6 +78,17 @@ pub fn apply(fixes: [StandFix], detected: [Meter]) -> List<Meter> {
   claim every at: Meter {
     if fixes.all(fix => not fix.covers(at)) { result.has(at) == detected.has(at) }
   }
+
+  // Her boundaries keep 10 m clear of all others.
+  claim if leave_room(fixes) {
+    every own in result {
+      if is_hers(fixes, own) {
+        every at in result { at == own or (at - own).abs() >= 10 }
+      }
+    }
+  }
+
+  claim if leave_room(fixes) and strip.are_spaced(detected, 10) { strip.are_spaced(result, 10) }
 
   var boundaries = detected.list()
   for fix in fixes {

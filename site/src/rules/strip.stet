@@ -27,6 +27,14 @@ pub fn squared_gap(a: Point, b: Point) -> Int {
 
 pub type Meter = Int where 0 <= it <= length_in_meters
 
+// Whether cutting the strip at these places leaves no piece shorter than `least`.
+pub spec fn are_spaced(cuts: [Meter], least: Int) -> Bool {
+  every at in cuts {
+    (at == 0 or at == length_in_meters or least <= at <= length_in_meters - least)
+      and every other in cuts { other <= at or at + least <= other }
+  }
+}
+
 // A stretch of the strip, which includes its start and leaves out its end.
 pub data Span { start: Meter, end: Meter } where start <= end
 pub Span is Json

@@ -41,6 +41,17 @@ pub fn resolve(
 
   claim result.stands.sum(stand => stand.trees.size) == result.trees.size
 
+  // Her boundaries keep 10 m clear, so none of her corrections ever cuts off a sliver.
+  claim if stand_fixes.leave_room(fixes.stands) {
+    every stand in result.stands {
+      if stand_fixes.is_hers(fixes.stands, stand.span.start)
+          or stand_fixes.is_hers(fixes.stands, stand.span.end)
+          or strip.are_spaced(detected.boundaries, 10) {
+        stand.span.end - stand.span.start >= 10
+      }
+    }
+  }
+
   // `detected` may be anything at all, so these hold under any settings.
   claim every i, fix in fixes.stands {
     if is_last_word_on_stands(fixes.stands, i) { result.shows_stand_fix(fix) }
