@@ -1,18 +1,17 @@
 // Turns what the surveyor does to a stand into a correction. A boundary goes by the position of the
 // stand that starts at it.
 import widgets/toasts
+import ../rules/stand_choices
 import ../rules/stand_fixes { Inner }
 import ../rules/strip { Meter, Span }
 import ./notebook
 import ./parcel
 import ./selection
 
-// Where the picked stand would be split: as near to the picked place as there's room for.
 pub live split_place: Inner? = split_place_now()
 
 fn split_place_now() -> Inner? {
-  room = try stand_fixes.room_within(parcel.survey.stands[try selection.stand_index].span)
-  Inner.of((try selection.place).clamp(room.start, room.end))
+  stand_choices.split_place(parcel.survey.stands, try selection.stand_index, try selection.place)
 }
 
 pub fn split() {
@@ -22,15 +21,15 @@ pub fn split() {
   selection.pick_stand(index)
 }
 
-pub fn merge_across(boundary: Int) { notebook.fix_stands(:merge(pair_at(boundary))) }
+pub fn merge_across(boundary: Int) {
+  notebook.fix_stands(stand_choices.merge(parcel.survey.stands, boundary))
+}
 
 pub fn move(boundary: Int, to: Int) {
-  from = parcel.survey.stands[boundary].span.start
-  room = room_to_move(boundary)
-  if to == from { return }
-  if room.start <= to <= room.end and Inner.of(to) is some(place) {
-    notebook.fix_stands(:move(from, place))
-  } else {
+  if stand_choices.move(parcel.survey.stands, boundary, to) is some(fix) {
+    notebook.fix_stands(fix)
+  } else if to != parcel.survey.stands[boundary].span.start {
+    room = room_to_move(boundary)
     toasts.show(
       "That boundary can go from {room.start.with_commas()} m to {room.end.with_commas()} m.",
       kind: :warning,
@@ -39,13 +38,7 @@ pub fn move(boundary: Int, to: Int) {
 }
 
 pub fn room_to_move(boundary: Int) -> Span {
-  at = parcel.survey.stands[boundary].span.start
-  stand_fixes.room_within(pair_at(boundary)) else Span { start: at, end: at }
-}
-
-fn pair_at(boundary: Int) -> Span {
-  all = parcel.survey.stands
-  Span { start: all[boundary - 1].span.start, end: all[boundary].span.end }
+  stand_choices.room_to_move(parcel.survey.stands, boundary)
 }
 
 pub fn is_own(at: Meter) -> Bool {
