@@ -13,6 +13,17 @@ pub data Choice { fix: CrownFix, other: Point }
 
 // The nearest neighbors that have no third tree in between. The higher top is the one that's kept.
 pub fn merges(top: Point, all: [Tree], peaks: [Peak], fixes: [CrownFix]) -> List<Choice> {
+  // She's offered the three nearest of the trees that can be merged with, or all if they're fewer.
+  claim result.size == min(3, all.count(tree => can_merge(top, tree.top, all)))
+  claim every choice in result { can_merge(top, choice.other, all) }
+  claim every tree in all {
+    if can_merge(top, tree.top, all) and not result.any(choice => choice.other == tree.top) {
+      every choice in result {
+        strip.squared_gap(top, choice.other) <= strip.squared_gap(top, tree.top)
+      }
+    }
+  }
+
   // Two trees become one, and no third is lost.
   claim every choice in result {
     higher = if choice.other.elevation > top.elevation { choice.other } else { top }
@@ -50,19 +61,14 @@ pub fn merges(top: Point, all: [Tree], peaks: [Peak], fixes: [CrownFix]) -> List
         crown_fixes.is_between(point, top, choice.other)
           or is_in_crown(point, top, all)
           or is_in_crown(point, choice.other, all)
-          or fixes.any(fix => gave(fix, top, point) or gave(fix, choice.other, point))
+          or may_have(top, point, fixes)
+          or may_have(choice.other, point, fixes)
       }
     }
   }
 
-  near = tops_near(top, all, merge_reach).sorted_by(other => strip.squared_gap(top, other))
-  neighbors = near.filter(other => other != top and not has_third_between(top, other, all))
-  prove every other in neighbors.first_items(most_offered) {
-    other != top and is_a_top(other, all) and not has_third_between(top, other, all)
-  }
-
   own = crown_of(top, all, peaks, fixes)
-  neighbors.first_items(most_offered).map(other => {
+  nearest_neighbors(top, all).map(other => {
     theirs = crown_of(other, all, peaks, fixes)
     Choice {
       fix: if other.elevation > top.elevation { :merge(theirs, own) } else { :merge(own, theirs) },
@@ -71,8 +77,39 @@ pub fn merges(top: Point, all: [Tree], peaks: [Peak], fixes: [CrownFix]) -> List
   })
 }
 
+fn nearest_neighbors(top: Point, all: [Tree]) -> List<Point> {
+  claim result.size == min(3, all.count(tree => can_merge(top, tree.top, all)))
+  claim every other in result { is_a_top(other, all) and can_merge(top, other, all) }
+  claim every tree in all {
+    if can_merge(top, tree.top, all) and not result.has(tree.top) {
+      every other in result {
+        strip.squared_gap(top, other) <= strip.squared_gap(top, tree.top)
+      }
+    }
+  }
+
+  neighbors = tops_near(top, all, merge_reach)
+    .filter(other => other != top and not has_third_between(top, other, all))
+    .sorted_by(other => strip.squared_gap(top, other))
+  prove every tree in all {
+    if can_merge(top, tree.top, all) { neighbors.has(tree.top) }
+  }
+
+  neighbors.first_items(most_offered).list()
+}
+
 // The lesser peaks of this crown, with the most distinct first.
 pub fn splits(top: Point, all: [Tree], peaks: [Peak]) -> List<Choice> {
+  // One tree becomes two, and the second is a peak of its own crown.
+  claim every choice in result {
+    choice.fix == :split(top, choice.other)
+      and is_in_crown(choice.other, top, all)
+      and not is_a_top(choice.other, all)
+      and peaks.any(peak => peak.point == choice.other)
+  }
+
+  claim result.size == min(3, peaks.count(peak => is_in_crown(peak.point, top, all)))
+
   best = lesser_peaks(top, all, peaks).sorted_by(peak => -peak.room)
   best.first_items(most_offered)
     .map(peak => Choice { fix: :split(top, peak.point), other: peak.point })
@@ -90,8 +127,7 @@ fn crown_of(top: Point, all: [Tree], peaks: [Peak], fixes: [CrownFix]) -> Crown 
   }
 
   claim every point in result.peaks {
-    not is_a_top(point, all)
-      and (is_in_crown(point, top, all) or fixes.any(fix => gave(fix, top, point)))
+    not is_a_top(point, all) and (is_in_crown(point, top, all) or may_have(top, point, fixes))
   }
 
   nearby = lesser_peaks(top, all, peaks).map(peak => peak.point)
@@ -102,6 +138,7 @@ fn crown_of(top: Point, all: [Tree], peaks: [Peak], fixes: [CrownFix]) -> Crown 
 
 // The peaks that are within reach of this top, and no nearer to any other.
 fn lesser_peaks(top: Point, all: [Tree], peaks: [Peak]) -> List<Peak> {
+  claim result.size == peaks.count(peak => is_in_crown(peak.point, top, all))
   claim every peak: Peak {
     result.has(peak) == (peaks.has(peak) and is_in_crown(peak.point, top, all))
   }
@@ -139,10 +176,16 @@ fn merged_into(top: Point, fixes: [CrownFix]) -> List<Point> {
     if still_has(top, point, fixes) { result.has(point) }
   }
 
-  claim every point in result { fixes.any(fix => gave(fix, top, point)) }
+  claim every point in result { may_have(top, point, fixes) }
 
   var merged = List<Point>()
-  for fix in fixes {
+  for i, fix in fixes {
+    invariant every point: Point {
+      if still_has(top, point, fixes[..i]) { merged.has(point) }
+    }
+
+    invariant every point in merged { may_have(top, point, fixes[..i]) }
+
     match fix {
       :merge(kept, absorbed) if kept.top() == top => {
         points = kept.peaks + absorbed.points()
@@ -183,6 +226,13 @@ spec fn is_in_crown(point: Point, top: Point, all: [Tree]) -> Bool {
   0 < gap <= 350 * 350 and every tree in all { strip.squared_gap(tree.top, point) >= gap }
 }
 
+// Two trees can be merged if their tops are within 5 m, and no third is between them.
+spec fn can_merge(top: Point, other: Point, all: [Tree]) -> Bool {
+  other != top and strip.squared_gap(top, other) <= 500 * 500 and every tree in all {
+    tree.top == top or tree.top == other or not crown_fixes.is_between(tree.top, top, other)
+  }
+}
+
 // Whether this correction is a merge that made the point part of the tree at `top`.
 spec fn gave(fix: CrownFix, top: Point, point: Point) -> Bool {
   fix is :merge(kept, absorbed)
@@ -195,6 +245,17 @@ spec fn still_has(top: Point, point: Point, fixes: [CrownFix]) -> Bool {
   any i in 0..fixes.size {
     gave(fixes[i], top, point) and every later in i + 1..fixes.size {
       not (fixes[later] is :split(_, added) and goes_with(added, point, top))
+    }
+  }
+}
+
+// Whether a merge gave the point to this tree, and no split since has certainly taken it away.
+spec fn may_have(top: Point, point: Point, fixes: [CrownFix]) -> Bool {
+  any i in 0..fixes.size {
+    gave(fixes[i], top, point) and every later in i + 1..fixes.size {
+      not (fixes[later] is :split(_, added)
+        and goes_with(added, point, top)
+        and still_has(top, added, fixes[..later]))
     }
   }
 }

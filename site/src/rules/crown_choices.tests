@@ -69,6 +69,17 @@ test "a split is offered at the peaks of this crown, and not its neighbor's" {
   expect splits(at(1000), all, peaks).map(choice => choice.other.distance) == [1150, 900]
 }
 
+test "of many choices, the three nearest trees and the three most distinct peaks are offered" {
+  top = at(1000)
+  around = [at(1000, offset: 240), at(790), at(1230), at(1000, offset: -220)]
+  expect merges(top, trees_at([top] + around), [], []).map(choice => choice.other)
+    == [around[1], around[3], around[2]]
+
+  peaks = around.map(point => Peak { point, height: 1000, room: point.distance + point.offset })
+  expect splits(top, trees_at([top]), peaks).map(choice => choice.other)
+    == [around[0], around[2], around[1]]
+}
+
 test "each choice changes the count by one" (spots: Map<(Small, Small), Bool>) {
   peaks = spots.map((spot, _) => Peak {
     point: at(spot.0 * 90, offset: spot.1 * 50),
