@@ -4,6 +4,8 @@ import ./strip { Point }
 import ./trees { Tree }
 import ./treetops { Peak }
 
+part merged_crowns
+
 const most_offered = 3
 const merge_reach = 500
 const crown_reach = 350
@@ -42,6 +44,12 @@ pub fn merges(top: Point, all: [Tree], peaks: [Peak], fixes: [CrownFix]) -> List
       if is_in_crown(peak.point, top, all) or is_in_crown(peak.point, choice.other, all) {
         choice.fix.covers(peak.point)
       }
+    }
+  }
+
+  claim every choice in result {
+    every point: Point {
+      if crown_fixes.is_between(point, top, choice.other) { choice.fix.covers(point) }
     }
   }
 

@@ -78,6 +78,11 @@ pub fn resolve(
     }
   }
 
+  // A tree was either detected, or made by one of her corrections.
+  claim every tree in result.trees {
+    detected.tops.has(tree.top) or fixes.crowns.any(fix => fix.tops().has(tree.top))
+  }
+
   // Where she has said nothing, no tree or boundary is lost, and none is made up.
   claim every top: Point {
     if fixes.crowns.all(fix => not fix.covers(top)) {
