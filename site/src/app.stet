@@ -3,21 +3,44 @@ import widgets/shortcuts
 import widgets/toasts
 import widgets/tooltips
 import ./state/commands
+import ./state/notebook
+import ./state/parcel
+import ./views/boundary_marks { BoundaryMarks }
 import ./views/chart { Chart }
+import ./views/corrections_panel { CorrectionsPanel }
 import ./views/help { Help }
 import ./views/overview { Overview }
 import ./views/picture_bar { PictureBar }
 import ./views/readout { Readout }
+import ./views/settings_panel { SettingsPanel }
 import ./views/sidebar { Sidebar }
+import ./views/stand_panel { StandPanel }
 import ./views/stand_table { StandTable }
 import ./views/top_bar { TopBar }
+import ./views/tree_panel { TreePanel }
+
+// Only the notebook saves corrections, and nothing else is saved but the parcel and the settings.
+claim never uses Storage.set except [notebook.revise, parcel.open, parcel.set_settings]
+
+// Only her controls for correcting, and Undo and Redo, can change a correction. None of them can
+// change a setting, and the panel that does can't reach them.
+claim never uses notebook.revise except [
+  StandPanel,
+  BoundaryMarks,
+  TreePanel,
+  CorrectionsPanel,
+  top_bar.Tool,
+  run_shortcut,
+]
+
+claim never uses parcel.set_settings except [SettingsPanel]
 
 view Page() {
   var keys = shortcuts.Listener()
 
   <div
     class="app dark"
-    on.keydown={if @keys.press(event, commands.all) is some(id) { commands.run(id) }}
+    on.keydown={if @keys.press(event, commands.all) is some(id) { run_shortcut(id) }}
   >
     <TopBar/>
     <main>
@@ -35,3 +58,5 @@ view Page() {
     <tooltips.Tooltips/>
   </div>
 }
+
+fn run_shortcut(id: commands.Action) { commands.run(id) }

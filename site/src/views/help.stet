@@ -3,6 +3,7 @@ import icons { Icon }
 import widgets/dialog
 import widgets/shortcuts
 import ../state/commands
+import ../state/tour
 
 pub view Welcome() {
   <div class="stack" id="welcome">
@@ -29,8 +30,8 @@ pub view Welcome() {
       </li>
     </ul>
     <div class="pair">
-      <button class="primary" on.click={commands.run(:next_boundary)}>"Visit a boundary"</button>
-      <button on.click={commands.run(:next_tree)}>"Visit a tree"</button>
+      <button class="primary" on.click={tour.visit_boundary(:forward)}>"Visit a boundary"</button>
+      <button on.click={tour.visit_tree(:forward, _ => true)}>"Visit a tree"</button>
     </div>
   </div>
 }
