@@ -1,5 +1,7 @@
 import test_tabs { BrowserTab, open_tab, wait }
-import ../views/helpers { open_page, pick_place, starts, usual_starts }
+import ../views/helpers {
+  open_page, pick_place, put_cursors, readout, starts, under_extreme_settings, usual_starts,
+}
 
 with test_tabs
 
@@ -32,6 +34,77 @@ test "each parcel has its own corrections, and its own Undo" {
   expect not starts(tab).has(1330) and tab.is_disabled("Undo")
   tab.type("Parcel", "Parcel 1")
   expect added(tab) == [1330] and tab.is_enabled("Undo")
+}
+
+test "a correction to one parcel leaves another's alone" {
+  set_time_limit(120s)
+  tab = open_page()
+  split_at(tab, 1330)
+  tab.type("Parcel", "Parcel 2")
+  split_at(tab, 1400)
+  tab.click("Undo")
+  tab.click("Redo")
+  tab.reload()
+  expect starts(tab).has(1400) and not starts(tab).has(1330)
+  tab.type("Parcel", "Parcel 1")
+  expect added(tab) == [1330]
+}
+
+test "any corrections read back as they were saved" (fixes: Corrections) {
+  notebook = Notebook { parcels: Map.of([1, 99], number => (number, fixes)) }
+  expect json.try_decode<Notebook>(json.encode(notebook)) == notebook
+}
+
+// One correction of each kind, in the words that the page saves.
+const every_kind = [
+  `{"parcels":[[1,{"stands":[{"split":1250},{"merge":{"start":408,"end":784}},{"move":[116,140]}],`,
+  `"crowns":[{"merge":[{"distance":139372,"offset":-148,"elevation":13849,"peaks":[]},`,
+  `{"distance":139125,"offset":-92,"elevation":13842,`,
+  `"peaks":[{"distance":139007,"offset":141,"elevation":13648}]}]},`,
+  `{"split":[{"distance":135863,"offset":305,"elevation":13761},`,
+  `{"distance":135867,"offset":396,"elevation":13731}]},`,
+  `{"remove":{"distance":135641,"offset":-92,"elevation":13356}}]}]]}`,
+].join("")
+
+fn trees_between(tab: BrowserTab, a: Int, b: Int) -> Text {
+  put_cursors(tab, a, b)
+  readout(tab)[1]
+}
+
+fn expect_every_kind(tab: BrowserTab) {
+  expect tab.stored(:local, "corrections") == every_kind
+  expect starts(tab).filter(at => 106 < at < 150 or 398 < at < 794 or 1240 < at < 1260)
+    == [140, 408, 784, 1250]
+  expect [(1389, 1395), (1358, 1359), (1356, 1357)].map(((a, b)) => trees_between(tab, a, b))
+    == ["1", "2", "0"]
+}
+
+test "no setting changes what's saved, and a saved correction of each kind still shows" {
+  set_time_limit(120s)
+  tab = open_page()
+  tab.store(:local, "corrections", every_kind)
+  tab.reload()
+  under_extreme_settings(tab, () => expect_every_kind(tab))
+  tab.type("Ground points needed", "50")
+  tab.click("Reset the settings")
+  tab.type("Parcel", "Parcel 2")
+  tab.type("Parcel", "Parcel 1")
+  expect_every_kind(tab)
+}
+
+test "Undo takes back a correction and not a setting, even after settings from another tab" {
+  set_time_limit(120s)
+  (first, second) = (open_page(), open_page())
+  second.click("Detection")
+  split_at(first, 1330)
+  second.type("Ground points needed", "30")
+  split_at(first, 1450)
+  second.type("Ground points needed", "40")
+  wait(1s)
+  expect added(first) == [1330, 1450] and added(second) == [1330, 1450]
+  first.click("Undo")
+  wait(1s)
+  expect added(second) == [1330] and second.value("Ground points needed") == "40"
 }
 
 test "two tabs keep each other's corrections, and can't undo them" {

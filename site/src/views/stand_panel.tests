@@ -49,6 +49,18 @@ test "a merged stand outlasts any settings" {
   })
 }
 
+test "a merged stand that's split again doesn't get its old boundary back" {
+  set_time_limit(120s)
+  tab = open_page()
+  tab.click("Stand 8")
+  tab.click("Merge with next")
+  tab.type("Where to split", "1250")
+  tab.click("Split at 1,250 m")
+  under_extreme_settings(tab, () => {
+    expect starts(tab).filter(at => 1100 < at < 1624) == [1110, 1250, 1614]
+  })
+}
+
 test "a split that's asked for beside a boundary is kept clear of it" {
   set_time_limit(120s)
   tab = open_page()
