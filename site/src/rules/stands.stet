@@ -56,6 +56,17 @@ pub fn divide(boundaries: [Meter], all: [Tree]) -> List<Group> {
   stands
 }
 
+// The position of the stand that a place is in. The very end of the strip is in the last.
+pub fn index_at(stands: [Group], at: Meter) -> Int {
+  claim if covers_strip(stands) {
+    0 <= result < stands.size
+      and stands[result].span.start <= at
+      and (at < stands[result].span.end or at == strip.length_in_meters)
+  }
+
+  stands.partition_point(stand => stand.span.start <= at) - 1
+}
+
 fn next_boundary(boundaries: [Meter], after: Meter) -> Meter {
   require after < strip.length_in_meters
   claim after < result and (result == strip.length_in_meters or boundaries.has(result))

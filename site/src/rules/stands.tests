@@ -14,6 +14,7 @@ test "a tree right on a boundary belongs to the stand that starts there" {
     divide([300, 100, 300, 0, 2400], [0, 9999, 10_000, 30_000, 239_999].map(at => tree_at(at)))
   expect stands.map(stand => (stand.span.start, stand.span.end, stand.trees.size))
     == [(0, 100, 2), (100, 300, 1), (300, 2400, 2)]
+  expect [0, 99, 100, 300, 2400].map(at => index_at(stands, at)) == [0, 0, 1, 2, 2]
 }
 
 test "with no boundaries, the strip is one stand" {

@@ -15,6 +15,17 @@ pub Corrections is Json
 
 pub fn Corrections.count(self) -> Int { @stands.size + @crowns.size }
 
+// Does nothing if the correction isn't at that position, as when another tab has moved it.
+pub fn take_back<Fix: Equal + Copy>(edit fixes: List<Fix>, index: Int, fix: Fix) {
+  claim if (old fixes).get(index) == fix {
+    identical(fixes, (old fixes).without(index))
+  } else {
+    identical(fixes, old fixes)
+  }
+
+  if fixes.get(index) == fix { fixes.remove(index) }
+}
+
 // The trees and the stands are in order along the strip.
 pub data Survey { trees: List<Tree>, stands: List<Group> }
 

@@ -61,6 +61,13 @@ test "a later split takes back only its own part of a merge" {
   }
 }
 
+test "taking back a correction that has moved takes no other" {
+  var fixes: List<StandFix> = [:split(100), :split(200), :split(100)]
+  for index in [-1, 0, 2, 3] { take_back(edit fixes, index, :split(200)) }
+  take_back(edit fixes, 2, :split(100))
+  expect fixes == [:split(100), :split(200)]
+}
+
 fn peak_at(scan: Scan, distance: Int) -> Point {
   scan.peaks.first_where(peak => peak.point.distance == distance)?.point else panic("it's there")
 }

@@ -23,14 +23,12 @@ pub fn fix_stands(fix: StandFix) { change(it => it.stands.push(fix)) }
 
 pub fn fix_crowns(fix: CrownFix) { change(it => it.crowns.push(fix)) }
 
-// These two check that the correction is still at that position, since another tab may have moved
-// it.
 pub fn take_back_stand_fix(index: Int, fix: StandFix) {
-  change(it => if it.stands.get(index) == fix { it.stands.remove(index) })
+  change(it => survey.take_back(edit it.stands, index, fix))
 }
 
 pub fn take_back_crown_fix(index: Int, fix: CrownFix) {
-  change(it => if it.crowns.get(index) == fix { it.crowns.remove(index) })
+  change(it => survey.take_back(edit it.crowns, index, fix))
 }
 
 pub fn undo_last() {

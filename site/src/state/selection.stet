@@ -1,5 +1,6 @@
 // What the surveyor has picked. It's kept as a place, and not as a position in a list, so that it
 // stays put when the trees and stands around it change.
+import ../rules/stands
 import ../rules/strip { Meter, Point }
 import ./parcel
 
@@ -28,9 +29,7 @@ pub live tree = @tree_index.map(index => parcel.survey.trees[index])
 
 pub live stand_index = @place.map(at => stand_index_at(at))
 
-pub fn stand_index_at(at: Meter) -> Int {
-  parcel.survey.stands.partition_point(stand => stand.span.start <= at) - 1
-}
+pub fn stand_index_at(at: Meter) -> Int { stands.index_at(parcel.survey.stands, at) }
 
 pub fn pick_place(at: Meter) {
   @picked = :place(at)
