@@ -46,15 +46,33 @@ pub fn Group.new(span: Span, all: [Tree]) -> Group {
 
 pub fn Group.uncertain(self) -> Int { @trees.count(tree => tree.is_uncertain) }
 
-pub fn Group.tallest(self) -> Tree? { @trees.max_by(tree => tree.height) }
+pub fn Group.tallest(self) -> Tree? {
+  claim (result is none) == @trees.is_empty()
+  claim if result is some(tallest) {
+    @trees.has(tallest) and every tree in @trees { tree.height <= tallest.height }
+  }
+
+  @trees.max_by(tree => tree.height)
+}
 
 pub fn Group.mean_height(self) -> Int? {
+  // It's within a centimeter of the true mean, and uncertain heights count too.
+  claim (result is none) == @trees.is_empty()
+  claim if result is some(mean) {
+    (@trees.sum(tree => tree.height) - mean * @trees.size).abs() < @trees.size
+  }
+
   if @trees.is_empty() { return none }
   @trees.sum(tree => tree.height) / @trees.size
 }
 
 // A meter of the strip is a thousandth of a hectare.
 pub fn Group.per_hectare(self) -> Int? {
+  // It's rounded to the nearest tree.
+  spec meters = @span.end - @span.start
+  claim (result is none) == (meters == 0)
+  claim if result is some(density) { 2 * (density * meters - @trees.size * 1000).abs() <= meters }
+
   square_meters = @span.meters() * 2 * strip.half_width / 100
   if square_meters == 0 { return none }
   (@trees.size * 10_000 + square_meters / 2) / square_meters
@@ -66,6 +84,12 @@ pub const class_count = 17
 // How many trees are in each two-meter class of height. The last class takes all the taller ones.
 pub fn Group.height_classes(self) -> List<Int> {
   claim result.size == class_count and result.sum() == @trees.size
+  claim every class in 0..17 {
+    result[class] == @trees.count(
+      tree => (class == 0 or class * 200 <= tree.height)
+        and (class == 16 or tree.height < class * 200 + 200)
+    )
+  }
 
   var counts = List.filled(class_count, 0)
   for tree in @trees {
