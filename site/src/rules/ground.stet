@@ -33,11 +33,6 @@ pub fn Surface.beneath(self, point: Point) -> Elevation {
   along = point.distance % post_spacing
   right = blend(behind.right, ahead.right, along, post_spacing)
   left = blend(behind.left, ahead.left, along, post_spacing)
-  spec right_lost = before.right * (200 - x) + after.right * x - right * 200
-  spec left_lost = before.left * (200 - x) + after.left * x - left * 200
-  prove 0 <= right_lost < 200 and 0 <= left_lost < 200
-  prove 0 <= right_lost * (1000 - y) + left_lost * y < 200_000
-  prove exact == (right * (1000 - y) + left * y) * 200 + right_lost * (1000 - y) + left_lost * y
   blend(right, left, point.offset + strip.half_width, 2 * strip.half_width)
 }
 

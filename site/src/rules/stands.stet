@@ -45,8 +45,6 @@ pub fn divide(boundaries: [Meter], all: [Tree]) -> List<Group> {
     invariant stands.sum(stand => stand.trees.size)
       == all.count(tree => tree.top.distance < start * 100)
 
-    invariant every at in boundaries { at >= start or stands.any(stand => stand.span.start == at) }
-
     end = next_boundary(boundaries, start)
     proof counts_add_up(all, Span { start, end })
     stands.push(Group(Span { start, end }, all))

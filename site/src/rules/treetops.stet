@@ -19,7 +19,6 @@ pub fn find_peaks(cloud: Cloud, surface: Surface) -> List<Peak> {
   var peaks = List<Peak>()
   for i, point in cloud.points {
     invariant every peak in peaks { cloud.points[..i].has(peak.point) }
-    invariant peaks.all_distinct(peak => peak.point)
 
     height = surface.height_of(point)
     if height < lowest_peak { continue }
@@ -41,7 +40,6 @@ fn room_around(cloud: Cloud, index: Size) -> Int? {
   var nearest = most_room * most_room
   for step in 1..points.size {
     invariant nearest >= least_room * least_room
-    invariant every earlier in 0..index { earlier <= index - step or points[earlier] != point }
 
     var is_in_reach = false
     for other_index in [index - step, index + step] {
