@@ -38,23 +38,28 @@ The brief left these open:
 
 ## What's proved
 
-These hold for any ground, any detected tops and boundaries, and any list of corrections. Most are claimed on `resolve`, in site/src/rules/survey.stet.
+The claims are in site/src/rules, most of them on `resolve` in survey.stet. They hold for any laser points, any settings and any list of corrections, unless a limit is given here. They don't say that a call can't panic.
 
-- Each tree's height is its top's elevation less that of the ground that was found beneath it, which lies between the ground's four nearest corners. The tree is uncertain exactly when too few of the points within 2.5 m are at most 15 cm above that ground. Finding the ground, the interpolation between those corners and the formula for distance are only tested.
-- The stands lie end to end over the whole strip. Each tree is in exactly one, and their counts add up to the total.
-- Every split, merge, move and removal shows in the result, unless a later correction says the opposite about a place that it covers. Where no correction covers a place, the trees and boundaries there are just those that were detected.
-- A merge that's offered makes one tree of two, with the higher top, and takes no third tree away. It covers every lesser peak of both crowns, and what either tree still has from an earlier merge. It covers nothing else but what's between the two tops, or what an earlier merge gave either tree. These are claimed on `merges`, in site/src/rules/crown_choices.stet. That the settings only choose among those peaks, the formulas for distance and "between", and just what a top that was split off takes with it are only tested.
-- The trees between two cursors are exactly those whose tops are there, and the histogram's counts add up to theirs.
+- **Heights.** Each tree's height is its top's elevation less that of the ground that was found beneath it. That's interpolated between the ground's four nearest corners, to within 2 cm. The tree is uncertain exactly when too few of the points within 2.5 m are at most 15 cm above that ground. Finding the ground is only tested.
+- **Stands.** They lie end to end over the whole strip. Each tree is in exactly one, no top is listed twice, and their counts add up to the total. A place is looked up in the stand that it's in. Before she corrects them, no stand is shorter than "Shortest stand".
+- **Corrections survive.** Every split, merge, move and removal shows in the result, at each place where no later correction says the opposite. So a merged stand that's split again doesn't get its old boundary back, and a crown merge holds its other peaks after one is split off. Where no correction covers a place, the trees and boundaries there are just those that were detected. Taking one back takes no other.
+- **Correcting a stand** adds, removes or moves just the boundary that she meant. A split or a move is refused only if there's no room for it, or nothing would move. Her boundaries keep 10 m clear of all others, and no stand is shorter than that. These hold for corrections that the page offered, and not for a save that was edited to merge a sliver.
+- **Correcting a crown.** She's offered merges with the three nearest trees within 5 m that have no third between, and splits at three lesser peaks of the crown, or all of them where there are fewer. Which three peaks, and the order of the offers, are only tested. A merge takes no third tree away. It covers both crowns, what's between their tops, and what either tree still has from an earlier merge. It covers nothing else, and so leaves out what she has split off in between. After several splits close together, that's proved only of what went with a top that no earlier split was near.
+- **Two merged crowns are one tree,** from the offer through to the survey, under any settings and whatever else she has made or taken back. The higher top is counted once, and no other tree stands in either crown or between the tops, unless a later correction of hers says so. This is in merged_crowns.stet. It needs the trees that her corrections make to be peaks of the scan, and every offer is proved to keep to that. It doesn't cover merges that were saved before rule 4.
+- **Figures.** The trees between two cursors are exactly those whose tops are there. A group's tallest tree, mean height, density and count in each class of height are those of its trees.
+
+The compiler checks three claims about the whole page, in site/src/app.stet. Corrections are changed only from the stand, tree and Corrections panels, a boundary's grip, the top bar's buttons and the keyboard's shortcuts. Settings are changed only from the Detection tab, which can't reach any of those. Nothing is saved but by the three functions that save the corrections, the settings and the parcel. The claims don't say what those controls and functions then do, which is only tested.
 
 ## What's only tested
 
-- **How good the detection is,** against the forests that the points were made from. In the few parcels that are tested, it finds over 80% of the trees, and of the boundaries to within 10 m. The ground under a tree that isn't marked uncertain is within half a meter. It can be that far out because the lowest twigs of a dense thicket pass for ground.
-- Mean heights, densities, stages, and which crown corrections are offered.
-- All of the page: that it passes the right values to the rules, what it draws and writes, its gestures, Undo, and saving, including from two tabs and reading merges that were saved earlier.
+- **The ground,** against the terrain that the points were made from. Under a tree that isn't marked uncertain it's within half a meter. That's tested under every peak of all 99 parcels, so it holds under any settings. The worst is 0.497 m, in parcel 69, because the lowest twigs of a dense thicket pass for ground. Under an uncertain tree it can be further out.
+- **The trees and boundaries that are detected,** in all 99 parcels, but only with the usual settings. In each parcel it finds over 78% of the trees, and over 90% of its tops are real. Of all the parcels' boundaries together it finds over 90% to within 10 m. In each parcel it finds at least three quarters, except for parcel 64, where it finds 6 of 12.
+- Which points are peaks, how "Lowest tree" and "Crown width" choose among them, and a stand's stage.
+- The rest of the page: that it passes the right values to the rules, what it draws and writes, its gestures, Undo, and saving, including from two tabs and reading merges that were saved earlier.
 
 ## The code
 
-In site/src, made_up/ grows the forest and flies the laser, rules/ has the detection and the rules, and picture/ has the geometry and painting. None of those has a var or a view. state/ holds what the page knows, and views/ shows it. Saved corrections name places in a parcel, so a change to made_up/ would strand them, and a test guards against that.
+In site/src, made_up/ grows the forest and flies the laser, rules/ has the detection and the rules, and picture/ has the geometry and painting. None of those has a var or a view. state/ holds what the page knows, and views/ shows it. Saved corrections name places and peaks in a parcel. So a change to made_up/, or one that finds other peaks, would strand them, and a test of every parcel guards against that.
 
 It uses Stet's look, data_table, gestures, undo, zoomable's buttons, icons, tabs, dialog, toasts, tooltips and shortcuts. These parts were left:
 
