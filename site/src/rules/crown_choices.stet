@@ -18,6 +18,7 @@ pub fn merges(top: Point, all: [Tree], peaks: [Peak], fixes: [CrownFix]) -> List
   // She's offered the three nearest of the trees that can be merged with, or all if they're fewer.
   claim result.size == min(3, all.count(tree => can_merge(top, tree.top, all)))
   claim every choice in result { can_merge(top, choice.other, all) }
+  claim if all.all_distinct(tree => tree.top) { result.all_distinct(choice => choice.other) }
   claim every tree in all {
     if can_merge(top, tree.top, all) and not result.any(choice => choice.other == tree.top) {
       every choice in result {
@@ -87,6 +88,7 @@ pub fn merges(top: Point, all: [Tree], peaks: [Peak], fixes: [CrownFix]) -> List
 
 fn nearest_neighbors(top: Point, all: [Tree]) -> List<Point> {
   claim result.size == min(3, all.count(tree => can_merge(top, tree.top, all)))
+  claim if all.all_distinct(tree => tree.top) { result.all_distinct(other => other) }
   claim every other in result { is_a_top(other, all) and can_merge(top, other, all) }
   claim every tree in all {
     if can_merge(top, tree.top, all) and not result.has(tree.top) {
@@ -117,6 +119,7 @@ pub fn splits(top: Point, all: [Tree], peaks: [Peak]) -> List<Choice> {
   }
 
   claim result.size == min(3, peaks.count(peak => is_in_crown(peak.point, top, all)))
+  claim if peaks.all_distinct(peak => peak.point) { result.all_distinct(choice => choice.other) }
 
   best = lesser_peaks(top, all, peaks).sorted_by(peak => -peak.room)
   best.first_items(most_offered)
