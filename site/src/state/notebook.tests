@@ -1,4 +1,5 @@
-import test_tabs { BrowserTab, open_tab, wait }
+import test_tabs { BrowserTab, css, open_tab, wait }
+import ../rules/stand_fixes { Inner }
 import ../views/helpers {
   open_page, pick_place, put_cursors, readout, starts, under_extreme_settings, usual_starts,
 }
@@ -115,6 +116,30 @@ test "two tabs keep each other's corrections, and can't undo them" {
   wait(1s)
   expect added(first) == [1330, 1450] and added(second) == [1330, 1450]
   expect first.is_disabled("Undo")
+}
+
+// Saves splits as another tab would, a moment before this one hears of it.
+fn save_unheard(tab: BrowserTab, splits: [Inner]) {
+  fixes = Corrections { stands: splits.map(at => StandFix.split(at)) }
+  text = json.encode(Notebook { parcels: Map.of([1], number => (number, fixes)) })
+  tab.store(:local, "corrections", text, is_heard: false)
+}
+
+test "another tab's correction isn't lost to a split, an Undo or a taking back at the same moment" {
+  set_time_limit(120s)
+  tab = open_page()
+  save_unheard(tab, [1200])
+  split_at(tab, 1330)
+  expect added(tab) == [1200, 1330]
+
+  save_unheard(tab, [1200, 1330, 1450])
+  tab.click("Undo")
+  expect added(tab) == [1200, 1330, 1450]
+
+  tab.click(css("[role=tab]:last-child"))
+  save_unheard(tab, [1330, 1450])
+  tab.click("Take back: Split at 1,200 m")
+  expect added(tab) == [1330, 1450]
 }
 
 test "a correction that can't be saved is still shown, with a warning" {
