@@ -48,7 +48,7 @@ The claims are in site/src/rules, most of them on `resolve` in survey.stet. They
 - **Two merged crowns are one tree,** from the offer through to the survey, under any settings and whatever else she has made or taken back. The higher top is counted once, and no other tree stands in either crown or between the tops, unless a later correction of hers says so. This is in merged_crowns.stet. It needs the trees that her corrections make to be peaks of the scan, and every offer is proved to keep to that. It doesn't cover merges that were saved before rule 4.
 - **Figures.** The trees between two cursors are exactly those whose tops are there. A group's tallest tree, mean height, density and count in each class of height are those of its trees.
 
-The compiler checks three claims about the whole page, in site/src/app.stet. Corrections are changed only from the stand, tree and Corrections panels, a boundary's grip, the top bar's buttons and the keyboard's shortcuts. Settings are changed only from the Detection tab, which can't reach any of those. Nothing is saved but by the three functions that save the corrections, the settings and the parcel. The claims don't say what those controls and functions then do, which is only tested.
+The compiler checks three claims about the whole page, in site/src/app.stet. Corrections are changed only from the stand, tree and Corrections panels, a boundary's grip, the top bar's buttons and the keyboard's shortcuts. Settings are changed only from the Detection tab, which can't reach any of those. Nothing is saved in the browser but by the three functions that save the corrections, the settings and the parcel. The claims don't say what those controls and functions then do, which is only tested.
 
 ## What's only tested
 
