@@ -151,3 +151,15 @@ test "a correction that can't be saved is still shown, with a warning" {
   expect added(tab) == [1330, 1450]
   expect tab.screen().contains("saved")
 }
+
+// A browser that's killed can lose the last minute of what was put in `:local`.
+test "a correction outlasts a browser that's killed just after it's made" {
+  set_time_limit(120s)
+  tab = open_page()
+  split_at(tab, 1330)
+  wait(1s)
+  for key in tab.stored_keys(:local) { tab.store(:local, key, none, is_heard: false) }
+  tab.reload()
+  wait(1s)
+  expect added(tab) == [1330]
+}
