@@ -16,7 +16,7 @@ It's written in Stet, whose pages are experimental. It has been tried only in Ch
 - **Correct a tree.** Click it to see how it was measured, to merge its crown with a neighbor's, to split it at a lesser peak, or to say that it's no tree.
 - **Tune.** The Detection tab has the settings, and can show what the forest was really made from.
 
-Corrections and settings are saved in the browser. The table of stands downloads as CSV.
+Corrections and settings are saved in the browser, and corrections outlast a crash of it. The table of stands downloads as CSV.
 
 ## The rules
 
@@ -59,7 +59,7 @@ The compiler checks three claims about the whole page, in site/src/app.stet. Cor
 
 ## The code
 
-In site/src, made_up/ grows the forest and flies the laser, rules/ has the detection and the rules, and picture/ has the geometry and painting. None of those has a var or a view. state/ holds what the page knows, and views/ shows it. Saved corrections name places and peaks in a parcel. So a change to made_up/, or one that finds other peaks, would strand them, and a test of every parcel guards against that.
+In site/src, made_up/ grows the forest and flies the laser, rules/ has the detection and the rules, and picture/ has the geometry and painting. None of those has a var or a view. state/ holds what the page knows, and views/ shows it. Saved corrections name places and peaks in a parcel. So a change to made_up/, or one that finds other peaks, would strand them, and a test of every parcel guards against that. They're saved in Stet's `:unsent` area. Earlier versions saved in `:local`, which is still read and never changed, so a rollback to one of those shows her corrections as they were before the upgrade.
 
 It uses Stet's look, data_table, gestures, undo, zoomable's buttons, icons, tabs, dialog, toasts, tooltips and shortcuts. These parts were left:
 

@@ -11,11 +11,20 @@ import ./parcel
 data Notebook { parcels: Map<Int, Corrections> = Map() }
 Notebook is Json
 
-// Undoing after another tab's change would erase that change, so the history starts over.
-live saved = storage.slot("corrections", Notebook {}, on.outside_change: @histories.clear())
+// Only `:unsent` outlasts a browser that's killed. Undoing after another tab's change would erase
+// that change, so the history starts over.
+live saved =
+  storage.slot("corrections", Notebook {}, area: :unsent, on.outside_change: @histories.clear())
+
+// The page first saved in `:local`, which still has each parcel that she hasn't changed since.
+live saved_earlier = storage.slot("corrections", Notebook {}, on.outside_change: @histories.clear())
+
 var histories = Map<Int, History<Corrections>>()
 
-pub live corrections = @saved.value.parcels.get(parcel.number) else Corrections {}
+pub live corrections = @saved.value.parcels.get(parcel.number)
+  else @saved_earlier.value.parcels.get(parcel.number)
+  else Corrections {}
+
 pub live can_undo = @histories.get(parcel.number)?.can_undo() else false
 pub live can_redo = @histories.get(parcel.number)?.can_redo() else false
 

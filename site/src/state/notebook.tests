@@ -73,7 +73,7 @@ fn trees_between(tab: BrowserTab, a: Int, b: Int) -> Text {
 }
 
 fn expect_every_kind(tab: BrowserTab) {
-  expect tab.stored(:local, "corrections") == every_kind
+  expect tab.stored(:unsent, "corrections") == every_kind
   expect starts(tab).filter(at => 106 < at < 150 or 398 < at < 794 or 1240 < at < 1260)
     == [140, 408, 784, 1250]
   expect [(1389, 1395), (1358, 1359), (1356, 1357)].map(((a, b)) => trees_between(tab, a, b))
@@ -83,7 +83,7 @@ fn expect_every_kind(tab: BrowserTab) {
 test "no setting changes what's saved, and a saved correction of each kind still shows" {
   set_time_limit(120s)
   tab = open_page()
-  tab.store(:local, "corrections", every_kind)
+  tab.store(:unsent, "corrections", every_kind)
   tab.reload()
   under_extreme_settings(tab, () => expect_every_kind(tab))
   tab.type("Ground points needed", "50")
@@ -91,6 +91,31 @@ test "no setting changes what's saved, and a saved correction of each kind still
   tab.type("Parcel", "Parcel 2")
   tab.type("Parcel", "Parcel 1")
   expect_every_kind(tab)
+}
+
+test "what an earlier version saved still shows, and is kept as she corrects any parcel" {
+  set_time_limit(120s)
+  tab = open_page()
+  tab.store(:local, "corrections", every_kind)
+  tab.reload()
+  tab.type("Parcel", "Parcel 2")
+  split_at(tab, 1400)
+  tab.type("Parcel", "Parcel 1")
+  expect added(tab) == [140, 1250]
+  split_at(tab, 1450)
+  tab.reload()
+  expect added(tab) == [140, 1250, 1450] and trees_between(tab, 1389, 1395) == "1"
+  expect tab.stored(:local, "corrections") == every_kind
+}
+
+test "a correction that an earlier version saved doesn't return once it's taken back" {
+  set_time_limit(120s)
+  tab = open_page()
+  tab.store(:local, "corrections", `{"parcels":[[1,{"stands":[{"split":1250}]}]]}`)
+  tab.click(css("[role=tab]:last-child"))
+  tab.click("Take back: Split at 1,250 m")
+  tab.reload()
+  expect added(tab).is_empty()
 }
 
 test "Undo takes back a correction and not a setting, even after settings from another tab" {
@@ -122,7 +147,7 @@ test "two tabs keep each other's corrections, and can't undo them" {
 fn save_unheard(tab: BrowserTab, splits: [Inner]) {
   fixes = Corrections { stands: splits.map(at => StandFix.split(at)) }
   text = json.encode(Notebook { parcels: Map.of([1], number => (number, fixes)) })
-  tab.store(:local, "corrections", text, is_heard: false)
+  tab.store(:unsent, "corrections", text, is_heard: false)
 }
 
 test "another tab's correction isn't lost to a split, an Undo or a taking back at the same moment" {
