@@ -1,4 +1,4 @@
-import test_tabs { BrowserTab, css, open_tab, wait }
+import test_tabs { BrowserTab, TabStorageArea, css, open_tab, wait }
 import ../rules/stand_fixes { Inner }
 import ../views/helpers {
   open_page, pick_place, put_cursors, readout, starts, under_extreme_settings, usual_starts,
@@ -187,4 +187,23 @@ test "a correction outlasts a browser that's killed just after it's made" {
   tab.reload()
   wait(1s)
   expect added(tab) == [1330]
+}
+
+// No split can be at 5 m, so this can't be read. A later version's save might not be either.
+const unreadable = `{"parcels":[[1,{"stands":[{"split":1250}]}],[2,{"stands":[{"split":5}]}]]}`
+
+test "she's told when her saved corrections can't be read, and they aren't erased" {
+  set_time_limit(120s)
+  area: TabStorageArea = each(:unsent, :local)
+  tab = open_page()
+  expect not tab.screen().contains("can't be read")
+  tab.store(area, "corrections", unreadable)
+  tab.reload()
+  expect tab.screen().contains("can't be read")
+  tab.click(css("[role=tab]:last-child"))
+  expect not tab.screen().contains("You haven't corrected")
+
+  split_at(tab, 1330)
+  expect added(tab) == [1330] and not tab.screen().contains("can't be read")
+  expect tab.stored_keys(area).any(key => tab.stored(area, key) == unreadable)
 }
