@@ -16,7 +16,7 @@ It's written in Stet, whose pages are experimental. It has been tried only in Ch
 - **Correct a tree.** Click it to see how it was measured, to merge its crown with a neighbor's, to split it at a lesser peak, or to say that it's no tree.
 - **Tune.** The Detection tab has the settings, and can show what the forest was really made from.
 
-Corrections and settings are saved in the browser, and corrections outlast a crash of it. The table of stands downloads as CSV.
+Corrections and settings are saved in the browser, and corrections outlast a crash of it. If they can't be saved or can't be read, the page says so. The table of stands downloads as CSV.
 
 ## The rules
 

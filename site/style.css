@@ -19,6 +19,7 @@ body:not(:has(.app))::before { content: "Flying over the forest…"; position: f
 .swatch { display: inline-block; width: 0.65em; height: 0.65em; margin-right: 0.45em; border-radius: 2px; background: currentColor; }
 
 .app { padding: 0 1rem 2rem; }
+.app > .alert { margin-block: 0 0.75rem; }
 
 .top { display: flex; flex-wrap: wrap; align-items: center; gap: 0.4rem 1rem; padding-block: 0.6rem; }
 .top h1 { display: flex; align-items: center; gap: 0.5rem; margin: 0; font-size: 1.25rem; white-space: nowrap; }

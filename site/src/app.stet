@@ -43,6 +43,11 @@ view Page() {
     on.keydown={if @keys.press(event, commands.all) is some(id) { run_shortcut(id) }}
   >
     <TopBar/>
+    if notebook.is_unreadable {
+      <p class="alert warning" role="alert">
+        "Corrections that were saved in this browser can't be read, so they aren't shown. If you make a new one, they'll be set aside."
+      </p>
+    }
     <main>
       <section id="viewer" class="viewer" aria-label="The strip">
         <Overview/>

@@ -25,6 +25,10 @@ pub live corrections = @saved.value.parcels.get(parcel.number)
   else @saved_earlier.value.parcels.get(parcel.number)
   else Corrections {}
 
+// This lasts until she makes a new correction. The text that couldn't be read is kept even then.
+pub live is_unreadable =
+  @saved.is_unreadable or (@saved.found is none and @saved_earlier.is_unreadable)
+
 pub live can_undo = @histories.get(parcel.number)?.can_undo() else false
 pub live can_redo = @histories.get(parcel.number)?.can_redo() else false
 

@@ -15,7 +15,7 @@ pub view CorrectionsPanel() {
   fixes = notebook.corrections
 
   <div class="stack" id="corrections" tabindex="-1">
-    if fixes.count() == 0 {
+    if fixes.count() == 0 and not notebook.is_unreadable {
       <p class="muted">
         "You haven't corrected this parcel yet. Click a stand or a tree to split or merge it. What you do is listed here, and saved in this browser."
       </p>
