@@ -207,3 +207,27 @@ test "she's told when her saved corrections can't be read, and they aren't erase
   expect added(tab) == [1330] and not tab.screen().contains("can't be read")
   expect tab.stored_keys(area).any(key => tab.stored(area, key) == unreadable)
 }
+
+test "a taking back can still be undone after another tab has worked on another parcel" {
+  set_time_limit(120s)
+  (first, second) = (open_page(), open_page())
+  second.type("Parcel", "Parcel 2")
+  split_at(first, 1330)
+  first.click(css("[role=tab]:last-child"))
+  first.click("Take back: Split at 1,330 m")
+  split_at(second, 1400)
+  wait(1s)
+  expect first.is_enabled("Undo")
+  first.click("Undo")
+  wait(1s)
+  expect added(first) == [1330] and starts(second).has(1400) and second.is_enabled("Undo")
+}
+
+test "the keys for Undo and Redo save nothing when there's nothing to undo or redo" {
+  set_time_limit(120s)
+  tab = open_page()
+  tab.store(:unsent, "corrections", unreadable)
+  tab.press("ctrl+z")
+  tab.press("ctrl+shift+z")
+  expect tab.stored(:unsent, "corrections") == unreadable
+}
