@@ -1,3 +1,4 @@
+import random
 import test_tabs { BrowserTab, TabStorageArea, css, open_tab, wait }
 import ../rules/stand_fixes { Inner }
 import ../views/helpers {
@@ -230,4 +231,60 @@ test "the keys for Undo and Redo save nothing when there's nothing to undo or re
   tab.press("ctrl+z")
   tab.press("ctrl+shift+z")
   expect tab.stored(:unsent, "corrections") == unreadable
+}
+
+// What Undo and Redo should bring back in the first parcel, with the next step last.
+data Steps { back: List<Corrections> = [], forward: List<Corrections> = [] }
+
+// Splits at a place, or takes that split back if it's there already.
+fn toggle_split(tab: BrowserTab, edit fixes: Corrections, at: Inner) {
+  if fixes.stands.find(:split(at)) is some(index) {
+    tab.click(css("[role=tab]:last-child"))
+    tab.click("Take back: Split at {at.with_commas()} m")
+    fixes.stands.remove(index)
+  } else {
+    split_at(tab, at)
+    fixes.stands.push(:split(at))
+  }
+}
+
+test "in any order, Undo and Redo step through all her work since another tab changed the parcel" {
+  set_time_limit(120s)
+  tab = open_page()
+  var rng = random.new(1), steps = Steps {}, model = Notebook {}
+  for turn in 0..70 {
+    before = model.parcels.get(1) else Corrections {}
+    match rng.below(10) {
+      0..=2 => {
+        toggle_split(
+          tab,
+          edit model.parcels.get_or_insert(1, Corrections {}),
+          1310 + 20 * rng.below(3),
+        )
+        steps = Steps { back: steps.back + [before] }
+      }
+      3..=5 => {
+        tab.press("ctrl+z")
+        if steps.back.pop() is some(earlier) {
+          steps.forward.push(before)
+          model.parcels[1] = earlier
+        }
+      }
+      6 | 7 => {
+        tab.press("ctrl+shift+z")
+        if steps.forward.pop() is some(later) {
+          steps.back.push(before)
+          model.parcels[1] = later
+        }
+      }
+      else => {
+        number = 1 + rng.below(3)
+        model.parcels.get_or_insert(number, Corrections {}).stands.push(:split(1500 + 10 * turn))
+        tab.store(:unsent, "corrections", json.encode(model), is_heard: rng.chance(0.5))
+        if number == 1 { steps = Steps {} }
+      }
+    }
+
+    expect (tab.stored(:unsent, "corrections") else json.encode(Notebook {})) == json.encode(model)
+  }
 }
