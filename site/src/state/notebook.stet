@@ -11,15 +11,16 @@ import ./parcel
 data Notebook { parcels: Map<Int, Corrections> = Map() }
 Notebook is Json
 
-// Only `:unsent` outlasts a browser that's killed. Undoing after another tab's change would erase
-// that change, so the history starts over.
-live saved =
-  storage.slot("corrections", Notebook {}, area: :unsent, on.outside_change: @histories.clear())
+// Only `:unsent` outlasts a browser that's killed.
+live saved = storage.slot("corrections", Notebook {}, area: :unsent)
 
 // The page first saved in `:local`, which still has each parcel that she hasn't changed since.
-live saved_earlier = storage.slot("corrections", Notebook {}, on.outside_change: @histories.clear())
+live saved_earlier = storage.slot("corrections", Notebook {})
 
-var histories = Map<Int, History<Corrections>>()
+// This tab's steps in a parcel, and the corrections that they led to.
+data Trail { history: History<Corrections>, led_to: Corrections }
+
+var trails = Map<Int, Trail>()
 
 pub live corrections = @saved.value.parcels.get(parcel.number)
   else @saved_earlier.value.parcels.get(parcel.number)
@@ -29,8 +30,8 @@ pub live corrections = @saved.value.parcels.get(parcel.number)
 pub live is_unreadable =
   @saved.is_unreadable or (@saved.found is none and @saved_earlier.is_unreadable)
 
-pub live can_undo = @histories.get(parcel.number)?.can_undo() else false
-pub live can_redo = @histories.get(parcel.number)?.can_redo() else false
+pub live can_undo = current_history().can_undo()
+pub live can_redo = current_history().can_redo()
 
 pub fn fix_stands(fix: StandFix) { change(it => it.stands.push(fix)) }
 
@@ -59,9 +60,18 @@ fn change(make_change: fn(edit Corrections)) {
 fn revise(step: fn(edit History<Corrections>, edit Corrections)) {
   @saved.read_again()
   number = parcel.number
-  var fixes = copy @corrections
-  var history = @histories.get(number) else History<Corrections>.new()
+  var fixes = copy @corrections, history = current_history()
   step(edit history, edit fixes)
-  @histories[number] = history
+  if fixes == @corrections { return }
+  @trails[number] = Trail { history, led_to: fixes }
   @saved.change(notebook => notebook.parcels[number] = copy fixes)
+}
+
+// Undoing after another tab has changed this parcel would erase that change, so it starts over.
+fn current_history() -> History<Corrections> {
+  if @trails.get(parcel.number) is some(trail) and trail.led_to == @corrections {
+    trail.history
+  } else {
+    History<Corrections>.new()
+  }
 }
