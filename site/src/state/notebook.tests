@@ -288,3 +288,21 @@ test "in any order, Undo and Redo step through all her work since another tab ch
     expect (tab.stored(:unsent, "corrections") else json.encode(Notebook {})) == json.encode(model)
   }
 }
+
+test "the page says that corrections aren't saved for as long as that's so" {
+  set_time_limit(120s)
+  tab = open_page()
+  tab.set_storage_full(true)
+  split_at(tab, 1330)
+  tab.click("Dismiss")
+  split_at(tab, 1450)
+  expect tab.screen().contains("couldn't be saved")
+
+  tab.set_storage_full(false)
+  tab.type("Parcel", "Parcel 2")
+  split_at(tab, 1400)
+  expect not tab.screen().contains("couldn't be saved")
+  tab.reload()
+  tab.type("Parcel", "Parcel 1")
+  expect added(tab) == [1330, 1450]
+}
