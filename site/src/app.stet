@@ -12,6 +12,7 @@ import ./views/help { Help }
 import ./views/overview { Overview }
 import ./views/picture_bar { PictureBar }
 import ./views/readout { Readout }
+import ./views/save_warning { SaveWarning }
 import ./views/settings_panel { SettingsPanel }
 import ./views/sidebar { Sidebar }
 import ./views/stand_panel { StandPanel }
@@ -43,11 +44,7 @@ view Page() {
     on.keydown={if @keys.press(event, commands.all) is some(id) { run_shortcut(id) }}
   >
     <TopBar/>
-    if notebook.is_unreadable {
-      <p class="alert warning" role="alert">
-        "Corrections that were saved in this browser can't be read, so they aren't shown. If you make a new one, they'll be set aside."
-      </p>
-    }
+    <SaveWarning/>
     <main>
       <section id="viewer" class="viewer" aria-label="The strip">
         <Overview/>

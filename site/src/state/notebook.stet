@@ -30,6 +30,7 @@ pub live corrections = @saved.value.parcels.get(parcel.number)
 pub live is_unreadable =
   @saved.is_unreadable or (@saved.found is none and @saved_earlier.is_unreadable)
 
+pub live is_unsaved = @saved.has_failed
 pub live can_undo = current_history().can_undo()
 pub live can_redo = current_history().can_redo()
 
