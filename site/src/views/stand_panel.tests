@@ -24,6 +24,15 @@ test "a click picks a stand, whose figures are those of its trees" {
   expect readout(tab) == tab.texts(css("#stand dd"))
 }
 
+test "a click just short of a boundary picks the stand that ends there" {
+  set_time_limit(120s)
+  tab = open_page()
+  pick_place(tab, 1415.7)
+  expect tab.texts(css("#stand h2")) == ["Stand 8: Mature"]
+  pick_place(tab, 1416.3)
+  expect tab.texts(css("#stand h2")) == ["Stand 9: Saplings"]
+}
+
 test "a split shares out the stand's trees, and outlasts any settings and a reload" {
   set_time_limit(120s)
   all = expected_trees()
