@@ -1,5 +1,5 @@
 // Divides the trees into stands.
-import ./strip { Meter, Span }
+import ./strip { Distance, Meter, Span }
 import ./trees { Group, Tree }
 
 // The stands lie end to end, from the start of the strip to its end.
@@ -63,6 +63,18 @@ pub fn index_at(stands: [Group], at: Meter) -> Int {
   }
 
   stands.partition_point(stand => stand.span.start <= at) - 1
+}
+
+// The whole meter that stands for a spot that she has clicked.
+pub fn place_near(stands: [Group], spot: Distance) -> Meter {
+  claim (result * 100 - spot).abs() < 100
+  claim every stand in stands {
+    if stand.span.start * 100 <= spot < stand.span.end * 100 {
+      stand.span.start <= result < stand.span.end
+    }
+  }
+
+  (spot + 50) / 100
 }
 
 fn next_boundary(boundaries: [Meter], after: Meter) -> Meter {

@@ -4,6 +4,7 @@ import extra/zoomable/buttons
 import ../picture/paint { Angle }
 import ../picture/picking
 import ../picture/viewport { Frame, Stage, Viewport }
+import ../rules/stands
 import ../rules/strip
 import ../state/camera
 import ../state/parcel
@@ -101,7 +102,8 @@ fn pick(frame: Frame, angle: Angle, spot: (F64, F64)) {
     return selection.pick_tree(tree.top)
   }
 
-  selection.pick_place(frame.distance_at(spot.0).round().to_int_clamped(0, strip.length_in_meters))
+  along = (frame.distance_at(spot.0) * 100.0).to_int_clamped(0, strip.length - 1)
+  selection.pick_place(stands.place_near(parcel.survey.stands, along))
 }
 
 fn zoom_to_picked() {
