@@ -41,7 +41,7 @@ The brief left these open:
 The claims are in site/src/rules, most of them on `resolve` in survey.stet. They hold for any laser points, any settings and any list of corrections, unless a limit is given here. They don't say that a call can't panic.
 
 - **Heights.** Each tree's height is its top's elevation less that of the ground that was found beneath it. That's interpolated between the ground's four nearest corners, to within 2 cm. The tree is uncertain exactly when too few of the points within 2.5 m are at most 15 cm above that ground. Finding the ground is only tested.
-- **Stands.** They lie end to end over the whole strip. Each tree is in exactly one, no top is listed twice, and their counts add up to the total. A place is looked up in the stand that it's in. Before she corrects them, no stand is shorter than "Shortest stand".
+- **Stands.** They lie end to end over the whole strip. Each tree is in exactly one, no top is listed twice, and their counts add up to the total. A place is looked up in the stand that it's in, and rounding a click to a whole meter never takes it into another. Before she corrects them, no stand is shorter than "Shortest stand".
 - **Corrections survive.** Every split, merge, move and removal shows in the result, at each place where no later correction says the opposite. So a merged stand that's split again doesn't get its old boundary back, and a crown merge holds its other peaks after one is split off. Where no correction covers a place, the trees and boundaries there are just those that were detected. Taking one back takes no other.
 - **Correcting a stand** adds, removes or moves just the boundary that she meant. A split or a move is refused only if there's no room for it, or nothing would move. Her boundaries keep 10 m clear of all others, and no stand is shorter than that. These hold for corrections that the page offered, and not for a save that was edited to merge a sliver.
 - **Correcting a crown.** She's offered merges with the three nearest trees within 5 m that have no third between, and splits at three lesser peaks of the crown, or all of them where there are fewer. Which three peaks, and the order of the offers, are only tested. A merge takes no third tree away. It covers both crowns, what's between their tops, and what either tree still has from an earlier merge. It covers nothing else, and so leaves out what she has split off in between. After several splits close together, that's proved only of what went with a top that no earlier split was near.

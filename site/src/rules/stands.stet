@@ -65,7 +65,7 @@ pub fn index_at(stands: [Group], at: Meter) -> Int {
   stands.partition_point(stand => stand.span.start <= at) - 1
 }
 
-// The whole meter that stands for a spot that she has clicked.
+// The nearest whole meter to a spot that she has clicked, of those in the same stand.
 pub fn place_near(stands: [Group], spot: Distance) -> Meter {
   claim (result * 100 - spot).abs() < 100
   claim every stand in stands {
@@ -74,7 +74,8 @@ pub fn place_near(stands: [Group], spot: Distance) -> Meter {
     }
   }
 
-  (spot + 50) / 100
+  nearest = (spot + 50) / 100
+  if stands.any(stand => stand.span.end == nearest) { spot / 100 } else { nearest }
 }
 
 fn next_boundary(boundaries: [Meter], after: Meter) -> Meter {
