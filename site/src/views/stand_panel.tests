@@ -117,6 +117,18 @@ test "a boundary that's only clicked, or whose drag is cut short, isn't correcte
     and tab.count(css(".boundary.own")) == 0
 }
 
+test "a click that slips by a pixel moves no boundary or cursor, even from afar" {
+  set_time_limit(120s)
+  tab = open_page()
+  tab.press_in(side, "0")
+  wait(1s)
+  (one_grip, cursor) = (css(".grip[data-at='1416']"), css(".cursor", text: "B"))
+  drag_across(tab, one_grip, (7.0, 10.0), 1.0)
+  expect starts(tab) == usual_starts and tab.is_disabled("Undo")
+  drag_across(tab, cursor, (12.0, 10.0), -1.0)
+  expect tab.value("Cursor B, in meters") == "1400"
+}
+
 test "a boundary is moved by typing, but not onto its neighbor" {
   set_time_limit(120s)
   tab = open_page()
