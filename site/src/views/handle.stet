@@ -1,5 +1,6 @@
 // A grip that's dragged along the chart, a meter at a time.
 import page
+import extra/gestures
 import ../rules/strip { Meter, Span }
 import ../state/camera
 
@@ -7,7 +8,7 @@ import ../state/camera
 data Grab { pointer: Int, from: Meter, slip: F64 }
 
 // `on.drag` follows the pointer. Then comes `on.drop`, or else `on.cancel` with where it began, if
-// the drag is interrupted or Escape is pressed.
+// it was only a click, the drag is interrupted or Escape is pressed.
 pub view Handle(
   at: Meter,
   room: Span,
@@ -18,9 +19,11 @@ pub view Handle(
   ...div,
 ) {
   var grab: Grab? = none
+  var pointers = gestures.Pointers.new()
 
   fn take_hold(event: PointerEvent) {
     if event.button != 0 or @grab is not none { return }
+    @pointers.press(event)
     @grab = Grab { pointer: event.id, from: at, slip: distance_under(event) - F64(at) }
   }
 
@@ -32,7 +35,12 @@ pub view Handle(
     in_view.round().to_int_clamped(room.start, room.end)
   }
 
+  fn follow(event: PointerEvent) {
+    if @pointers.move(event) is not none and target_of(event) is some(target) { on.drag(target) }
+  }
+
   fn let_go(event: PointerEvent) {
+    if @pointers.lift(event) { return give_up() }
     target = target_of(event) else return
     @grab = none
     on.drop(target)
@@ -46,9 +54,12 @@ pub view Handle(
     class="handle"
     style.left="{camera.shown.percent(F64(at))}%"
     on.pointerdown={take_hold(event)}
-    on.pointermove={if target_of(event) is some(target) { on.drag(target) }}
+    on.pointermove={follow(event)}
     on.pointerup={let_go(event)}
-    on.pointercancel={give_up()}
+    on.pointercancel={
+      @pointers.cancel(event)
+      give_up()
+    }
     on.keydown.escape={
       if @grab is not none { event.stop_propagation() }
       give_up()

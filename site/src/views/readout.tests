@@ -64,6 +64,20 @@ test "a cursor is dragged, even past the other, without moving the view" {
   expect (shade.x - tab.bounding_box(side).x).is_near(x_of(tab, 1400.0), 1.0)
 }
 
+test "once a drag has begun, a cursor follows a meter at a time, and back to where it was" {
+  set_time_limit(120s)
+  tab = open_page()
+  tab.hover(cursor_a)
+  tab.pointer_down()
+  for at in [1350, 1349, 1348, 1340, 1341] {
+    tab.point_at(side, x_of(tab, F64(at)), 100.0)
+    expect places(tab)[0] == "{at}"
+  }
+
+  tab.pointer_up()
+  expect places(tab) == ["1341", "1400"]
+}
+
 test "Escape puts back a cursor that's being dragged" {
   set_time_limit(120s)
   tab = open_page()
