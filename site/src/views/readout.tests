@@ -1,4 +1,4 @@
-import test_tabs { BrowserTab, css }
+import test_tabs { BrowserTab, css, role, wait }
 import ./helpers {
   axis, drag_across, expected_trees, in_meters, open_page, put_cursors, readout, side, within, x_of,
 }
@@ -35,6 +35,19 @@ test "the figures are those of the trees between the cursors, whichever comes fi
     expect tab.name_of(bar) == "{from}–{from + 2} m: {count.with_noun("tree", "trees")}"
     expect tab.attribute(bar, "x") == "{from * 5}"
   }
+}
+
+test "the keyboard can read the count in each class of height" {
+  set_time_limit(120s)
+  heights = within(expected_trees(), 1340, 1400).map(tree => tree.height)
+  counts = [22, 24, 26, 28, 30].map(from => heights.count(height => height / 200 * 2 == from))
+  expect counts == [6, 10, 5, 2, 2] and counts.sum() == heights.size
+  tab = open_page()
+  tab.press_in("Bring the cursors into view", "tab")
+  wait(1s)
+  expect tab.texts(role(:tooltip)) == [
+    "22–24 m: 6 trees · 24–26 m: 10 trees · 26–28 m: 5 trees · 28–30 m: 2 trees · 30–32 m: 2 trees",
+  ]
 }
 
 test "cursors at one place have nothing between them" {
