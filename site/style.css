@@ -18,6 +18,8 @@ body:not(:has(.app))::before { content: "Flying over the forest…"; position: f
 .fill { position: absolute; inset: 0; width: 100%; height: 100%; max-width: none; }
 .swatch { display: inline-block; width: 0.65em; height: 0.65em; margin-right: 0.45em; border-radius: 2px; background: currentColor; }
 
+[role="tooltip"] { white-space: pre-line; }
+
 .app { padding: 0 1rem 2rem; }
 .app > .alert { margin-block: 0 0.75rem; }
 

@@ -62,6 +62,8 @@ view Histogram(counts: [Int]) {
     viewBox="0 0 170 46"
     role="img"
     aria-label="The number of trees of each height"
+    tabindex="0"
+    data-tip={describe_classes(counts)}
   >
     for i, count in counts key i {
       if count == 0 { continue }
@@ -73,9 +75,10 @@ view Histogram(counts: [Int]) {
         width="9"
         height={height}
         fill="rgb({color.red} {color.green} {color.blue})"
-      >
-        <title>"{class_name(i)}: {count.with_noun("tree", "trees")}"</title>
-      </rect>
+        role="img"
+        aria-label={describe_class(i, count)}
+        data-tip={describe_class(i, count)}
+      />
     }
     <line x1="0" x2="170" y1="33.5" y2="33.5"/>
     <text x="0" y="45">"0"</text>
@@ -83,6 +86,20 @@ view Histogram(counts: [Int]) {
       <text x={meters / trees.class_meters * 10} y="45" text-anchor="middle">"{meters} m"</text>
     }
   </svg>
+}
+
+// A bar's own tip takes a pointer, so the whole picture's has them all, for the keyboard.
+fn describe_classes(counts: [Int]) -> Text {
+  var parts = List<Text>()
+  for i, count in counts {
+    if count > 0 { parts.push(describe_class(i, count)) }
+  }
+
+  if parts.is_empty() { "No trees" } else { parts.join("\n") }
+}
+
+fn describe_class(index: Int, count: Int) -> Text {
+  "{class_name(index)}: {count.with_noun("tree", "trees")}"
 }
 
 fn class_name(index: Int) -> Text {

@@ -45,9 +45,12 @@ test "the keyboard can read the count in each class of height" {
   tab = open_page()
   tab.press_in("Bring the cursors into view", "tab")
   wait(1s)
-  expect tab.texts(role(:tooltip)) == [
-    "22–24 m: 6 trees · 24–26 m: 10 trees · 26–28 m: 5 trees · 28–30 m: 2 trees · 30–32 m: 2 trees",
-  ]
+  expect tab.texts(role(:tooltip))
+    == ["22–24 m: 6 trees 24–26 m: 10 trees 26–28 m: 5 trees 28–30 m: 2 trees 30–32 m: 2 trees"]
+
+  tab.hover(css(".histogram rect:nth-of-type(2)"))
+  wait(1s)
+  expect tab.texts(role(:tooltip)) == ["24–26 m: 10 trees"]
 }
 
 test "cursors at one place have nothing between them" {
