@@ -111,6 +111,16 @@ test "merged crowns are one tree with the higher top, under any settings" {
   })
 }
 
+test "a merged tree with nothing more on offer isn't said to have only one peak" {
+  set_time_limit(120s)
+  tab = open_page()
+  put_cursors(tab, 0, 10)
+  pick_tree(tab, within(expected_trees(), 1401, 1402)[0])
+  tab.click(choice(tab, "Merge with"))
+  expect tab.texts(css(".choices"))
+    == ["It has no neighbor to merge with, and no peak that can be split off."]
+}
+
 test "a top that isn't a tree is left out, until that's undone" {
   set_time_limit(120s)
   all = expected_trees()
