@@ -46,7 +46,7 @@ pub view TreePanel(tree: Tree) {
         </button>
       }
       if crown_edits.choices.is_empty() {
-        <p class="muted">"It stands alone, and has only one peak."</p>
+        <p class="muted">"It has no neighbor to merge with, and no peak that can be split off."</p>
       }
     </div>
   </div>
