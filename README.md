@@ -8,15 +8,24 @@ A web page for checking a parcel's stand boundaries before walking it. It makes 
 
 It's written in Stet, whose pages are experimental. It has been tried only in Chromium.
 
+## Open questions
+
+These are for the owner. The first two follow from rule 4 as it's worded, but can put a count out by a tree.
+
+1. **Should a top that a merge absorbed stay with that tree alone?** Today it's a lesser peak of whichever tree is nearest. If that's a third tree, the split is offered there and not on the merged tree. A merge of the third tree then holds it too, so taking back the first merge doesn't bring it back. In parcel 1, merge the tree at 1,401.5 m with 1,400.1 m, and 1,402.1 m with 1,405.6 m, and take back the first: the count doesn't rise. That can happen to 551 of the 2,025 merges of a tree there with its nearest neighbor. A top that's "Not a tree" can be held in the same way. The alternative is to leave such tops out of other crowns.
+2. **Does "all that it had" include a peak that lay between the two tops, but in neither crown?** Today it doesn't. So if she merges again, takes back the first merge and lowers Crown width, that peak can be a tree. In parcel 1 that's 50 of 7,327 second merges. The alternative goes on hiding a peak of some other tree's crown.
+3. **Should the page point out a merge that was saved before rule 4?** It's listed like any other, so she can't tell which to make again. Once saved again, it looks like a merge of crowns with no lesser peaks, so the page could only ask her to check all of those.
+4. **Should a mean height have a question mark when it rests on uncertain ones?** Today only a single tree's height has one, and the uncertain ones are counted beside the mean. Parcel 1's stand 4 shows a plain 11.9 m, though 204 of its 248 heights are uncertain.
+
 ## Using it
 
 - **Look.** Drag to travel, and scroll or pinch to zoom. The arrows beside "Boundary" visit each boundary in turn. "Level the ground" makes heights easy to compare, and `?` lists the keys.
-- **Count.** Drag the cursors A and B, or type their places, to read the trees between them.
+- **Count.** Drag the cursors A and B, or type their places, to read the trees between them. Point at the bars, or Tab to them, for the count at each height.
 - **Correct a stand.** Click it to split or merge it, or drag a boundary by its grip. Parcel 1 has a boundary to find, at about 1,250 m, where pine gives way to spruce of the same height.
 - **Correct a tree.** Click it to see how it was measured, to merge its crown with a neighbor's, to split it at a lesser peak, or to say that it's no tree.
 - **Tune.** The Detection tab has the settings, and can show what the forest was really made from.
 
-Corrections and settings are saved in the browser, and corrections outlast a crash of it. If they can't be saved or can't be read, the page says so. The table of stands downloads as CSV.
+Corrections and settings are saved in the browser, and corrections outlast a crash of it. If they can't be saved or can't be read, the page says so. Undo goes back as far as a reload, or another tab's change to the same parcel. The table of stands downloads as CSV.
 
 ## The rules
 
@@ -42,20 +51,20 @@ The claims are in site/src/rules, most of them on `resolve` in survey.stet. They
 
 - **Heights.** Each tree's height is its top's elevation less that of the ground that was found beneath it. That's interpolated between the ground's four nearest corners, to within 2 cm. The tree is uncertain exactly when too few of the points within 2.5 m are at most 15 cm above that ground. Finding the ground is only tested.
 - **Stands.** They lie end to end over the whole strip. Each tree is in exactly one, no top is listed twice, and their counts add up to the total. A place is looked up in the stand that it's in, and rounding a click to a whole meter never takes it into another. Before she corrects them, no stand is shorter than "Shortest stand".
-- **Corrections survive.** Every split, merge, move and removal shows in the result, at each place where no later correction says the opposite. So a merged stand that's split again doesn't get its old boundary back, and a crown merge holds its other peaks after one is split off. Where no correction covers a place, the trees and boundaries there are just those that were detected. Taking one back takes no other.
+- **Corrections survive.** Every split, merge, move and removal shows in the result, at each place where no later correction says the opposite. So a merged stand that's split again doesn't get its old boundary back, and a crown merge holds its other peaks after one is split off. Where no correction covers a place, the trees and boundaries there are just those that were detected. Taking one back takes no other off the list, though a later one may still hold the same place.
 - **Correcting a stand** adds, removes or moves just the boundary that she meant. A split or a move is refused only if there's no room for it, or nothing would move. Her boundaries keep 10 m clear of all others, and no stand is shorter than that. These hold for corrections that the page offered, and not for a save that was edited to merge a sliver.
 - **Correcting a crown.** She's offered merges with the three nearest trees within 5 m that have no third between, and splits at three lesser peaks of the crown, or all of them where there are fewer. Which three peaks, and the order of the offers, are only tested. A merge takes no third tree away. It covers both crowns, what's between their tops, and what either tree still has from an earlier merge. It covers nothing else, and so leaves out what she has split off in between. After several splits close together, that's proved only of what went with a top that no earlier split was near.
 - **Two merged crowns are one tree,** from the offer through to the survey, under any settings and whatever else she has made or taken back. The higher top is counted once, and no other tree stands in either crown or between the tops, unless a later correction of hers says so. This is in merged_crowns.stet. It needs the trees that her corrections make to be peaks of the scan, and every offer is proved to keep to that. It doesn't cover merges that were saved before rule 4.
 - **Figures.** The trees between two cursors are exactly those whose tops are there. A group's tallest tree, mean height, density and count in each class of height are those of its trees.
 
-The compiler checks three claims about the whole page, in site/src/app.stet. Corrections are changed only from the stand, tree and Corrections panels, a boundary's grip, the top bar's buttons and the keyboard's shortcuts. Settings are changed only from the Detection tab, which can't reach any of those. Nothing is saved in the browser but by the three functions that save the corrections, the settings and the parcel. The claims don't say what those controls and functions then do, which is only tested.
+The compiler checks three claims about the whole page, in site/src/app.stet. The function that saves corrections is reached only from the stand, tree and Corrections panels, a boundary's grip, the top bar's buttons and the keyboard's shortcuts. The one that saves settings is reached only from the Detection tab, which can't reach any of those. Nothing is saved in the browser but by those two and the one that saves the parcel. The claims don't say what those controls and functions then do, or where they save it. So it's only tested that saving a setting or the parcel leaves the corrections alone.
 
 ## What's only tested
 
 - **The ground,** against the terrain that the points were made from. Under a tree that isn't marked uncertain it's within half a meter. That's tested under every peak of all 99 parcels, so it holds under any settings. The worst is 0.497 m, in parcel 69, because the lowest twigs of a dense thicket pass for ground. Under an uncertain tree it can be further out.
-- **The trees and boundaries that are detected,** in all 99 parcels, but only with the usual settings. In each parcel it finds over 78% of the trees, and over 90% of its tops are real. Of all the parcels' boundaries together it finds over 90% to within 10 m. In each parcel it finds at least three quarters, except for parcel 64, where it finds 6 of 12.
+- **The trees and boundaries that are detected,** in all 99 parcels, but only with the usual settings. In each parcel it finds over 78% of the trees, and over 90% of its tops are real. Of all the parcels' boundaries together it finds over 90% to within 10 m. In each parcel it finds at least three quarters, except for parcel 64, where it finds 6 of 12. Three of its misses are between stands of nearly the same height, and three are edges of clearings with tall seed trees, which it puts 15 to 51 m out.
 - Which points are peaks, how "Lowest tree" and "Crown width" choose among them, and a stand's stage.
-- The rest of the page: that it passes the right values to the rules, what it draws and writes, its gestures, Undo, and saving, including from two tabs and reading merges that were saved earlier.
+- The rest of the page: that it passes the right values to the rules, what it draws and writes, its gestures, Undo, and saving, including from two tabs and reading what earlier versions saved. The test of a crash only wipes `:local`, and a real one was tried by hand.
 
 ## The code
 

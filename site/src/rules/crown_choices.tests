@@ -61,6 +61,33 @@ test "a tree that's merged again doesn't bring what she has split off" {
     == [700, 1400, 1700, 2100]
 }
 
+// These two pin what README.md puts to the owner, so that its answer changes them on purpose.
+test "a top that one merge has absorbed can be part of a third tree's crown" {
+  (kept, absorbed, third, fourth) = (at(1000), at(1300), at(1500), at(1900))
+  points: List<Point> = [kept, absorbed, third, fourth]
+  peaks = points.map(point => Peak { point, height: 1000, room: 90 })
+  first = merges(kept, trees_at(points), peaks, [])[0].fix
+  after = trees_at(crown_fixes.apply([first], points))
+  expect splits(kept, after, peaks).is_empty()
+  expect splits(third, after, peaks).map(choice => choice.other) == [absorbed]
+
+  // With the first merge taken back, the second still holds the top that it had absorbed.
+  second = merges(third, after, peaks, [first])[0].fix
+  expect crown_fixes.apply([second], points) == [kept, third]
+}
+
+test "a tree that's merged again doesn't bring a third crown's peak from between its two tops" {
+  (neighbor, kept, absorbed, third) = (at(800), at(1000), at(1400), at(1200, offset: 300))
+  tops: List<Point> = [neighbor, kept, absorbed, third]
+  between = at(1200, offset: 150)
+  peaks = (tops + [between]).map(point => Peak { point, height: 1000, room: 90 })
+  first = merges(kept, trees_at(tops), peaks, []).first_where(it => it.other == absorbed)?.fix
+    else panic("it's offered")
+  after = trees_at(crown_fixes.apply([first], tops))
+  second = merges(kept, after, peaks, [first])[0].fix
+  expect first.covers(between) and second.covers(absorbed) and not second.covers(between)
+}
+
 test "a split is offered at the peaks of this crown, and not its neighbor's" {
   all = trees_at([at(1000), at(1400)])
   peaks = [(640, 300), (900, 90), (1000, 500), (1150, 120), (1250, 140), (1400, 400)].map(
