@@ -1,5 +1,7 @@
 import test_tabs { BrowserTab, css }
-import ../views/helpers { open_page, put_cursors, readout, starts, table_column }
+import ../views/helpers {
+  expected_trees, open_page, pick_tree, put_cursors, readout, starts, table_column,
+}
 
 with test_tabs
 
@@ -119,4 +121,99 @@ test "a merge that was saved as two bare tops still opens and holds" {
     set_width(tab, width)
     expect counts(tab).1 == total
   }
+}
+
+// Picks the tree whose panel gives this place, such as "1,400.1 m".
+fn pick(tab: BrowserTab, spot: Str) {
+  decimeters = spot.replace(",", "").replace(".", "").replace(" m", "").to_int()
+  tree =
+    expected_trees().first_where(it => it.top.distance / 10 == decimeters) else panic("there's one")
+  pick_tree(tab, tree)
+  expect tab.has_text(css("#tree hgroup"), "At {spot}")
+}
+
+// What's on offer for the picked tree, such as "25.9 m? top, 2.5 m away".
+fn offers(tab: BrowserTab, verb: Str) -> List<Text> {
+  tab.texts(css(".choices button")).filter_map(text => text.cut_text("{verb} ").1?.text())
+}
+
+fn take_back(tab: BrowserTab, label: Str) {
+  expect listed(tab).any(line => line.starts_with(label))
+  tab.click("Take back: {label}")
+}
+
+fn total(tab: BrowserTab) -> Int { counts(tab).1 }
+
+// Cursor B would be in the way of a click at 1,400 m.
+fn open_without_cursors() -> BrowserTab {
+  tab = open_page()
+  put_cursors(tab, 0, 10)
+  tab
+}
+
+fn merge_with(tab: BrowserTab, spot: Str, other: Str) {
+  pick(tab, spot)
+  choose(tab, "Merge with {other}")
+}
+
+test "taking back a merge gives its tree back, though a neighbor has merged since" {
+  set_time_limit(120s)
+  tab = open_without_cursors()
+  merge_with(tab, "1,401.5 m", "26.2 m top, 4.4 m away")
+  expect total(tab) == 2074
+  merge_with(tab, "1,402.1 m", "24.3 m? top, 3.7 m away")
+  expect total(tab) == 2073
+  take_back(tab, "Merged crowns at 1,400.1 m")
+  expect total(tab) == 2074
+  pick(tab, "1,400.1 m")
+  expect tab.texts(css("#tree h2")) == ["A tree of 26.2 m"]
+  take_back(tab, listed(tab)[0])
+  expect total(tab) == 2075
+}
+
+test "a merged tree offers to split off what it absorbed, and its neighbors don't" {
+  set_time_limit(120s)
+  tab = open_without_cursors()
+  merge_with(tab, "1,401.5 m", "26.2 m top, 4.4 m away")
+  for neighbor in ["1,402.1 m", "1,396.8 m"] {
+    pick(tab, neighbor)
+    expect offers(tab, "Split off").is_empty()
+  }
+
+  pick(tab, "1,401.5 m")
+  expect offers(tab, "Split off") == ["26.2 m top, 4.4 m away", "23.5 m top, 5.4 m away"]
+  choose(tab, "Split off 26.2 m")
+  expect total(tab) == 2075 and offers(tab, "Split off").is_empty()
+  pick(tab, "1,400.1 m")
+  expect offers(tab, "Split off") == ["23.5 m top, 1.7 m away"]
+}
+
+test "taking back Not a tree gives the tree back, though a neighbor has merged since" {
+  set_time_limit(120s)
+  tab = open_without_cursors()
+  pick(tab, "1,400.1 m")
+  tab.click("Not a tree")
+  pick(tab, "1,402.1 m")
+  expect offers(tab, "Split off").is_empty()
+  choose(tab, "Merge with 24.3 m? top, 3.7 m away")
+  expect total(tab) == 2073
+  take_back(tab, "Not a tree at 1,400.1 m")
+  expect total(tab) == 2074
+}
+
+test "no merge is offered across a top that a third tree absorbed" {
+  set_time_limit(120s)
+  tab = open_without_cursors()
+  merge_with(tab, "1,449.8 m", "4.0 m top, 1.0 m away")
+  expect tab.has_text(css("#tree hgroup"), "At 1,450.5 m")
+  pick(tab, "1,447.7 m")
+  expect offers(tab, "Merge with") == ["4.7 m top, 2.0 m away", "4.1 m top, 2.9 m away"]
+}
+
+test "a merged tree offers the absorbed top first, and then its lesser peak, however far" {
+  set_time_limit(120s)
+  tab = open_pair()
+  choose(tab, merge)
+  expect tab.has_text(css("#tree hgroup"), "At 1,393.7 m")
+  expect offers(tab, "Split off") == ["25.9 m? top, 2.5 m away", "23.9 m? top, 4.7 m away"]
 }
