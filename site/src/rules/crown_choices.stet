@@ -4,6 +4,7 @@ import ./strip { Point }
 import ./trees { Tree }
 import ./treetops { Peak }
 
+part absorbed_tops
 part merged_crowns
 
 const most_offered = 3

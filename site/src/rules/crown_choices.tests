@@ -1,3 +1,4 @@
+import random
 import ../made_up/forest
 import ../made_up/laser
 import ./detection { Scan, Settings }
@@ -131,10 +132,14 @@ fn apart(a: Point, b: Point) -> Int {
   (a.distance - b.distance).pow(2) + (a.offset - b.offset).pow(2)
 }
 
+fn is_across(point: Point, a: Point, b: Point) -> Bool {
+  apart(point, a) + apart(point, b) <= apart(a, b)
+}
+
 // Whether a point is in the crown of `a` or of `b`, or between them, among trees with these tops.
 fn is_merged(point: Point, a: Point, b: Point, tops: [Point]) -> Bool {
   to_nearer = min(apart(point, a), apart(point, b))
-  apart(point, a) + apart(point, b) <= apart(a, b)
+  is_across(point, a, b)
     or (to_nearer <= 122_500 and tops.all(top => apart(point, top) >= to_nearer))
 }
 
@@ -200,6 +205,61 @@ test "whatever she did before, a merge leaves one tree in both crowns at any wid
       }
       :remove(tree) => fixes.push(:remove(nth(tops, tree) else continue))
       :take_back(index) => if index < fixes.size { fixes.remove(index) }
+    }
+  }
+}
+
+// A thicket of some 30 peaks on that grid, so that most corrections have another close by.
+fn thicket(seed: u32) -> List<Peak> {
+  var rng = random.new(seed), peaks = List<Peak>()
+  for spot in 0..140 {
+    if rng.below(5) > 0 { continue }
+    point = at(spot / 10 * 70, offset: spot % 10 * 70 - 300, elevation: 1000 + rng.below(9))
+    peaks.push(Peak { point, height: 1000, room: rng.below(4) })
+  }
+
+  peaks
+}
+
+// The trees that a correction is about.
+fn trees_of(fix: CrownFix) -> List<Point> {
+  match fix {
+    :split(top, added) => [top, added]
+    :merge(kept, absorbed) => [kept.top(), absorbed.top()]
+    :remove(top) => [top]
+  }
+}
+
+// The correction that she'd make now, if she took some offer for some tree.
+fn some_fix(edit rng: random.Rng, peaks: [Peak], fixes: [CrownFix]) -> CrownFix? {
+  tops = tops_at(rng.below(3), peaks, fixes)
+  top = try nth(tops, rng.below(1000))
+  match rng.below(6) {
+    0 => :remove(top)
+    1 | 2 => nth(splits(top, trees_at(tops), peaks), rng.below(6))?.fix
+    else => nth(merges(top, trees_at(tops), peaks, fixes), rng.below(6))?.fix
+  }
+}
+
+test "a top that she hid comes back when she takes that back, whatever she did to other trees" (
+  seed: u32,
+) {
+  peaks = thicket(seed)
+  var rng = random.new(seed)
+  first = some_fix(edit rng, peaks, []) else return
+  if first is :split(..) { return }
+  top = trees_of(first).last() else panic("it has one")
+  var later = List<CrownFix>()
+  for _ in 0..20 {
+    if not later.is_empty() and rng.below(5) == 0 { later.remove(rng.below(later.size)) }
+    fix = some_fix(edit rng, peaks, [first] + later) else continue
+    if trees_of(fix).any(tree => first.tops().has(tree)) { continue }
+
+    // README.md gives this limit.
+    if first is :remove(_) and fix is :merge(a, b) and is_across(top, a.top(), b.top()) { continue }
+    later.push(fix)
+    for width in 0..=4 {
+      expect tops_at(width, peaks, later).has(top) == tops_at(width, peaks, []).has(top)
     }
   }
 }
