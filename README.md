@@ -8,15 +8,6 @@ A web page for checking a parcel's stand boundaries before walking it. It makes 
 
 It's written in Stet, whose pages are experimental. It has been tried only in Chromium.
 
-## Open questions
-
-These are for the owner. The first two follow from rule 4 as it's worded, but can put a count out by a tree.
-
-1. **Should a top that a merge absorbed stay with that tree alone?** Today it's a lesser peak of whichever tree is nearest. If that's a third tree, the split is offered there and not on the merged tree. A merge of the third tree then holds it too, so taking back the first merge doesn't bring it back. In parcel 1, merge the tree at 1,401.5 m with 1,400.1 m, and 1,402.1 m with 1,405.6 m, and take back the first: the count doesn't rise. That can happen to 551 of the 2,025 merges of a tree there with its nearest neighbor. A top that's "Not a tree" can be held in the same way. The alternative is to leave such tops out of other crowns.
-2. **Does "all that it had" include a peak that lay between the two tops, but in neither crown?** Today it doesn't. So if she merges again, takes back the first merge and lowers Crown width, that peak can be a tree. In parcel 1 that's 50 of 7,327 second merges. The alternative goes on hiding a peak of some other tree's crown.
-3. **Should the page point out a merge that was saved before rule 4?** It's listed like any other, so she can't tell which to make again. Once saved again, it looks like a merge of crowns with no lesser peaks, so the page could only ask her to check all of those.
-4. **Should a mean height have a question mark when it rests on uncertain ones?** Today only a single tree's height has one, and the uncertain ones are counted beside the mean. Parcel 1's stand 4 shows a plain 11.9 m, though 204 of its 248 heights are uncertain.
-
 ## Using it
 
 - **Look.** Drag to travel, and scroll or pinch to zoom. The arrows beside "Boundary" visit each boundary in turn. "Level the ground" makes heights easy to compare, and `?` lists the keys.
@@ -33,8 +24,13 @@ Corrections and settings are saved in the browser, and corrections outlast a cra
 2. **Each tree belongs to exactly one stand,** the one that its top is in. A top right on a boundary belongs to the stand that starts there, and is counted between the cursors in the same way.
 3. **The surveyor's splits and merges survive any change of settings,** for stands and for crowns. Only a later correction of her own can change one.
 4. **Two merged crowns are exactly one tree under any settings.** A merge is about both whole crowns, as they were when she made it. A lesser peak is part of a crown if it was then within 3.5 m of that tree's top, seen from above, and no other tree's top was nearer, whether or not it was offered for a split. Only she can make a tree of one, by a later split, by Undo or by taking the merge back. The higher top is kept, no other top is counted between the two, and other crowns still follow the settings.
+   - **All that a merged tree has is that tree's alone,** even where another top is nearer. That's the tops that it absorbed and the lesser peaks of the crowns, but not a peak that only lay between two tops. No other crown includes it. The merged tree offers to split it off, however far away it is, with absorbed tops first and three splits at most.
+   - **Correcting one tree never takes hold of a top that another tree absorbed.** So two trees aren't offered for a merge while such a top lies between them. When she takes a merge back, the absorbed top follows the settings again, unless she has since corrected that same tree or top.
+   - A top that's "Not a tree" is in no crown, and isn't offered for a split. It doesn't stop a merge across it. **If she then takes back "Not a tree", a top between two merged tops stays hidden,** until she takes that merge back too, or splits the top off.
    - A tree that's merged again keeps all that it had, even if she then takes back the earlier merge. That leaves out any top that she split off in between, and the peaks within 3.5 m of that top that are nearer to it.
-   - A split makes a tree of just the peak that it names. The merge still holds the others.
+   - A split makes a tree of just the peak that it names. The merge still hides the others, and those that go with the new tree are then that tree's alone.
+   - A merged tree that's "Not a tree" keeps all that it had, so its absorbed tops still stop a merge across them.
+   - Two merges that an earlier version saved may hold one peak, which is then hidden until both are taken back. An absorbed top is offered by the tree that absorbed it, and any other peak by the later of the two.
    - **A merge that was saved before this rule** names only its two tops, and not the settings that it was made under, so its crowns can't be worked out. It holds those tops and what's between them, but a lower Crown width or Lowest tree can still make a tree of a lesser peak elsewhere in its crowns. To have it hold them too, take it back and make it again.
 
 The brief left these open:

@@ -17,11 +17,12 @@ pub proof fn only_its_own_tree_holds_an_absorbed_top(
   require every later in index + 1..fixes.size { not corrects(fixes[later], kept, absorbed) }
   require is_a_top(top, all) and top != kept and not is_a_top(absorbed, all)
 
-  claim every choice in merges(top, all, peaks, fixes) {
+  spec holds = Holds(fixes)
+  claim every choice in merges(top, all, peaks, holds) {
     choice.other == kept or not choice.fix.covers(absorbed)
   }
 
-  claim every choice in splits(top, all, peaks) { not choice.fix.covers(absorbed) }
+  claim every choice in splits(top, all, peaks, holds) { not choice.fix.covers(absorbed) }
 }
 
 // Whether a correction is about this tree or this top.

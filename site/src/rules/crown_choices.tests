@@ -3,6 +3,8 @@ import ../made_up/forest
 import ../made_up/laser
 import ./detection { Scan, Settings }
 
+const no_holds = Holds([])
+
 type Small = Int where 0 <= it <= 9
 
 fn at(distance: Int, offset: Int = 0, elevation: Int = 1000) -> Point {
@@ -16,7 +18,7 @@ fn trees_at(tops: [Point]) -> List<Tree> {
 test "a merge is offered with near neighbors only, and keeps the higher top" {
   (top, taller, shorter) = (at(1000), at(1200, elevation: 1100), at(850, elevation: 900))
   all = trees_at([shorter, top, taller, at(1400), at(1000, offset: 500), at(1001, offset: -500)])
-  expect merges(top, all, [], []).map(choice => choice.fix)
+  expect merges(top, all, [], no_holds).map(choice => choice.fix)
     == [(top, shorter), (taller, top), (top, at(1000, offset: 500))].map(
       ((kept, absorbed)) => CrownFix.merge(Crown(kept), Crown(absorbed))
     )
@@ -33,7 +35,7 @@ test "a merge holds the peaks within 3.5 m, even those that aren't offered or th
     room: 90,
   })
 
-  expect merges(top, trees_at([top, other, third]), peaks, []).map(choice => choice.fix)
+  expect merges(top, trees_at([top, other, third]), peaks, no_holds).map(choice => choice.fix)
     == [:merge(Crown(top, peaks: own), Crown(other, peaks: theirs))]
 }
 
@@ -45,7 +47,7 @@ fn merged_again(neighbor: Point, since: List<CrownFix>) -> List<Int> {
   peaks = points.map(point => Peak { point, height: 1000, room: 90 })
   first = CrownFix.merge(Crown(at(1000)), Crown(at(1400), peaks: [at(1700)]))
   fixes = [first] + since
-  second = merges(neighbor, trees_at(crown_fixes.apply(fixes, tops)), peaks, fixes)[0].fix
+  second = merges(neighbor, trees_at(crown_fixes.apply(fixes, tops)), peaks, Holds(fixes))[0].fix
 
   // With the first merge taken back and every peak detected, only the second holds them.
   crown_fixes.apply([second], points).map(top => top.distance).sorted()
@@ -62,19 +64,91 @@ test "a tree that's merged again doesn't bring what she has split off" {
     == [700, 1400, 1700, 2100]
 }
 
-// These two pin what README.md puts to the owner, so that its answer changes them on purpose.
-test "a top that one merge has absorbed can be part of a third tree's crown" {
-  (kept, absorbed, third, fourth) = (at(1000), at(1300), at(1500), at(1900))
-  points: List<Point> = [kept, absorbed, third, fourth]
-  peaks = points.map(point => Peak { point, height: 1000, room: 90 })
-  first = merges(kept, trees_at(points), peaks, [])[0].fix
-  after = trees_at(crown_fixes.apply([first], points))
-  expect splits(kept, after, peaks).is_empty()
-  expect splits(third, after, peaks).map(choice => choice.other) == [absorbed]
+fn peaks_at(points: [Point]) -> List<Peak> {
+  points.map(point => Peak { point, height: 1000, room: 90 })
+}
 
-  // With the first merge taken back, the second still holds the top that it had absorbed.
-  second = merges(third, after, peaks, [first])[0].fix
-  expect crown_fixes.apply([second], points) == [kept, third]
+// The splits on offer for a tree, where `detected` are the tops that the settings find.
+fn split_offers(top: Point, detected: [Point], peaks: [Peak], fixes: [CrownFix]) -> List<Point> {
+  all = trees_at(crown_fixes.apply(fixes, detected))
+  splits(top, all, peaks, Holds(fixes)).map(choice => choice.other)
+}
+
+fn merge_offer(
+  top: Point,
+  other: Point,
+  detected: [Point],
+  peaks: [Peak],
+  fixes: [CrownFix],
+) -> CrownFix? {
+  all = trees_at(crown_fixes.apply(fixes, detected))
+  merges(top, all, peaks, Holds(fixes)).first_where(choice => choice.other == other)?.fix
+}
+
+test "a top that one merge has absorbed is no part of a third tree's crown, though that's nearer" {
+  (kept, absorbed, third, fourth) = (at(1000), at(1300), at(1500), at(1900))
+  tops: List<Point> = [kept, absorbed, third, fourth]
+  peaks = peaks_at(tops)
+  first = merge_offer(kept, absorbed, tops, peaks, []) else panic("it's offered")
+  expect split_offers(kept, tops, peaks, [first]) == [absorbed]
+  expect split_offers(third, tops, peaks, [first]).is_empty()
+
+  second = merge_offer(third, fourth, tops, peaks, [first]) else panic("it's offered")
+  expect crown_fixes.apply([second], tops) == [kept, absorbed, third]
+}
+
+test "absorbed tops are offered before more distinct peaks, and three at most" {
+  (top, absorbed) = (at(1000), at(1400))
+  lesser = [(900, 100), (1700, 300), (1500, 200)].map(((distance, room)) => {
+    Peak { point: at(distance), height: 1000, room }
+  })
+
+  peaks = lesser + peaks_at([top, absorbed])
+  fix = merge_offer(top, absorbed, [top, absorbed], peaks, []) else panic("it's offered")
+  expect split_offers(top, [top, absorbed], peaks, [fix]) == [absorbed, at(1700), at(1500)]
+}
+
+test "an absorbed top stops a merge of other trees across it, even if its tree is removed" {
+  (kept, absorbed, left, right) = (at(1200, offset: 300), at(1200, offset: 50), at(1000), at(1400))
+  tops: List<Point> = [kept, absorbed, left, right]
+  peaks = peaks_at(tops)
+  first = CrownFix.merge(Crown(kept), Crown(absorbed))
+  expect merge_offer(left, right, tops, peaks, [first]) is none
+  expect merge_offer(left, right, tops, peaks, [first, :remove(kept)]) is none
+  expect merge_offer(kept, left, tops, peaks, [first]) is not none
+}
+
+test "a top that's no tree is in no crown, but stays hidden under a merge across it" {
+  (left, removed, right) = (at(1000), at(1200), at(1400))
+  tops: List<Point> = [left, removed, right]
+  peaks = peaks_at(tops)
+  expect split_offers(left, tops, peaks, [:remove(removed)]).is_empty()
+  across = merge_offer(left, right, tops, peaks, [:remove(removed)]) else panic("it's offered")
+  expect across == :merge(Crown(left), Crown(right))
+  expect crown_fixes.apply([across], tops) == [left]
+}
+
+test "an absorbed top that goes with a split is the new tree's, though a third is nearer" {
+  (kept, absorbed, peak, third) = (at(1000), at(1400), at(1400, offset: 200), at(1550))
+  tops: List<Point> = [kept, absorbed, third]
+  peaks = peaks_at(tops + [peak])
+  fixes: List<CrownFix> = [:merge(Crown(kept), Crown(absorbed, peaks: [peak])), :split(kept, peak)]
+  expect [kept, peak, third].map(top => split_offers(top, tops, peaks, fixes))
+    == [[], [absorbed], []]
+}
+
+test "a saved merge that lists a hidden top gives the same trees, but doesn't pass that top on" {
+  (kept, hidden, third, fourth, fifth) = (at(1000), at(1300), at(1500), at(1700), at(1990))
+  tops: List<Point> = [kept, hidden, third, fourth, fifth]
+  peaks = peaks_at(tops)
+  first: CrownFix = each(CrownFix.merge(Crown(kept), Crown(hidden)), CrownFix.remove(hidden))
+  saved = CrownFix.merge(Crown(third, peaks: [hidden]), Crown(fourth))
+  expect not crown_fixes.apply([saved], tops).has(hidden)
+  expect split_offers(third, tops, peaks, [first, saved]) == [fourth]
+  expect split_offers(kept, tops, peaks, [first, saved]).has(hidden) == (first is :merge(..))
+
+  again = merge_offer(third, fifth, tops, peaks, [first, saved]) else panic("it's offered")
+  expect crown_fixes.apply([again], tops) == [kept, hidden, third]
 }
 
 test "a tree that's merged again doesn't bring a third crown's peak from between its two tops" {
@@ -82,10 +156,10 @@ test "a tree that's merged again doesn't bring a third crown's peak from between
   tops: List<Point> = [neighbor, kept, absorbed, third]
   between = at(1200, offset: 150)
   peaks = (tops + [between]).map(point => Peak { point, height: 1000, room: 90 })
-  first = merges(kept, trees_at(tops), peaks, []).first_where(it => it.other == absorbed)?.fix
+  first = merges(kept, trees_at(tops), peaks, no_holds).first_where(it => it.other == absorbed)?.fix
     else panic("it's offered")
   after = trees_at(crown_fixes.apply([first], tops))
-  second = merges(kept, after, peaks, [first])[0].fix
+  second = merges(kept, after, peaks, Holds([first]))[0].fix
   expect first.covers(between) and second.covers(absorbed) and not second.covers(between)
 }
 
@@ -94,17 +168,17 @@ test "a split is offered at the peaks of this crown, and not its neighbor's" {
   peaks = [(640, 300), (900, 90), (1000, 500), (1150, 120), (1250, 140), (1400, 400)].map(
     ((distance, room)) => { Peak { point: at(distance), height: 1000, room } }
   )
-  expect splits(at(1000), all, peaks).map(choice => choice.other.distance) == [1150, 900]
+  expect splits(at(1000), all, peaks, no_holds).map(choice => choice.other.distance) == [1150, 900]
 }
 
 test "of many choices, the three nearest trees and the three most distinct peaks are offered" {
   top = at(1000)
   around = [at(1000, offset: 240), at(790), at(1230), at(1000, offset: -220)]
-  expect merges(top, trees_at([top] + around), [], []).map(choice => choice.other)
+  expect merges(top, trees_at([top] + around), [], no_holds).map(choice => choice.other)
     == [around[1], around[3], around[2]]
 
   peaks = around.map(point => Peak { point, height: 1000, room: point.distance + point.offset })
-  expect splits(top, trees_at([top]), peaks).map(choice => choice.other)
+  expect splits(top, trees_at([top]), peaks, no_holds).map(choice => choice.other)
     == [around[0], around[2], around[1]]
 }
 
@@ -117,11 +191,11 @@ test "each choice changes the count by one" (spots: Map<(Small, Small), Bool>) {
 
   tops = spots.filter((_, is_top) => is_top).map((spot, _) => at(spot.0 * 90, offset: spot.1 * 50))
   for top in tops {
-    for choice in merges(top, trees_at(tops), peaks, []) {
+    for choice in merges(top, trees_at(tops), peaks, no_holds) {
       expect crown_fixes.apply([choice.fix], tops).size == tops.size - 1
     }
 
-    for choice in splits(top, trees_at(tops), peaks) {
+    for choice in splits(top, trees_at(tops), peaks, no_holds) {
       expect crown_fixes.apply([choice.fix], tops).size == tops.size + 1
     }
   }
@@ -187,7 +261,7 @@ test "whatever she did before, a merge leaves one tree in both crowns at any wid
       :set_width(chosen) => width = chosen
       :merge(tree, index) => {
         top = nth(tops, tree) else continue
-        choice = nth(merges(top, trees_at(tops), peaks, fixes), index) else continue
+        choice = nth(merges(top, trees_at(tops), peaks, Holds(fixes)), index) else continue
         merged = fixes + [choice.fix]
         expect tops_at(width, peaks, merged).size == tops.size - 1
         for other_width in 0..=4 {
@@ -200,7 +274,7 @@ test "whatever she did before, a merge leaves one tree in both crowns at any wid
       }
       :split(tree, index) => {
         top = nth(tops, tree) else continue
-        choice = nth(splits(top, trees_at(tops), peaks), index) else continue
+        choice = nth(splits(top, trees_at(tops), peaks, Holds(fixes)), index) else continue
         fixes.push(choice.fix)
       }
       :remove(tree) => fixes.push(:remove(nth(tops, tree) else continue))
@@ -236,8 +310,8 @@ fn some_fix(edit rng: random.Rng, peaks: [Peak], fixes: [CrownFix]) -> CrownFix?
   top = try nth(tops, rng.below(1000))
   match rng.below(6) {
     0 => :remove(top)
-    1 | 2 => nth(splits(top, trees_at(tops), peaks), rng.below(6))?.fix
-    else => nth(merges(top, trees_at(tops), peaks, fixes), rng.below(6))?.fix
+    1 | 2 => nth(splits(top, trees_at(tops), peaks, Holds(fixes)), rng.below(6))?.fix
+    else => nth(merges(top, trees_at(tops), peaks, Holds(fixes)), rng.below(6))?.fix
   }
 }
 
@@ -271,7 +345,7 @@ test "in the first parcel, each tree and its nearest neighbor stay one tree at a
   detected = detection.detect(scan, Settings { crown_width: each(60, 90, 200) }).tops
   all = trees_at(seen)
   for top in seen {
-    choice = merges(top, all, scan.peaks, []).first() else continue
+    choice = merges(top, all, scan.peaks, no_holds).first() else continue
     expect_one_tree(top, choice.other, seen, detected, crown_fixes.apply([choice.fix], detected))
   }
 }

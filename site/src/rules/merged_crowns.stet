@@ -5,13 +5,14 @@ part of crown_choices
 import ./detection { Scan, Settings }
 import ./survey { Corrections, Survey }
 
-// She saw the trees `seen`, had made the corrections `earlier`, and took `choice` for the tree at
-// `top`. Now that merge is at `index` in `fixes`, whatever else she has since made or taken back.
+// She saw the trees `seen`, with the holds of her `earlier` corrections, and took `choice` for the
+// tree at `top`. Now that merge is at `index` in `fixes`, whatever else she has since made or taken
+// back.
 pub proof fn merged_crowns_are_one_tree(
   scan: Scan,
   top: Point,
   seen: [Tree],
-  earlier: [CrownFix],
+  earlier: Holds,
   choice: Choice,
   fixes: Corrections,
   index: Size,
@@ -65,15 +66,14 @@ pub proof fn offers_name_only_peaks(scan: Scan, fixes: Corrections, settings: Se
   require name_only_peaks(fixes.crowns, scan)
 
   spec all = surveyed(scan, settings, fixes).trees
+  spec holds = Holds(fixes.crowns)
   claim every tree in all { is_a_peak(tree.top, scan) }
   claim every tree in all {
-    every choice in merges(tree.top, all, scan.peaks, fixes.crowns) {
-      name_only_peaks([choice.fix], scan)
-    }
+    every choice in merges(tree.top, all, scan.peaks, holds) { name_only_peaks([choice.fix], scan) }
   }
 
   claim every tree in all {
-    every choice in splits(tree.top, all, scan.peaks) { name_only_peaks([choice.fix], scan) }
+    every choice in splits(tree.top, all, scan.peaks, holds) { name_only_peaks([choice.fix], scan) }
   }
 }
 
@@ -87,12 +87,10 @@ fn surveyed(scan: Scan, settings: Settings, fixes: Corrections) -> Survey {
   survey.resolve(scan.ground, detection.detect(scan, settings), fixes, settings.hits_needed)
 }
 
-spec fn is_merged(point: Point, a: Point, b: Point, seen: [Tree], earlier: [CrownFix]) -> Bool {
+spec fn is_merged(point: Point, a: Point, b: Point, seen: [Tree], earlier: Holds) -> Bool {
   crown_fixes.is_between(point, a, b)
-    or is_in_crown(point, a, seen)
-    or is_in_crown(point, b, seen)
-    or (not is_a_top(point, seen)
-      and (still_has(a, point, earlier) or still_has(b, point, earlier)))
+    or is_in_crown(point, a, seen, earlier)
+    or is_in_crown(point, b, seen, earlier)
 }
 
 spec fn name_only_peaks(fixes: [CrownFix], scan: Scan) -> Bool {

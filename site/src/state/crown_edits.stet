@@ -1,15 +1,17 @@
 // The corrections on offer for the picked tree.
 import ../rules/crown_choices { Choice }
 import ../rules/crown_fixes { CrownFix }
+import ../rules/holds { Holds }
 import ./notebook
 import ./parcel
 import ./selection
 
+live holds = Holds(notebook.corrections.crowns)
+
 // The merges come first. Each is known on the page by its place in this list, counted from 1.
 pub live choices: List<Choice> = if selection.tree is some(tree) {
-  crown_choices.merges(
-    tree.top, parcel.survey.trees, parcel.scan.peaks, notebook.corrections.crowns,
-  ) + crown_choices.splits(tree.top, parcel.survey.trees, parcel.scan.peaks)
+  crown_choices.merges(tree.top, parcel.survey.trees, parcel.scan.peaks, @holds)
+    + crown_choices.splits(tree.top, parcel.survey.trees, parcel.scan.peaks, @holds)
 } else {
   []
 }

@@ -115,8 +115,13 @@ test "a merged tree with nothing more on offer isn't said to have only one peak"
   set_time_limit(120s)
   tab = open_page()
   put_cursors(tab, 0, 10)
-  pick_tree(tab, within(expected_trees(), 1401, 1402)[0])
+  tree = within(expected_trees(), 1401, 1402)[0]
+  pick_tree(tab, tree)
   tab.click(choice(tab, "Merge with"))
+  tab.click(choice(tab, "Split off"))
+  pick_tree(tab, within(expected_trees(), 1400, 1401)[0])
+  tab.click("Not a tree")
+  pick_tree(tab, tree)
   expect tab.texts(css(".choices"))
     == ["It has no neighbor to merge with, and no peak that can be split off."]
 }
