@@ -30,7 +30,7 @@ Corrections and settings are saved in the browser, and corrections outlast a cra
    - A tree that's merged again keeps all that it had, even if she then takes back the earlier merge. That leaves out any top that she split off in between, and the peaks within 3.5 m of that top that are nearer to it.
    - A split makes a tree of just the peak that it names. The merge still hides the others, and those that go with the new tree are then that tree's alone.
    - A merged tree that's "Not a tree" keeps all that it had, so its absorbed tops still stop a merge across them.
-   - Two merges that an earlier version saved may hold one peak, which is then hidden until both are taken back. An absorbed top is offered by the tree that absorbed it, and any other peak by the later of the two.
+   - Two merges that an earlier version saved may hold one peak, which is then hidden until both are taken back. An absorbed top is offered by the tree that absorbed it, and any other peak by the later of the two. Nor did those versions save which of a crown's peaks had been trees. So if one of them merged a tree twice, and the first merge is taken back, its absorbed top counts as just a lesser peak of that tree.
    - **A merge that was saved before this rule** names only its two tops, and not the settings that it was made under, so its crowns can't be worked out. It holds those tops and what's between them, but a lower Crown width or Lowest tree can still make a tree of a lesser peak elsewhere in its crowns. To have it hold them too, take it back and make it again.
 
 The brief left these open:

@@ -1,6 +1,6 @@
 // The corrections that are offered for one tree. Each changes the count of trees by exactly one.
 import ./crown_fixes { Crown, CrownFix }
-import ./holds { Holds, crown_reach }
+import ./holds { Holds, crown_reach, is_left_alone }
 import ./strip { Point }
 import ./trees { Tree }
 import ./treetops { Peak }
@@ -137,7 +137,12 @@ fn crown_of(top: Point, all: [Tree], peaks: [Peak], holds: Holds) -> Crown {
     not is_a_top(point, all) and is_in_crown(point, top, all, holds)
   }
 
-  Crown(top, peaks: lesser_peaks(top, all, peaks, holds).map(peak => peak.point))
+  claim every point: Point {
+    result.former_tops.has(point) == (result.peaks.has(point) and holds.is_absorbed(point))
+  }
+
+  points = lesser_peaks(top, all, peaks, holds).map(peak => peak.point)
+  Crown(top, peaks: points, former_tops: points.filter(point => holds.is_absorbed(point)))
 }
 
 // The peaks that this tree holds, and the free ones within its reach that no other top is nearer

@@ -118,6 +118,19 @@ test "an absorbed top stops a merge of other trees across it, even if its tree i
   expect merge_offer(kept, left, tops, peaks, [first]) is not none
 }
 
+test "a top is still an absorbed one when only a later merge of its tree is left" {
+  (kept, absorbed, left, right) = (at(1200, offset: 300), at(1200, offset: 50), at(1000), at(1400))
+  neighbor = at(1200, offset: 500, elevation: each(900, 1100))
+  distinct = Peak { point: at(1100, offset: 350), height: 1000, room: 300 }
+  tops: List<Point> = [kept, absorbed, left, right, neighbor]
+  peaks = [distinct] + peaks_at(tops)
+  first = merge_offer(kept, absorbed, tops, peaks, []) else panic("it's offered")
+  second = merge_offer(kept, neighbor, tops, peaks, [first]) else panic("it's offered")
+  offered = split_offers(second.tops()[0], tops, peaks, [second])
+  expect offered.size == 3 and offered[..2].has(absorbed) and offered[2] == distinct.point
+  expect merge_offer(left, right, tops, peaks, [second]) is none
+}
+
 test "a top that's no tree is in no crown, but stays hidden under a merge across it" {
   (left, removed, right) = (at(1000), at(1200), at(1400))
   tops: List<Point> = [left, removed, right]

@@ -32,6 +32,13 @@ pub fn Holds.new(fixes: [CrownFix]) -> Holds {
     (result.on.get(point) == :removed) == is_still_removed(point, fixes)
   }
 
+  // It stays with the tree that absorbed it, whatever she does to other trees.
+  claim every top: Point {
+    every point: Point {
+      if is_left_alone(top, point, fixes) { result.on.get(point) == :absorbed(top) }
+    }
+  }
+
   // A tree keeps what a merge gave it, and has nothing that she never merged or has split off.
   claim every top: Point {
     every point: Point {
@@ -51,6 +58,12 @@ pub fn Holds.new(fixes: [CrownFix]) -> Holds {
 
     invariant every point: Point {
       (holds.on.get(point) == :removed) == is_still_removed(point, fixes[..i])
+    }
+
+    invariant every top: Point {
+      every point: Point {
+        if is_left_alone(top, point, fixes[..i]) { holds.on.get(point) == :absorbed(top) }
+      }
     }
 
     invariant every top: Point {
@@ -88,7 +101,7 @@ fn Holds.merge(edit self, kept: Crown, absorbed: Crown) {
 
   // A merge that an earlier version saved may list another tree's absorbed top, or a removed one.
   peaks = (kept.peaks + absorbed.peaks).filter(peak => @on.get(peak) is none | some(:lesser(_)))
-  tops = [absorbed.top()]
+  tops = kept.former_tops + absorbed.former_tops + [absorbed.top()]
   joined = peaks + tops
   for _, edit hold in @on {
     if hold.tree() is some(from) and joined.has(from) { hold = hold.passed_to(tree) }
@@ -116,13 +129,17 @@ fn goes_with(added: Point, point: Point, top: Point) -> Bool {
   gap <= crown_reach * crown_reach and gap < strip.squared_gap(top, point)
 }
 
+// Whether the correction is a merge that hides this top, or that has it from an earlier merge.
 spec fn absorbs(fix: CrownFix, point: Point) -> Bool {
-  fix is :merge(kept, absorbed) and point != kept.top() and point == absorbed.top()
+  fix is :merge(kept, absorbed)
+    and point != kept.top()
+    and (point == absorbed.top() or kept.former_tops.has(point) or absorbed.former_tops.has(point))
 }
 
 // Whether the correction is a merge, and the point is a top or a peak of one of its crowns.
-pub spec fn lists(fix: CrownFix, point: Point) -> Bool {
-  fix is :merge(kept, absorbed) and (kept.points().has(point) or absorbed.points().has(point))
+spec fn lists(fix: CrownFix, point: Point) -> Bool {
+  absorbs(fix, point)
+    or (fix is :merge(kept, absorbed) and (kept.points().has(point) or absorbed.points().has(point)))
 }
 
 spec fn is_still_absorbed(point: Point, fixes: [CrownFix]) -> Bool {
@@ -131,6 +148,19 @@ spec fn is_still_absorbed(point: Point, fixes: [CrownFix]) -> Bool {
       not fixes[later].tops().has(point) and fixes[later] != :remove(point)
     }
   }
+}
+
+// Whether a merge has the tree at `top` absorb the point, and she has corrected neither since.
+pub spec fn is_left_alone(top: Point, point: Point, fixes: [CrownFix]) -> Bool {
+  any i in 0..fixes.size {
+    fixes[i].tops().has(top) and absorbs(fixes[i], point)
+      and every later in i + 1..fixes.size { not corrects(fixes[later], top, point) }
+  }
+}
+
+spec fn corrects(fix: CrownFix, top: Point, point: Point) -> Bool {
+  fix.tops().has(top) or lists(fix, top)
+    or fix.tops().has(point) or absorbs(fix, point) or fix == :remove(point)
 }
 
 spec fn is_still_removed(point: Point, fixes: [CrownFix]) -> Bool {

@@ -217,3 +217,16 @@ test "a merged tree offers the absorbed top first, and then its lesser peak, how
   expect tab.has_text(css("#tree hgroup"), "At 1,393.7 m")
   expect offers(tab, "Split off") == ["25.9 m? top, 2.5 m away", "23.9 m? top, 4.7 m away"]
 }
+
+test "the tops that a tree absorbed still come first after a reload, with the first merge gone" {
+  set_time_limit(120s)
+  tab = open_pair()
+  choose(tab, merge)
+  choose(tab, "Merge with 25.6 m? top, 3.2 m away")
+  take_back(tab, "Merged crowns at 1,391.2 m")
+  expect tab.stored(:unsent, "corrections")?.contains(`"former_tops":[{"distance":139125,`) == true
+  tab.reload()
+  pick(tab, "1,393.7 m")
+  expect offers(tab, "Split off")[..2].sorted()
+    == ["25.6 m? top, 3.2 m away", "25.9 m? top, 2.5 m away"]
+}
