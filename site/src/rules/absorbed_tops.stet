@@ -11,6 +11,7 @@ pub proof fn only_its_own_tree_holds_an_absorbed_top(
   all: [Tree],
   peaks: [Peak],
 ) {
+  require Holds(fixes) returns _
   require is_left_alone(kept, absorbed, fixes)
   require is_a_top(top, all) and top != kept and not is_a_top(absorbed, all)
 
@@ -20,4 +21,6 @@ pub proof fn only_its_own_tree_holds_an_absorbed_top(
   }
 
   claim every choice in splits(top, all, peaks, holds) { not choice.fix.covers(absorbed) }
+
+  prove holds.on.get(absorbed) == :absorbed(kept)
 }

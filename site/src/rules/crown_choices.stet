@@ -1,6 +1,6 @@
 // The corrections that are offered for one tree. Each changes the count of trees by exactly one.
 import ./crown_fixes { Crown, CrownFix }
-import ./holds { Holds, crown_reach, is_left_alone }
+import ./holds { Holds, absorbs, crown_reach, is_left_alone }
 import ./strip { Point }
 import ./trees { Tree }
 import ./treetops { Peak }
@@ -40,7 +40,8 @@ pub fn merges(top: Point, all: [Tree], peaks: [Peak], holds: Holds) -> List<Choi
     }
   }
 
-  // The settings only choose among `peaks`, so none can make a second tree in either crown.
+  // The settings only choose among `peaks`, so none can make a second tree in either crown. A crown
+  // includes what its tree holds from her earlier merges.
   claim every choice in result {
     every peak in peaks {
       if is_in_crown(peak.point, top, all, holds)
@@ -56,7 +57,18 @@ pub fn merges(top: Point, all: [Tree], peaks: [Peak], holds: Holds) -> List<Choi
     }
   }
 
-  // All else still follows the settings. A crown has what its tree holds from earlier merges.
+  // A top that either tree had absorbed is still an absorbed top, even without the earlier merge.
+  claim every choice in result {
+    every peak in peaks {
+      if holds.is_absorbed(peak.point)
+          and (is_in_crown(peak.point, top, all, holds)
+            or is_in_crown(peak.point, choice.other, all, holds)) {
+        absorbs(choice.fix, peak.point) or choice.fix.tops().has(peak.point)
+      }
+    }
+  }
+
+  // All else still follows the settings.
   claim every choice in result {
     every point: Point {
       if choice.fix.covers(point) {
@@ -165,14 +177,22 @@ fn lesser_peaks(top: Point, all: [Tree], peaks: [Peak], holds: Holds) -> List<Pe
   }
 
   rivals = tops_near(top, all, 2 * crown_reach)
-  peaks.filter(peak => {
-    if holds.on.get(peak.point) is some(hold) {
-      return hold.tree() == top and not is_a_top(peak.point, all)
-    }
-
+  prove every peak in peaks {
     gap = strip.squared_gap(top, peak.point)
-    0 < gap <= crown_reach * crown_reach
-      and rivals.all(rival => strip.squared_gap(rival, peak.point) >= gap)
+    if gap <= 350 * 350 {
+      rivals.all(rival => strip.squared_gap(rival, peak.point) >= gap)
+        == every tree in all { strip.squared_gap(tree.top, peak.point) >= gap }
+    }
+  }
+
+  peaks.filter(peak => {
+    gap = strip.squared_gap(top, peak.point)
+    if holds.on.has(peak.point) {
+      holds.tree_of(peak.point) == top and not is_a_top(peak.point, all)
+    } else {
+      0 < gap <= crown_reach * crown_reach
+        and rivals.all(rival => strip.squared_gap(rival, peak.point) >= gap)
+    }
   })
 }
 
@@ -186,6 +206,8 @@ proof fn gap_by_way_of(a: Point, via: Point, b: Point) {
 
 // A top that a third tree absorbed is in the way, just as if it were still a tree.
 fn has_third_between(a: Point, b: Point, all: [Tree], holds: Holds) -> Bool {
+  claim result == not is_clear_between(a, b, all, holds)
+
   all.any(tree => tree.top != a and tree.top != b and crown_fixes.is_between(tree.top, a, b))
     or holds.on.any((point, hold) => {
       hold is :absorbed(tree) and tree != a and tree != b and crown_fixes.is_between(point, a, b)
@@ -209,21 +231,22 @@ spec fn is_in_crown(point: Point, top: Point, all: [Tree], holds: Holds) -> Bool
   }
 }
 
-// Two trees can be merged if their tops are within 5 m, and neither a third tree nor a top that a
-// third has absorbed is between them.
+// Two trees can be merged if their tops are within 5 m, and no third is between them.
 spec fn can_merge(top: Point, other: Point, all: [Tree], holds: Holds) -> Bool {
-  is_clear_of_trees = every tree in all {
-    tree.top == top or tree.top == other or not crown_fixes.is_between(tree.top, top, other)
-  }
-
-  is_clear_of_absorbed = every point, hold in holds.on {
-    if hold is :absorbed(tree) and crown_fixes.is_between(point, top, other) {
-      tree == top or tree == other
-    }
-  }
-
   other != top
     and strip.squared_gap(top, other) <= 500 * 500
-    and is_clear_of_trees
-    and is_clear_of_absorbed
+    and is_clear_between(top, other, all, holds)
+}
+
+spec fn is_clear_between(a: Point, b: Point, all: [Tree], holds: Holds) -> Bool {
+  opaque
+
+  (every tree in all {
+    tree.top == a or tree.top == b or not crown_fixes.is_between(tree.top, a, b)
+  })
+    and every point: Point {
+      if holds.on.get(point) is some(:absorbed(tree)) and crown_fixes.is_between(point, a, b) {
+        tree == a or tree == b
+      }
+    }
 }

@@ -3,19 +3,21 @@ import format { Flat }
 import json { Json }
 import ./strip { Point }
 
-// A tree's top and its lesser peaks, as they were when she merged it. `former_tops` are those of the
-// peaks that it had absorbed as trees. A bare point reads as a crown with no peaks, which is how
-// merges were first saved.
+// A tree's top and its lesser peaks, as they were when she merged it. `former_tops` are those of
+// the peaks that it had absorbed as trees. A bare point reads as a crown with no peaks, which is
+// how merges were first saved.
 pub data Crown { point: Flat<Point>, peaks: List<Point> = [], former_tops: List<Point> = [] }
 pub Crown is Json
 
-pub fn Crown.new(top: Point, take peaks: List<Point> = [], take former_tops: List<Point> = []) -> Crown {
+pub fn Crown.new(
+  top: Point,
+  take peaks: List<Point> = [],
+  take former_tops: List<Point> = [],
+) -> Crown {
   Crown { point: Flat(top), peaks, former_tops }
 }
 
 pub fn Crown.top(self) -> Point { @point.value }
-
-pub fn Crown.points(self) -> List<Point> { [@top()] + @peaks }
 
 pub type CrownFix =
   | split(top: Point, added: Point)

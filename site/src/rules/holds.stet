@@ -93,7 +93,7 @@ fn Holds.follow(edit self, fix: CrownFix) {
     :remove(top) => @on[top] = :removed
   }
 
-  for top in fix.tops() { @on.swap_remove(top) }
+  @release(fix.tops())
 }
 
 fn Holds.merge(edit self, kept: Crown, absorbed: Crown) {
@@ -102,22 +102,64 @@ fn Holds.merge(edit self, kept: Crown, absorbed: Crown) {
   // A merge that an earlier version saved may list another tree's absorbed top, or a removed one.
   peaks = (kept.peaks + absorbed.peaks).filter(peak => @on.get(peak) is none | some(:lesser(_)))
   tops = kept.former_tops + absorbed.former_tops + [absorbed.top()]
-  joined = peaks + tops
+  @inherit(peaks + tops, tree)
+  @put(peaks, :lesser(tree))
+  @put(tops, :absorbed(tree))
+}
+
+// Gives a tree all that the trees at `joined` had.
+fn Holds.inherit(edit self, joined: [Point], tree: Point) {
+  spec before = old self
+  claim every point: Point {
+    @on.get(point)
+      == if before.tree_of(point) is some(from) and joined.has(from) {
+        before.on.get(point)?.passed_to(tree)
+      } else {
+        before.on.get(point)
+      }
+  }
+
   for _, edit hold in @on {
     if hold.tree() is some(from) and joined.has(from) { hold = hold.passed_to(tree) }
   }
-
-  for peak in peaks { @on[peak] = :lesser(tree) }
-  for top in tops { @on[top] = :absorbed(tree) }
 }
 
 fn Holds.split(edit self, top: Point, added: Point) {
+  spec before = old self
+  claim every point: Point {
+    @on.get(point)
+      == if before.tree_of(added) is some(tree)
+          and before.tree_of(point) == tree
+          and goes_with(added, point, tree)
+          and (top == tree or not before.is_absorbed(point)) {
+            before.on.get(point)?.passed_to(added)
+          } else {
+            before.on.get(point)
+          }
+  }
+
   tree = @tree_of(added) else return
   for point, edit hold in @on {
     // An earlier version let a neighbor make the split, and that takes no other absorbed top.
     may_go = hold == :lesser(tree) or (hold == :absorbed(tree) and top == tree)
     if may_go and goes_with(added, point, tree) { hold = hold.passed_to(added) }
   }
+}
+
+fn Holds.put(edit self, points: [Point], hold: Hold) {
+  claim every point: Point {
+    @on.get(point) == if points.has(point) { some(hold) } else { (old @on).get(point) }
+  }
+
+  for point in points { @on[point] = hold }
+}
+
+fn Holds.release(edit self, points: [Point]) {
+  claim every point: Point {
+    @on.get(point) == if points.has(point) { none } else { (old @on).get(point) }
+  }
+
+  for point in points { @on.swap_remove(point) }
 }
 
 // A top that's split off takes the points within its reach that are nearer to it.
@@ -130,7 +172,7 @@ fn goes_with(added: Point, point: Point, top: Point) -> Bool {
 }
 
 // Whether the correction is a merge that hides this top, or that has it from an earlier merge.
-spec fn absorbs(fix: CrownFix, point: Point) -> Bool {
+pub spec fn absorbs(fix: CrownFix, point: Point) -> Bool {
   fix is :merge(kept, absorbed)
     and point != kept.top()
     and (point == absorbed.top() or kept.former_tops.has(point) or absorbed.former_tops.has(point))
@@ -139,7 +181,8 @@ spec fn absorbs(fix: CrownFix, point: Point) -> Bool {
 // Whether the correction is a merge, and the point is a top or a peak of one of its crowns.
 spec fn lists(fix: CrownFix, point: Point) -> Bool {
   absorbs(fix, point)
-    or (fix is :merge(kept, absorbed) and (kept.points().has(point) or absorbed.points().has(point)))
+    or (fix is :merge(kept, absorbed)
+      and (point == kept.top() or kept.peaks.has(point) or absorbed.peaks.has(point)))
 }
 
 spec fn is_still_absorbed(point: Point, fixes: [CrownFix]) -> Bool {
@@ -153,14 +196,18 @@ spec fn is_still_absorbed(point: Point, fixes: [CrownFix]) -> Bool {
 // Whether a merge has the tree at `top` absorb the point, and she has corrected neither since.
 pub spec fn is_left_alone(top: Point, point: Point, fixes: [CrownFix]) -> Bool {
   any i in 0..fixes.size {
-    fixes[i].tops().has(top) and absorbs(fixes[i], point)
+    fixes[i].tops().has(top)
+      and absorbs(fixes[i], point)
       and every later in i + 1..fixes.size { not corrects(fixes[later], top, point) }
   }
 }
 
 spec fn corrects(fix: CrownFix, top: Point, point: Point) -> Bool {
-  fix.tops().has(top) or lists(fix, top)
-    or fix.tops().has(point) or absorbs(fix, point) or fix == :remove(point)
+  fix.tops().has(top)
+    or lists(fix, top)
+    or fix.tops().has(point)
+    or absorbs(fix, point)
+    or fix == :remove(point)
 }
 
 spec fn is_still_removed(point: Point, fixes: [CrownFix]) -> Bool {

@@ -61,12 +61,16 @@ pub proof fn merged_crowns_are_one_tree(
 }
 
 // What the lemma above requires of her corrections stays true, whichever of the offers she takes.
-pub proof fn offers_name_only_peaks(scan: Scan, fixes: Corrections, settings: Settings) {
+pub proof fn offers_name_only_peaks(
+  scan: Scan,
+  fixes: Corrections,
+  settings: Settings,
+  holds: Holds,
+) {
   require surveyed(scan, settings, fixes) returns _
   require name_only_peaks(fixes.crowns, scan)
 
   spec all = surveyed(scan, settings, fixes).trees
-  spec holds = Holds(fixes.crowns)
   claim every tree in all { is_a_peak(tree.top, scan) }
   claim every tree in all {
     every choice in merges(tree.top, all, scan.peaks, holds) { name_only_peaks([choice.fix], scan) }
