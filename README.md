@@ -20,13 +20,13 @@ Corrections and settings are saved in the browser, and corrections outlast a cra
 
 ## The rules
 
-1. **A tree's height is measured from the ground beneath that tree,** at its top's own distance and offset. It's uncertain if fewer than 10 points reached the ground within 2.5 m, and that number is a setting. An uncertain height has a question mark.
+1. **A tree's height is measured from the ground beneath that tree,** at its top's own distance and offset. It's uncertain if fewer than 10 points reached the ground within 2.5 m, and that number is a setting. An uncertain height has a question mark. **So does a mean height, wherever it's shown, exactly when more than half of its trees' heights are uncertain.** The CSV's numbers are plain, and its last column, `mean_is_uncertain`, says yes or no.
 2. **Each tree belongs to exactly one stand,** the one that its top is in. A top right on a boundary belongs to the stand that starts there, and is counted between the cursors in the same way.
 3. **The surveyor's splits and merges survive any change of settings,** for stands and for crowns. Only a later correction of her own can change one.
 4. **Two merged crowns are exactly one tree under any settings.** A merge is about both whole crowns, as they were when she made it. A lesser peak is part of a crown if it was then within 3.5 m of that tree's top, seen from above, and no other tree's top was nearer, whether or not it was offered for a split. Only she can make a tree of one, by a later split, by Undo or by taking the merge back. The higher top is kept, no other top is counted between the two, and other crowns still follow the settings.
    - **All that a merged tree has is that tree's alone,** even where another top is nearer. That's the tops that it absorbed and the lesser peaks of the crowns, but not a peak that only lay between two tops. No other crown includes it. The merged tree offers to split it off, however far away it is, with absorbed tops first and three splits at most.
    - **Correcting one tree never takes hold of a top that another tree absorbed.** So two trees aren't offered for a merge while such a top lies between them. When she takes a merge back, the absorbed top follows the settings again, unless she has since corrected that same tree or top.
-   - A top that's "Not a tree" is in no crown, and isn't offered for a split. It doesn't stop a merge across it. **If she then takes back "Not a tree", a top between two merged tops stays hidden,** until she takes that merge back too, or splits the top off.
+   - A top that's "Not a tree" is in no crown, and isn't offered for a split. It doesn't stop a merge across it. **If she then takes back "Not a tree", a top between two merged tops stays hidden,** until she takes that merge back too.
    - A tree that's merged again keeps all that it had, even if she then takes back the earlier merge. That leaves out any top that she split off in between, and the peaks within 3.5 m of that top that are nearer to it.
    - A split makes a tree of just the peak that it names. The merge still hides the others, and those that go with the new tree are then that tree's alone.
    - A merged tree that's "Not a tree" keeps all that it had, so its absorbed tops still stop a merge across them.
@@ -51,7 +51,7 @@ The claims are in site/src/rules, most of them on `resolve` in survey.stet. They
 - **Correcting a stand** adds, removes or moves just the boundary that she meant. A split or a move is refused only if there's no room for it, or nothing would move. Her boundaries keep 10 m clear of all others, and no stand is shorter than that. These hold for corrections that the page offered, and not for a save that was edited to merge a sliver.
 - **Correcting a crown.** She's offered merges with the three nearest trees within 5 m that have no third between, and splits at three lesser peaks of the crown, or all of them where there are fewer. Which three peaks, and the order of the offers, are only tested. A merge takes no third tree away. It covers both crowns, what's between their tops, and what either tree still has from an earlier merge. It covers nothing else, and so leaves out what she has split off in between. After several splits close together, that's proved only of what went with a top that no earlier split was near.
 - **Two merged crowns are one tree,** from the offer through to the survey, under any settings and whatever else she has made or taken back. The higher top is counted once, and no other tree stands in either crown or between the tops, unless a later correction of hers says so. This is in merged_crowns.stet. It needs the trees that her corrections make to be peaks of the scan, and every offer is proved to keep to that. It doesn't cover merges that were saved before rule 4.
-- **Figures.** The trees between two cursors are exactly those whose tops are there. A group's tallest tree, mean height, density and count in each class of height are those of its trees.
+- **Figures.** The trees between two cursors are exactly those whose tops are there. A group's tallest tree, mean height, density and count in each class of height are those of its trees. Its mean is uncertain exactly when its uncertain heights outnumber the rest. Writing the question mark in each place is only tested.
 
 The compiler checks three claims about the whole page, in site/src/app.stet. The function that saves corrections is reached only from the stand, tree and Corrections panels, a boundary's grip, the top bar's buttons and the keyboard's shortcuts. The one that saves settings is reached only from the Detection tab, which can't reach any of those. Nothing is saved in the browser but by those two and the one that saves the parcel. The claims don't say what those controls and functions then do, or where they save it. So it's only tested that saving a setting or the parcel leaves the corrections alone.
 

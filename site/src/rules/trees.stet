@@ -66,6 +66,14 @@ pub fn Group.mean_height(self) -> Int? {
   @trees.sum(tree => tree.height) / @trees.size
 }
 
+// A mean height is uncertain when most of its heights are. Exactly half isn't most.
+pub fn Group.is_mean_uncertain(self) -> Bool {
+  claim result
+    == (@trees.count(tree => tree.is_uncertain) > @trees.count(tree => not tree.is_uncertain))
+
+  2 * @uncertain() > @trees.size
+}
+
 // A meter of the strip is a thousandth of a hectare.
 pub fn Group.per_hectare(self) -> Int? {
   // It's rounded to the nearest tree.

@@ -51,6 +51,15 @@ test "a group's figures" {
   expect group.height_classes() == [0, 0, 0, 0, 0, 2, 0, 0, 0, 0, 0, 0, 0, 0, 0, 0, 1]
 }
 
+test "a mean is uncertain only if more than half of its heights are" {
+  doubted = [(0, 0), (0, 1), (1, 1), (1, 2), (2, 3), (2, 4), (3, 4)].filter(((uncertain, size)) => {
+    all = List.filled_by(size, i => tree(1000 + i, 1000, is_uncertain: i < uncertain))
+    Group(strip.whole, all).is_mean_uncertain()
+  })
+
+  expect doubted == [(1, 1), (2, 3), (3, 4)]
+}
+
 test "a group with no width has no figures" {
   group = Group(Span { start: 10, end: 10 }, [tree(1000, 1000)])
   expect group.per_hectare() is none and group.mean_height() is none and group.tallest() is none

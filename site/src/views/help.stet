@@ -41,7 +41,7 @@ pub view Help() {
     <div class="stack">
       <h2>"How it works"</h2>
       <p>
-        "A tree's height is its top's elevation less that of the ground right beneath it. Where few points reached the ground, that's more of a guess, so the height is pink and has a question mark."
+        "A tree's height is its top's elevation less that of the ground right beneath it. Where few points reached the ground, that's more of a guess, so the height is pink and has a question mark. A mean height has one when more than half of its heights do."
       </p>
       <p>
         "A tree belongs to the stand that its top is in. Your own boundaries are violet, and no setting moves them. The forests are made up, and each parcel's number always gives the same one."

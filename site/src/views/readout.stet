@@ -41,7 +41,7 @@ pub view Figures(group: Group, length_label: Str = "Length") {
     <div><dt>{length_label}</dt><dd>{words.place(group.span.meters())}</dd></div>
     <div><dt>"Trees"</dt><dd>{group.trees.size.with_commas()}</dd></div>
     <div><dt>"Density"</dt><dd>{words.density(group)}</dd></div>
-    <div><dt>"Mean height"</dt><dd>{words.short_length(group.mean_height())}</dd></div>
+    <div><dt>"Mean height"</dt><dd>{words.mean_height_of(group)}</dd></div>
     <div><dt>"Tallest"</dt><dd>{tallest_of(group)}</dd></div>
     <div>
       <dt>"Uncertain"</dt>

@@ -16,6 +16,7 @@ test "the figures are those of the trees between the cursors, whichever comes fi
   between = within(expected_trees(), 1380, 1430)
   heights = between.map(tree => tree.height)
   tallest = between.max_by(tree => tree.height) else panic("there are trees")
+  uncertain = between.count(tree => tree.is_uncertain)
   tab = open_page()
   for (a, b) in [(1380, 1430), (1430, 1380)] {
     put_cursors(tab, a, b)
@@ -23,9 +24,9 @@ test "the figures are those of the trees between the cursors, whichever comes fi
       "50 m",
       "{between.size}",
       "{(between.size * 20).with_commas()}/ha",
-      "{in_meters(heights.sum() / heights.size)} m",
+      "{in_meters(heights.sum() / heights.size)} m{if uncertain > between.size / 2 { "?" } else { "" }}",
       "{in_meters(tallest.height)} m{if tallest.is_uncertain { "?" } else { "" }}",
-      "{between.count(tree => tree.is_uncertain)}",
+      "{uncertain}",
     ]
   }
 
@@ -51,6 +52,15 @@ test "the keyboard can read the count in each class of height" {
   tab.hover(css(".histogram rect:nth-of-type(2)"))
   wait(1s)
   expect tab.texts(role(:tooltip)) == ["24–26 m: 10 trees"]
+}
+
+test "the mean has no question mark when half of its heights are uncertain, and one beyond that" {
+  set_time_limit(120s)
+  tab = open_page()
+  put_cursors(tab, 1400, 1402)
+  expect [1, 3, 5].map(i => readout(tab)[i]) == ["2", "26.4 m", "1"]
+  put_cursors(tab, 1400, 1403)
+  expect [1, 3, 5].map(i => readout(tab)[i]) == ["3", "25.7 m?", "2"]
 }
 
 test "cursors at one place have nothing between them" {

@@ -33,7 +33,7 @@ view StandName(index: Int, stand: Group) {
     >
       <b>"{index + 1}"</b>
       <span>" {stage.label}"</span>
-      <small>" {words.short_length(stand.mean_height())} · {words.density(stand)}"</small>
+      <small>" {words.mean_height_of(stand)} · {words.density(stand)}"</small>
     </button>
   }
 }

@@ -21,6 +21,7 @@ pub data StandRow {
   trees: Int,
   per_hectare: Int,
   mean_height: Int?,
+  is_mean_uncertain: Bool,
   tallest: Int?,
   is_tallest_uncertain: Bool,
   uncertain: Int,
@@ -37,6 +38,7 @@ fn StandRow.new(index: Int, stand: Group) -> StandRow {
     trees: stand.trees.size,
     per_hectare: stand.per_hectare() else 0,
     mean_height: stand.mean_height(),
+    is_mean_uncertain: stand.is_mean_uncertain(),
     tallest: stand.tallest()?.height,
     is_tallest_uncertain: stand.tallest()?.is_uncertain else false,
     uncertain: stand.uncertain(),
@@ -89,7 +91,7 @@ view StandCell(row: StandRow, field: Str) {
     "end" => "{words.place(row.end)}"
     "trees" => "{row.trees.with_commas()}"
     "per_hectare" => "{row.per_hectare.with_commas()}"
-    "mean_height" => "{words.short_length(row.mean_height)}"
+    "mean_height" => "{words.short_length(row.mean_height)}{words.doubt(row.is_mean_uncertain)}"
     "tallest" => "{words.short_length(row.tallest)}{words.doubt(row.is_tallest_uncertain)}"
     else => "{row.uncertain.with_commas()}"
   }
@@ -105,7 +107,7 @@ fn as_csv(rows: [StandRow]) -> Text {
   var file = csv.Writer.for_people(',')
   file.write_row([
     "stand", "stage", "from_m", "to_m", "trees", "trees_per_ha", "mean_height_m", "tallest_m",
-    "uncertain_heights", "tallest_is_uncertain",
+    "uncertain_heights", "tallest_is_uncertain", "mean_is_uncertain",
   ])
   for row in rows {
     file.write_row([
@@ -118,9 +120,14 @@ fn as_csv(rows: [StandRow]) -> Text {
       row.mean_height.map(words.tenths) else "",
       row.tallest.map(words.tenths) else "",
       "{row.uncertain}",
-      if row.is_tallest_uncertain { "yes" } else { "no" },
+      yes_or_no(row.is_tallest_uncertain),
+      yes_or_no(row.is_mean_uncertain),
     ])
   }
 
   file.take_text()
+}
+
+fn yes_or_no(is_so: Bool) -> Str {
+  if is_so { "yes" } else { "no" }
 }

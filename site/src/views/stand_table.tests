@@ -1,6 +1,6 @@
 import test_tabs { css }
 import ./helpers {
-  axis, click_and_settle, expected_trees, in_meters, open_page, side, starts, table_column,
+  axis, click_and_settle, expected_trees, in_meters, open_page, readout, side, starts, table_column,
   usual_starts, within, x_of,
 }
 
@@ -26,13 +26,38 @@ test "the table and its file give each stand's figures, and account for every tr
     (mean, tallest) = (in_meters(heights.sum() / heights.size), in_meters(heights.max() else 0))
     uncertain = within(all, start, end).count(tree => tree.is_uncertain)
     is_doubtful = within(all, start, end).max_by(tree => tree.height)?.is_uncertain == true
-    figures = "{i + 1} {stage} {start} {end} {heights.size} {density} {mean} {tallest}"
     (mark, answer) = if is_doubtful { ("?", "yes") } else { ("", "no") }
-    expect rows[i].replace(",", "").replace(" m", "") == "{figures}{mark} {uncertain}"
-    expect lines[i + 1].replace(",", " ") == "{figures} {uncertain} {answer}"
+    (mean_mark, mean_answer) = if uncertain > heights.size / 2 { ("?", "yes") } else { ("", "no") }
+    figures = "{i + 1} {stage} {start} {end} {heights.size} {density} {mean}"
+    expect rows[i].replace(",", "").replace(" m", "")
+      == "{figures}{mean_mark} {tallest}{mark} {uncertain}"
+    expect lines[i + 1].replace(",", " ")
+      == "{figures} {tallest} {uncertain} {answer} {mean_answer}"
     if i == 7 {
-      expect is_doubtful and tab.texts(css(".band small"))[0] == "{mean} m · {density}/ha"
+      expect is_doubtful and tab.texts(css(".band small"))[0] == "{mean} m? · {density}/ha"
     }
+  }
+}
+
+test "a stand's mean is doubted alike in the table, the file, the band, its panel and the cursors" {
+  set_time_limit(120s)
+  tab = open_page()
+  tab.click("Download CSV")
+  lines = tab.downloads()[0].text().lines()
+  expect lines[0].ends_with(",tallest_is_uncertain,mean_is_uncertain")
+  expect lines.filter(line => line.ends_with(",yes")).map(line => line.cut(',').0)
+    == ["4", "8", "12"]
+  expect lines.count(line => line.ends_with(",no")) == 11 and not lines.any(line => line.has('?'))
+
+  means = tab.texts(css(".stand-table tbody td:nth-child(7)"))
+  expect means.count(mean => mean.ends_with("?")) == 3
+  for (number, mean) in [(2, "18.9 m"), (4, "11.9 m?"), (8, "25.0 m?"), (12, "11.4 m?")] {
+    click_and_settle(tab, "Show stand {number}")
+    tab.click("Cursors to its ends")
+    expect means[number - 1] == mean
+      and tab.texts(css("#stand dd"))[3] == mean
+      and readout(tab)[3] == mean
+    expect tab.texts(css(".band [aria-pressed=true] small"))[0].starts_with("{mean} · ")
   }
 }
 

@@ -13,7 +13,11 @@ pub fn short_length(centimeters: Int?) -> Text {
 
 pub fn height_of(tree: Tree) -> Text { "{short_length(tree.height)}{doubt(tree.is_uncertain)}" }
 
-// What follows a height, wherever one tree's is shown.
+pub fn mean_height_of(group: Group) -> Text {
+  "{short_length(group.mean_height())}{doubt(group.is_mean_uncertain())}"
+}
+
+// What follows a height or a mean height, wherever it's shown.
 pub fn doubt(is_uncertain: Bool) -> Str {
   if is_uncertain { "?" } else { "" }
 }
