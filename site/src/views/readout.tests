@@ -70,13 +70,26 @@ test "cursors at one place have nothing between them" {
   expect readout(tab) == ["0 m", "0", "–", "–", "–", "0"]
 }
 
-test "a place that isn't on the strip leaves the cursor where it was" {
+test "anything but a whole meter of the strip is refused with the range, and moves no cursor" {
   set_time_limit(120s)
   tab = open_page()
-  for typed in ["2401", "-1", "far", ""] {
+  for typed in ["99999", "2401", "-5", "-1", "1350.6", "135,6", "far", ""] {
+    expect not tab.has_text(css("body"), "whole meters")
     tab.type("Cursor A, in meters", typed)
     tab.press("enter")
-    expect readout(tab)[0] == "60 m"
+    expect tab.is_visible("Cursor A takes whole meters from 0 to 2,400.")
+    expect readout(tab)[..2] == ["60 m", "25"] and places(tab) == ["1340", "1400"]
+    wait(6s)
+  }
+}
+
+test "a place can be typed at either end of the strip, and as the page writes it" {
+  set_time_limit(120s)
+  tab = open_page()
+  for (typed, length) in [("0", "1,340 m"), ("2400", "1,060 m"), (" 1,350 ", "10 m")] {
+    tab.type("Cursor B, in meters", typed)
+    tab.press("enter")
+    expect readout(tab)[0] == length and not tab.has_text(css("body"), "whole meters")
   }
 }
 
