@@ -11,7 +11,7 @@ It's written in Stet, whose pages are experimental. It has been tried only in Ch
 ## Using it
 
 - **Look.** Drag to travel, and scroll or pinch to zoom. The arrows beside "Boundary" visit each boundary in turn. "Level the ground" makes heights easy to compare, and `?` lists the keys.
-- **Count.** Drag the cursors A and B, or type their places, to read the trees between them. Point at the bars, or Tab to them, for the count at each height.
+- **Count.** Drag the cursors A and B, or type their places in whole meters from 0 to 2,400, to read the trees between them. Point at the bars, or Tab to them, for the count at each height.
 - **Correct a stand.** Click it to split or merge it, or drag a boundary by its grip. Parcel 1 has a boundary to find, at about 1,250 m, where pine gives way to spruce of the same height.
 - **Correct a tree.** Click it to see how it was measured, to merge its crown with a neighbor's, to split it at a lesser peak, or to say that it's no tree.
 - **Tune.** The Detection tab has the settings, and can show what the forest was really made from.

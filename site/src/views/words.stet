@@ -1,5 +1,6 @@
 // How lengths and counts are written.
-import ../rules/strip { Point, Span }
+import unicode
+import ../rules/strip { Meter, Point, Span }
 import ../rules/trees { Group, Tree }
 
 // A height or another short length, to the nearest tenth of a meter.
@@ -27,6 +28,13 @@ pub fn density(group: Group) -> Text {
 }
 
 pub fn place(meter: Int) -> Text { "{meter.with_commas()} m" }
+
+// A comma is taken only where the page would write one, since in Finnish 135,6 is a fraction.
+pub fn read_place(typed: Str) -> Meter? {
+  text = unicode.trim(typed)
+  meter = try Meter.of(try text.replace(",", "").to_int())
+  if text.has(',') and text != meter.with_commas() { none } else { meter }
+}
 
 pub fn spot(point: Point) -> Text {
   "{(point.distance / 100).with_commas()}.{point.distance / 10 % 10} m"
