@@ -1,4 +1,4 @@
-import test_tabs { css }
+import test_tabs { BrowserTab, css, wait }
 import ./helpers {
   axis, click_and_settle, expected_trees, in_meters, open_page, readout, side, starts, table_column,
   usual_starts, within, x_of,
@@ -59,6 +59,36 @@ test "a stand's mean is doubted alike in the table, the file, the band, its pane
       and readout(tab)[3] == mean
     expect tab.texts(css(".band [aria-pressed=true] small"))[0].starts_with("{mean} · ")
   }
+}
+
+// A stand's cells that are wholly on the screen, and whose text isn't cut short.
+fn in_sight(tab: BrowserTab, stand: Int) -> List<Text> {
+  var seen = List<Text>()
+  frame = tab.bounding_box(css(".data-table"))
+  for column in 1..=9 {
+    cell =
+      css(".stand-table tbody tr:has([aria-label='Show stand {stand}']) td:nth-child({column})")
+    box = tab.bounding_box(cell)
+    is_inside = box.x >= frame.x - 0.5 and box.x + box.width <= frame.x + frame.width + 0.5
+    if is_inside and not tab.overflows_horizontally(cell) { seen.extend(tab.texts(cell)) }
+  }
+
+  seen
+}
+
+test "a phone shows each stand's ends, trees and mean height, and scrolls to the rest" {
+  set_time_limit(120s)
+  tab = open_page()
+  tab.resize(390, 800)
+  wait(1s)
+  tab.hover("Show stand 7")
+  expect not tab.overflows_horizontally(css("html"))
+  expect in_sight(tab, 7) == ["7", "Middle-aged", "942 m", "1,110 m", "99", "18.9 m"]
+  expect in_sight(tab, 12) == ["12", "Young", "1,900 m", "2,130 m", "341", "11.4 m?"]
+  tab.scroll_by(css(".data-table"), 1000.0, 0.0)
+  wait(1s)
+  rest = in_sight(tab, 12)
+  expect rest[0] == "12" and rest[rest.size - 3..] == ["1,483", "13.9 m?", "291"]
 }
 
 test "a row shows its own stand, however the table is sorted" {
