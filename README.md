@@ -16,7 +16,7 @@ It's written in Stet, whose pages are experimental. It has been tried only in Ch
 - **Correct a tree.** Click it to see how it was measured, to merge its crown with a neighbor's, to split it at a lesser peak, or to say that it's no tree.
 - **Tune.** The Detection tab has the settings, and can show what the forest was really made from.
 
-Corrections and settings are saved in the browser, and corrections outlast a crash of it. If they can't be saved or can't be read, the page says so. Undo goes back as far as a reload, or another tab's change to the same parcel. The table of stands downloads as CSV.
+Corrections and settings are saved in the browser, and corrections outlast a crash of it. If they can't be saved or can't be read, the page says so. Undo goes back as far as a reload, or another tab's change to the same parcel. The table of stands downloads as CSV. On a phone it shows each stand's stage, ends, trees and mean height, and scrolls sideways to the rest.
 
 ## The rules
 
@@ -70,4 +70,5 @@ It uses Stet's look, data_table, gestures, undo, zoomable's buttons, icons, tabs
 
 - extra/zoomable's frame scales a finished picture equally both ways. The strip is painted afresh at each zoom, with its own vertical scale.
 - widgets/range_slider spans a fixed range, and its thumbs can't cross. The cursors stand on a chart that pans and zooms.
+- extra/data_table's cards fit only three stands on a phone's screen, so there the table has narrower columns instead.
 - extra/panes keeps its panes side by side, and here they stack into one scrolling column on a phone.

@@ -62,6 +62,16 @@ main { display: grid; grid-template-columns: minmax(0, 1fr) 20rem; gap: 0.75rem;
 
 .stand-table { grid-column: 1 / -1; display: grid; grid-template-columns: minmax(0, 1fr); gap: 0.5rem; padding-inline: 0.75rem; }
 .stand-table h2 { margin: 0; }
+.stand-table.is-narrow { padding-inline: 0; }
+.stand-table.is-narrow > small { color: var(--muted-foreground); }
+.stand-table.is-narrow .data-table { margin-inline: 0; padding-inline: 0; }
+.stand-table.is-narrow :is(th, td) { padding-inline: 4px; font-size: 12px; }
+
+/* A narrow heading wraps, and has its sorting arrow above it. */
+.stand-table.is-narrow th { vertical-align: bottom; }
+.stand-table.is-narrow .table-sort { height: auto; margin-inline: 0; padding: 0 0 4px; flex-direction: column-reverse; align-items: start; gap: 0; }
+.stand-table.is-narrow .numeric .table-sort { align-items: end; text-align: end; }
+.stand-table.is-narrow .table-sort span { white-space: normal; }
 
 @media (width < 62rem) {
   .app { padding-inline: 0.5rem; }

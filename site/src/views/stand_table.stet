@@ -3,7 +3,8 @@ import browser
 import csv
 import fields
 import icons { Icon }
-import extra/data_table { column }
+import viewport as screen
+import extra/data_table { Column, column }
 import ../picture/viewport { Viewport }
 import ../rules/stands { Stage }
 import ../rules/trees { Group }
@@ -11,6 +12,9 @@ import ../state/camera
 import ../state/parcel
 import ../state/selection
 import ./words
+
+// This is in pixels, and is the 34rem below which the style sheets take the window for a phone.
+const narrow_below = 544
 
 // Heights are in centimeters.
 pub data StandRow {
@@ -45,9 +49,8 @@ fn StandRow.new(index: Int, stand: Group) -> StandRow {
   }
 }
 
-pub view StandTable() {
-  live rows = List.filled_by(parcel.survey.stands.size, i => StandRow(i, parcel.survey.stands[i]))
-  live columns = [
+fn wide_columns() -> List<Column> {
+  [
     column("number", "Stand", width: 80),
     column("stage", "Stage", width: 176),
     column("start", "From"),
@@ -58,9 +61,30 @@ pub view StandTable() {
     column("tallest", "Tallest"),
     column("uncertain", "Uncertain"),
   ]
+}
+
+// The first six fit a phone of 390 pixels, and the rest are a scroll away.
+fn narrow_columns() -> List<Column> {
+  [
+    column("number", "Stand", width: 50),
+    column("stage", "Stage", width: 96),
+    column("start", "From", width: 58),
+    column("end", "To", width: 58),
+    column("trees", "Trees", width: 50),
+    column("mean_height", "Mean height", width: 58),
+    column("per_hectare", "Per hectare", width: 64),
+    column("tallest", "Tallest", width: 60),
+    column("uncertain", "Uncertain", width: 76),
+  ]
+}
+
+pub view StandTable() {
+  live rows = List.filled_by(parcel.survey.stands.size, i => StandRow(i, parcel.survey.stands[i]))
+  live is_narrow = screen.width < narrow_below
+  live columns = if @is_narrow { narrow_columns() } else { wide_columns() }
   live table = data_table.table(@rows, row => "{row.number}", @columns, is_paged: false)
 
-  <section class="stand-table" aria-label="Stands">
+  <section class="stand-table" class.is-narrow={@is_narrow} aria-label="Stands">
     <header class="row">
       <h2>"Stands"</h2>
       <button
@@ -70,6 +94,7 @@ pub view StandTable() {
         <Icon name={icons.download}/>"Download CSV"
       </button>
     </header>
+    if @is_narrow { <small>"Scroll sideways for more figures."</small> }
     <data_table.Table table={@table} label="Stands" cards={false} class="pin-first">
       view cell(row, field) { <StandCell row={row} field={field}/> }
     </data_table.Table>

@@ -83,6 +83,10 @@ test "a phone shows each stand's ends, trees and mean height, and scrolls to the
   wait(1s)
   tab.hover("Show stand 7")
   expect not tab.overflows_horizontally(css("html"))
+  for i in 1..=9 {
+    expect not tab.overflows_horizontally(css(".stand-table th:nth-child({i}) span"))
+  }
+
   expect in_sight(tab, 7) == ["7", "Middle-aged", "942 m", "1,110 m", "99", "18.9 m"]
   expect in_sight(tab, 12) == ["12", "Young", "1,900 m", "2,130 m", "341", "11.4 m?"]
   tab.scroll_by(css(".data-table"), 1000.0, 0.0)
