@@ -32,6 +32,23 @@ test "leveling the ground counts heights from it" {
   expect tab.has_text(css("#scale"), "Meters above the ground")
 }
 
+test "each number of the height axis is on a plate, and no point or mark is drawn over it" {
+  set_time_limit(120s)
+  tab = open_page()
+  if each(false, true) { click_and_settle(tab, "Level the ground") }
+  (numbers, plates) = (tab.bounding_boxes(css("text.level")), tab.bounding_boxes(css("rect.level")))
+  expect numbers.size > 3 and plates.size == numbers.size
+  for i, number in numbers {
+    plate = plates[i]
+    expect plate.x < number.x and number.x + number.width < plate.x + plate.width
+    expect plate.y <= number.y and number.y + number.height <= plate.y + plate.height
+  }
+
+  expect tab.count(css(".top-mark")) > 0
+  expect tab.count(css("#side > canvas ~ :last-child > rect.level")) == plates.size
+  expect tab.count(css("rect.level ~ :not(rect.level, text.level)")) == 0
+}
+
 test "a double click closes in on a place, and the wheel zooms back out" {
   set_time_limit(120s)
   tab = open_page()
