@@ -15,7 +15,8 @@
 
 .soil { fill: #1e150e; stroke: #e09a5570; }
 line.level { stroke: #ffffff0f; }
-text.level { fill: var(--muted-foreground); font-size: 11px; stroke: #060b10; stroke-width: 3px; paint-order: stroke; }
+rect.level { fill: #060b10; }
+text.level { fill: var(--foreground); font-size: 11px; text-anchor: middle; }
 
 .caption {
   position: absolute;

@@ -44,6 +44,7 @@ view SideView() {
           <ChoiceMarks frame={camera.frame} angle={:side}/>
         }
         if selection.tree is some(tree) { <Ruler frame={camera.frame} tree={tree}/> }
+        <LevelNumbers frame={camera.frame}/>
       </svg>
     </Pannable>
     <AnswerKey/>
@@ -120,13 +121,24 @@ fn wheel_motion(event: PointerEvent) -> Motion {
 }
 
 view LevelLines(frame: Frame) {
-  (lowest, highest) = (frame.level_at(frame.stage.height - 6.0), frame.level_at(44.0))
-
-  for level in viewport.ticks(lowest, highest, 40.0 / frame.y_scale) {
+  for level in levels_in(frame) {
     y = frame.y(F64(level))
     <line class="level" x1="0" x2="100%" y1={y} y2={y}/>
-    <text class="level" x="8" y={y - 4.0}>"{level}"</text>
   }
+}
+
+// Each is on a plate of its own, since the forest may be as bright as any text.
+view LevelNumbers(frame: Frame) {
+  for level in levels_in(frame) {
+    y = frame.y(F64(level))
+    <rect class="level" x="4" y={y - 16.0} width="28" height="16" rx="4"/>
+    <text class="level" x="18" y={y - 4.0}>"{level}"</text>
+  }
+}
+
+fn levels_in(frame: Frame) -> List<Int> {
+  (lowest, highest) = (frame.level_at(frame.stage.height - 6.0), frame.level_at(44.0))
+  viewport.ticks(lowest, highest, 40.0 / frame.y_scale)
 }
 
 fn soil_outline(frame: Frame) -> Text {
