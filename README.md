@@ -23,7 +23,7 @@ Corrections and settings are saved in the browser, and corrections outlast a cra
 1. **A tree's height is measured from the ground beneath that tree,** at its top's own distance and offset. It's uncertain if fewer than 10 points reached the ground within 2.5 m, and that number is a setting. An uncertain height has a question mark. **So does a mean height, wherever it's shown, exactly when more than half of its trees' heights are uncertain.** The CSV's numbers are plain, and its last column, `mean_is_uncertain`, says yes or no.
 2. **Each tree belongs to exactly one stand,** the one that its top is in. A top right on a boundary belongs to the stand that starts there, and is counted between the cursors in the same way.
 3. **The surveyor's splits and merges survive any change of settings,** for stands and for crowns. Only a later correction of her own can change one.
-4. **Two merged crowns are exactly one tree under any settings.** A merge is about both whole crowns, as they were when she made it. A lesser peak is part of a crown if it was then within 3.5 m of that tree's top, seen from above, and no other tree's top was nearer, whether or not it was offered for a split. Only she can make a tree of one, by a later split, by Undo or by taking the merge back. The higher top is kept, no other top is counted between the two, and other crowns still follow the settings.
+4. **Two merged crowns are exactly one tree under any settings.** A merge is about both whole crowns, as they were when she made it. A lesser peak is part of a crown if it was then within 3.5 m of that tree's top, seen from above, and no other tree's top was nearer, whether or not it was offered for a split. The exceptions are below. Only she can make a tree of one, by a later split, by Undo or by taking the merge back. The higher top is kept, no other top is counted between the two, and other crowns still follow the settings.
    - **All that a merged tree has is that tree's alone,** even where another top is nearer. That's the tops that it absorbed and the lesser peaks of the crowns, but not a peak that only lay between two tops. No other crown includes it. The merged tree offers to split it off, however far away it is, with absorbed tops first and three splits at most.
    - **Correcting one tree never takes hold of a top that another tree absorbed.** So two trees aren't offered for a merge while such a top lies between them. When she takes a merge back, the absorbed top follows the settings again, unless she has since corrected that same tree or top.
    - A top that's "Not a tree" is in no crown, and isn't offered for a split. It doesn't stop a merge across it. **If she then takes back "Not a tree", a top between two merged tops stays hidden,** until she takes that merge back too.
@@ -39,6 +39,7 @@ The brief left these open:
 - Her boundaries keep 10 m clear of others. A detected boundary that comes closer gives way.
 - The tops that a split or a merge leaves stay trees, even under "Lowest tree".
 - Boundaries are found from the tops as detected, so correcting a crown never moves one.
+- A crown's outline and colors go by its top's place and height, so they don't show all that a merged tree has. A split that's offered over 8 m along the strip is outside the tree panel's picture.
 - A stand's stage, such as "Young", goes by mean height and density alone. So a stunted pine bog is called saplings.
 
 ## What's proved
@@ -49,8 +50,10 @@ The claims are in site/src/rules, most of them on `resolve` in survey.stet. They
 - **Stands.** They lie end to end over the whole strip. Each tree is in exactly one, no top is listed twice, and their counts add up to the total. A place is looked up in the stand that it's in, and rounding a click to a whole meter never takes it into another. Before she corrects them, no stand is shorter than "Shortest stand".
 - **Corrections survive.** Every split, merge, move and removal shows in the result, at each place where no later correction says the opposite. So a merged stand that's split again doesn't get its old boundary back, and a crown merge holds its other peaks after one is split off. Where no correction covers a place, the trees and boundaries there are just those that were detected. Taking one back takes no other off the list, though a later one may still hold the same place.
 - **Correcting a stand** adds, removes or moves just the boundary that she meant. A split or a move is refused only if there's no room for it, or nothing would move. Her boundaries keep 10 m clear of all others, and no stand is shorter than that. These hold for corrections that the page offered, and not for a save that was edited to merge a sliver.
-- **Correcting a crown.** She's offered merges with the three nearest trees within 5 m that have no third between, and splits at three lesser peaks of the crown, or all of them where there are fewer. Which three peaks, and the order of the offers, are only tested. A merge takes no third tree away. It covers both crowns, what's between their tops, and what either tree still has from an earlier merge. It covers nothing else, and so leaves out what she has split off in between. After several splits close together, that's proved only of what went with a top that no earlier split was near.
-- **Two merged crowns are one tree,** from the offer through to the survey, under any settings and whatever else she has made or taken back. The higher top is counted once, and no other tree stands in either crown or between the tops, unless a later correction of hers says so. This is in merged_crowns.stet. It needs the trees that her corrections make to be peaks of the scan, and every offer is proved to keep to that. It doesn't cover merges that were saved before rule 4.
+- **Correcting a crown.** She's offered merges with the three nearest trees within 5 m that have no third tree between, and no top that a third has absorbed. She's offered splits at three peaks of the crown, or all of them where there are fewer, with absorbed tops first. The rest of the offers' order, and so which other peaks make the three, is only tested. A merge takes no third tree away. It covers both crowns and what's between their tops, and nothing else.
+- **What a merged tree has** is in its crown and in no other, and a top that's "Not a tree" is in none. A top stays absorbed, or stays "Not a tree", until she corrects that very top. A tree keeps what a merge gave it, until a later correction names that peak, splits off a top near it, or merges the tree into another. That leaves out a top that was already absorbed or "Not a tree" when an earlier version's merge listed it as a peak. A tree has nothing that no merge named, and loses what goes with a top that she splits off it. After several splits close together, that last is proved only of what went with a top that no earlier split was near. These are in holds.stet.
+- **No other tree takes hold of an absorbed top.** While she has corrected neither that top nor the tree that absorbed it, no merge or split that's offered between other trees covers it. This is in absorbed_tops.stet. A top that no correction covers is a tree just when it's detected, as above. Putting the two together, over a run of corrections that ends in taking the merge back, is only tested.
+- **Two merged crowns are one tree,** from the offer through to the survey, under any settings and whatever else she has made or taken back. The higher top is counted once, and no other tree stands in either crown or between the tops, unless a later correction of hers says so. A peak that a third tree had, or that was "Not a tree", is no part of either crown, and it's only tested that the correction that hid it goes on doing so. This is in merged_crowns.stet. It needs the trees that her corrections make to be peaks of the scan, and every offer is proved to keep to that. It doesn't cover merges that were saved before rule 4.
 - **Figures.** The trees between two cursors are exactly those whose tops are there. A group's tallest tree, mean height, density and count in each class of height are those of its trees. Its mean is uncertain exactly when its uncertain heights outnumber the rest. Writing the question mark in each place is only tested.
 
 The compiler checks three claims about the whole page, in site/src/app.stet. The function that saves corrections is reached only from the stand, tree and Corrections panels, a boundary's grip, the top bar's buttons and the keyboard's shortcuts. The one that saves settings is reached only from the Detection tab, which can't reach any of those. Nothing is saved in the browser but by those two and the one that saves the parcel. The claims don't say what those controls and functions then do, or where they save it. So it's only tested that saving a setting or the parcel leaves the corrections alone.
