@@ -1,5 +1,6 @@
 // The picked stand: its figures, and the ways to correct it.
 import icons { Icon }
+import widgets/toasts
 import ../picture/viewport { Viewport }
 import ../rules/stand_fixes
 import ../rules/stands
@@ -65,12 +66,18 @@ pub view StandPanel(index: Int, stand: Group) {
 }
 
 // The stand is picked again, since the place that was picked may now be in its neighbor.
-fn move(index: Int, boundary: Int, to: Int) {
+fn move(index: Int, boundary: Int, typed: Str) {
+  to = words.read_place(typed) else {
+    room = stand_edits.room_to_move(boundary)
+    (first, last) = (room.start.with_commas(), room.end.with_commas())
+    return toasts.show("That boundary takes whole meters from {first} to {last}.", kind: :warning)
+  }
+
   stand_edits.move(boundary, to)
   selection.pick_stand(index)
 }
 
-view BoundaryField(label: Str, at: Int, is_fixed: Bool, on.move: Int) {
+view BoundaryField(label: Str, at: Int, is_fixed: Bool, on.move: Text) {
   <label>
     {label}
     <span class="input">
@@ -78,7 +85,7 @@ view BoundaryField(label: Str, at: Int, is_fixed: Bool, on.move: Int) {
         inputmode="numeric"
         aria-label={label}
         disabled={is_fixed}
-        value={at}
+        value="{at}"
         on.change={on.move(value)}
       />
       <span>"m"</span>

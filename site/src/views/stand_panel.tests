@@ -142,6 +142,25 @@ test "a boundary is moved by typing, but not onto its neighbor" {
   expect starts(tab)[7..11] == [1110, 1604, 1700, 1758]
 }
 
+test "a boundary's place is read as a cursor's is, and a refusal names its range" {
+  set_time_limit(120s)
+  tab = open_page()
+  pick_place(tab, 1420.0)
+  fields = [("Starts at", "1416", "1,120 to 1,604"), ("Ends at", "1614", "1,426 to 1,748")]
+  for (field, place, range) in fields {
+    for typed in ["1420.5", "142,0", "", "ditch", "2401"] {
+      enter(tab, field, typed)
+      expect tab.is_visible("That boundary takes whole meters from {range}.")
+      expect starts(tab) == usual_starts and tab.value(field) == place
+      tab.click("Dismiss")
+    }
+  }
+
+  enter(tab, "Starts at", "1,420")
+  enter(tab, "Ends at", " 1600 ")
+  expect starts(tab)[7..11] == [1110, 1420, 1600, 1758]
+}
+
 test "the ends of the strip can't be moved or merged away" {
   set_time_limit(120s)
   tab = open_page()
