@@ -65,7 +65,7 @@ view PlanView() {
     <Pannable id="plan" label="The strip from above" on.tap={pick(@frame, :above, value)}>
       <PointCanvas frame={@frame} angle={:above} on.resize={@height = value.1}/>
     </Pannable>
-    <p class="caption">"From above, 10 m wide"</p>
+    <p class="caption" id="plan-scale">"From above, 10 m wide, {plan_scale_note(@frame)}"</p>
   </div>
 }
 
@@ -159,6 +159,18 @@ fn scale_note(frame: Frame) -> Text {
     "{levels}, true to scale"
   } else {
     "{levels}, stretched {stretch.to_fixed(1)}×"
+  }
+}
+
+// The strip's width always fills the picture, so a round crown is seldom drawn round.
+fn plan_scale_note(frame: Frame) -> Text {
+  stretch = frame.y_scale / frame.x_scale
+  if stretch >= 1.05 {
+    "stretched {stretch.to_fixed(1)}× across"
+  } else if 1.0 / stretch >= 1.05 {
+    "flattened {(1.0 / stretch).to_fixed(1)}× across"
+  } else {
+    "true to scale"
   }
 }
 

@@ -23,6 +23,23 @@ test "the view zooms out to the whole strip, and in until it's true to scale" {
   expect tab.texts(css("#scale")) == ["Meters above the sea, true to scale"]
 }
 
+test "the view from above says how much it stretches or flattens the crowns" {
+  set_time_limit(120s)
+  tab = open_page()
+  (plan, caption) = (tab.bounding_box(css("#plan")), css("#plan-scale"))
+  stretch = plan.height / 10.0 / (plan.width / 190.0)
+  expect tab.texts(caption) == ["From above, 10 m wide, stretched {stretch.to_fixed(1)}× across"]
+
+  // Each step in halves the 190 m that are in view.
+  for _ in 0..3 { click_and_settle(tab, "Zoom in") }
+  expect tab.texts(caption)
+    == ["From above, 10 m wide, flattened {(8.0 / stretch).to_fixed(1)}× across"]
+}
+
+expect plan_scale_note(Viewport.around(500.0, 80.0)
+    .plan_frame(Stage { width: 640.0, height: 82.0 }))
+  == "true to scale"
+
 test "leveling the ground counts heights from it" {
   set_time_limit(120s)
   tab = open_page()
