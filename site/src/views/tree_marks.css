@@ -5,6 +5,7 @@
 
 .height { fill: #fff; font-size: 11px; text-anchor: middle; stroke: #060b10; stroke-width: 3px; paint-order: stroke; }
 .height.uncertain { fill: var(--uncertain); }
+.leader { stroke: #ffffffb0; }
 
 .crown.picked { fill: #ffffff14; stroke: #ffffff80; }
 

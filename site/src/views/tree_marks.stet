@@ -70,7 +70,8 @@ view HeightLabels(frame: Frame) {
     crown_width(frame, tree) >= least_width_for_height and selection.tree != tree
   })
 
-  ruler_text: List<(F64, F64)> = if selection.tree.map(tree => frame.top_of(tree)) is some((x, y)) {
+  ruler_text: List<(F64, F64)> = if selection.tree is some(tree) {
+    (x, y) = labels.place(frame.top_of(tree), labels.on_ruler)
     [(x - 15.0, y - 3.0), (x + 15.0, y - 3.0)]
   } else {
     []
@@ -79,9 +80,19 @@ view HeightLabels(frame: Frame) {
   places = labels.spread_out(labeled.map(tree => frame.top_of(tree)), taken: ruler_text)
 
   for i, tree in labeled key i {
+    <Leader top={frame.top_of(tree)} place={places[i]}/>
     <text class="height" class.uncertain={tree.is_uncertain} x={places[i].0} y={places[i].1 - 10.0}>
       "{words.tenths(tree.height)}{words.doubt(tree.is_uncertain)}"
     </text>
+  }
+}
+
+// A height that has had to move aside, or under its top, is tied to that top by a line.
+view Leader(top: (F64, F64), place: (F64, F64)) {
+  if place.0 > top.0 {
+    <line class="leader" x1={top.0} y1={top.1} x2={place.0 - 15.0} y2={place.1 - 14.0}/>
+  } else if place.1 > top.1 {
+    <line class="leader" x1={top.0} y1={top.1} x2={place.0} y2={place.1 - 21.0}/>
   }
 }
 
@@ -93,9 +104,10 @@ fn crown_width(frame: Frame, tree: Tree) -> F64 {
 pub view Ruler(frame: Frame, tree: Tree) {
   (x, top) = frame.top_of(tree)
   foot = top + F64(tree.height) / 100.0 * frame.y_scale
+  (text_x, text_y) = labels.place((x, top), labels.on_ruler)
 
   <g class="ruler" class.uncertain={tree.is_uncertain}>
     <path d="M{x - 9.0} {top}h18M{x} {top}V{foot}M{x - 9.0} {foot}h18"/>
-    <text x={x} y={top - 11.0}>{words.height_of(tree)}</text>
+    <text x={text_x} y={text_y - 11.0}>{words.height_of(tree)}</text>
   </g>
 }

@@ -1,4 +1,4 @@
-import test_tabs { BrowserTab, css }
+import test_tabs { BrowserTab, css, wait }
 import ./helpers {
   click_and_settle, expected_trees, in_meters, open_page, pick_tree, side, within, x_of,
 }
@@ -56,4 +56,35 @@ test "the picked tree's ruler runs from its top to the ground beneath it" {
     y_of(tab, F64(tree.top.elevation - tree.height) / 100.0),
     1.5,
   )
+}
+
+// Checks the heights that are in the picture, and returns how many of them are near the axis.
+fn expect_clear_of_axis(tab: BrowserTab) -> Int {
+  picture = tab.bounding_box(side)
+  axis = tab.bounding_boxes(css("rect.level, #scale"))
+  heights = tab.bounding_boxes(css("text.height, .ruler text")).filter(box => box.overlaps(picture))
+  expect axis.size > 1 and not heights.any(box => axis.any(part => part.overlaps(box)))
+  heights.count(box => box.x < picture.x + 40.0)
+}
+
+test "neither the height axis's numbers nor its caption cover a tree's height" {
+  set_time_limit(120s)
+  tab = open_page()
+  for _ in 0..3 { tab.press("t") }
+  wait(1s)
+
+  // The picked tree and its neighbors pass the axis at two levels.
+  var near_axis = expect_clear_of_axis(tab)
+  expect tab.count(css(".leader")) > 0
+  for (across, down) in [(-30.0, 0.0), (30.0, 60.0)] {
+    for _ in 0..16 {
+      tab.point_at(side, 400.0, 200.0)
+      tab.pointer_down()
+      tab.point_at(side, 400.0 + across, 200.0 + down / 4.0)
+      tab.pointer_up()
+      near_axis += expect_clear_of_axis(tab)
+    }
+  }
+
+  expect near_axis > 5
 }
