@@ -12,6 +12,9 @@ const usual_spread = 0.27
 // Trees are spaced more evenly than chance would have it, so a change in their count means more.
 const density_weight = 3.0
 
+// Far more than rounding can add to a cost.
+const rounding = 0.001
+
 // The result is in order, and leaves out the two ends of the strip.
 pub fn find_boundaries(tops: [Peak], sensitivity: Int, shortest_stand: Meter) -> List<Meter> {
   claim strip.are_spaced(result, shortest_stand)
@@ -25,11 +28,21 @@ pub fn find_boundaries(tops: [Peak], sensitivity: Int, shortest_stand: Meter) ->
   var least_cost = List.filled(slice_count + 1, F64.infinity())
   var last_cut = List.filled(slice_count + 1, 0)
   least_cost[0] = 0.0
+  var earliest: Size = 0
   for end in shortest..=slice_count {
     invariant leave_room(last_cut, shortest)
     invariant every start in 1..shortest { least_cost[start] == F64.infinity() }
 
-    for start in 0..=end - shortest {
+    // A cut never makes its pieces less even. So once a start has fallen a cut's price behind a
+    // later one, it can't catch up, and needn't be tried again.
+    latest = end - shortest
+    while earliest < latest {
+      rest = unevenness(totals[earliest], totals[latest], latest - earliest, logs)
+      if least_cost[earliest] + rest <= least_cost[latest] + rounding { break }
+      earliest += 1
+    }
+
+    for start in earliest..=latest {
       invariant leave_room(last_cut, shortest)
       invariant every early in 1..shortest { least_cost[early] == F64.infinity() }
 

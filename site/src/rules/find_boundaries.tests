@@ -54,3 +54,41 @@ test "most of the planted boundaries are found, to within ten meters" {
 
   expect matched >= planted * 80 / 100 and matched >= found * 80 / 100
 }
+
+// The same search, but it tries every start for every end.
+fn by_trying_all(tops: [Peak], sensitivity: Int, shortest_stand: Int) -> List<Meter> {
+  totals = running_totals(tops)
+  price = 500.0 * F64(0.55).powi(sensitivity - 1)
+  logs = List.filled_by(tops.size + 1201, n => F64(max(n, 1)).ln())
+  var costs = List.filled(1201, F64.infinity()), cuts = List.filled(1201, 0)
+  costs[0] = 0.0
+  for end in 1..=1200 {
+    for start in 0..end {
+      if 2 * (end - start) < shortest_stand { break }
+      cost = costs[start] + price + unevenness(totals[start], totals[end], end - start, logs)
+      if cost < costs[end] { (costs[end], cuts[end]) = (cost, start) }
+    }
+  }
+
+  trace_back(cuts)
+}
+
+test "skipping the starts that have fallen behind changes no boundary" {
+  set_time_limit(120s)
+  parcel = each(1, 64)
+  cloud = laser.fly_over(forest.grow(parcel), parcel)
+  peaks = treetops.find_peaks(cloud, find_ground.find_surface(cloud))
+  for (lowest, width, shortest) in [(2, 100, 40), (2, 60, 20), (15, 200, 20), (9, 150, 300)] {
+    tops = treetops.pick_tops(peaks, lowest, width)
+    for sensitivity in 1..=10 {
+      expect find_boundaries(tops, sensitivity, shortest)
+        == by_trying_all(tops, sensitivity, shortest)
+    }
+  }
+}
+
+test "nor does it where two ways to cut are equally good" {
+  tops = row(0, 600, 2, 15) + row(900, 1500, 2, 15) + row(1800, 2400, 2, 15)
+  (sensitivity, shortest) = (each(1, 10), each(20, 299, 302))
+  expect find_boundaries(tops, sensitivity, shortest) == by_trying_all(tops, sensitivity, shortest)
+}
