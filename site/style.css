@@ -9,6 +9,7 @@
   --uncertain: #ff8fb1;
   --cursor: #7fd4ff;
   --own: #c9a6ff;
+  --stop: #ffb03a;
   font-variant-numeric: tabular-nums;
 }
 
@@ -42,7 +43,9 @@ main { display: grid; grid-template-columns: minmax(0, 1fr) 20rem; gap: 0.75rem;
 .viewer { display: grid; grid-template: auto auto minmax(0, 1fr) auto / minmax(0, 1fr); overflow: clip; }
 
 .sidebar { --gap: 0.75rem; display: grid; grid-template: auto minmax(0, 1fr) / minmax(0, 1fr); overflow: clip; }
-.sidebar [role="tablist"] { padding-inline: 0.9rem; }
+.sidebar [role="tablist"] { justify-content: space-between; gap: 0; padding-inline: 0.6rem; }
+.sidebar [role="tab"] { gap: 0.2rem; }
+.sidebar [role="tab"] .badge { padding-inline: 0.3rem; }
 .sidebar [role="tabpanel"] { margin: 0; padding: 0.9rem; overflow-y: auto; }
 .sidebar :is(h2, h3, p) { margin: 0; }
 .sidebar h3 { margin-top: 0.25rem; color: var(--muted-foreground); font-size: 11px; letter-spacing: 0.07em; text-transform: uppercase; }

@@ -7,6 +7,7 @@ import ./parcel
 pub table Panel | label: Str {
   inspect       | "Inspect"
   detection     | "Detection"
+  walk          | "Walk"
   corrections   | "Corrections"
 }
 

@@ -8,7 +8,7 @@ import ./selection
 
 pub type Direction = back | forward
 
-const boundary_view_width = 160.0
+pub const boundary_view_width = 160.0
 
 // Near an end of the strip a boundary can't be centered, so the view alone doesn't say which it
 // was.

@@ -107,3 +107,20 @@ pub fn pick_tree(tab: BrowserTab, tree: Tree) {
   y = (0.5 - F64(tree.top.offset) / 1000.0) * tab.bounding_box(css("#plan")).height
   click_at(tab, css("#plan"), x_of(tab, F64(tree.top.distance) / 100.0), y)
 }
+
+pub const walk_tab = css("[role=tab]:nth-child(3)")
+
+// Each stop's place and state, as the Walk tab lists them.
+pub fn stops(tab: BrowserTab) -> List<Text> {
+  tab.click(walk_tab)
+  tab.texts(css("#walk .title"))
+}
+
+pub fn set_dial(tab: BrowserTab, dial: Str, to: Int) {
+  tab.click("Detection")
+  tab.type(dial, "{to}")
+}
+
+pub const usual_stops: List<Text> = [
+  "294 m Possible", "1,248 m Possible", "2,170 m Possible", "2,218 m Possible", "2,294 m Doubtful",
+]

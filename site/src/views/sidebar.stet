@@ -3,11 +3,13 @@ import widgets/tabs
 import ../state/notebook
 import ../state/parcel
 import ../state/selection { Panel }
+import ../state/walk
 import ./corrections_panel { CorrectionsPanel }
 import ./help { Welcome }
 import ./settings_panel { SettingsPanel }
 import ./stand_panel { StandPanel }
 import ./tree_panel { TreePanel }
+import ./walk_panel { WalkPanel }
 
 pub view Sidebar() {
   <aside class="sidebar">
@@ -20,19 +22,26 @@ pub view Sidebar() {
     >
       view label(panel) {
         {panel.label}
-        if panel == :corrections and notebook.corrections.count() > 0 {
-          " "<span class="badge">"{notebook.corrections.count()}"</span>
-        }
+        if count_in(panel) > 0 { " "<span class="badge">"{count_in(panel)}"</span> }
       }
     </tabs.Tabs>
     <tabs.Panel id="panels">
       match selection.panel {
         :inspect => <Inspector/>
         :detection => <SettingsPanel/>
+        :walk => <WalkPanel/>
         :corrections => <CorrectionsPanel/>
       }
     </tabs.Panel>
   </aside>
+}
+
+fn count_in(panel: Panel) -> Int {
+  match panel {
+    :walk => walk.unanswered
+    :corrections => notebook.corrections.count()
+    :inspect | :detection => 0
+  }
 }
 
 view Inspector() {

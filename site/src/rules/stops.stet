@@ -1,0 +1,78 @@
+// The stops on the surveyor's walk: the boundaries that may be wrong, and those that may be
+// missing.
+import ./detection { Scan, Settings }
+import ./stand_fixes { Inner, StandFix }
+import ./strip { Meter, Span }
+import ./survey { Corrections }
+import ./trees { Group }
+
+// A boundary is sure if the cautious detection has one this near.
+const sure_within = 10
+
+// One that only the eager detection finds is news if it's this far from those that she knows of.
+const news_from = 20
+
+// How much forest a stop shows on each side.
+pub const side_meters = 50
+
+pub table State | label: Str {
+  doubtful      | "Doubtful"
+  possible      | "Possible"
+}
+
+pub data Stop { at: Inner, state: State }
+
+pub fn Stop.before(self) -> Span {
+  claim result.end == @at and result.start == if @at < 50 { 0 } else { @at - 50 }
+
+  Span { start: max(@at - side_meters, 0), end: @at }
+}
+
+pub fn Stop.after(self) -> Span {
+  claim result.start == @at and result.end == if @at > 2350 { 2400 } else { @at + 50 }
+
+  Span { start: @at, end: min(@at + side_meters, strip.length_in_meters) }
+}
+
+// The boundaries that would be detected at Sensitivity 3 and at Sensitivity 8.
+pub data Hints { cautious: List<Meter>, eager: List<Meter> }
+
+pub fn Hints.new(scan: Scan, settings: Settings) -> Hints {
+  claim strip.are_spaced(result.eager, 20)
+
+  Hints {
+    cautious: detection.detect(scan, Settings { ..settings, sensitivity: 3 }).boundaries,
+    eager: detection.detect(scan, Settings { ..settings, sensitivity: 8 }).boundaries,
+  }
+}
+
+// `stands` are those on the page, with her corrections made.
+pub fn list(fixes: Corrections, stands: [Group], hints: Hints) -> List<Stop> {
+  shown = stands.map(stand => stand.span.start)
+  places = shown + hints.eager
+  var found = List<Stop>()
+  for at in stand_fixes.clearance..=strip.length_in_meters - stand_fixes.clearance {
+    if places.has(at) and state_at(at, fixes, shown, hints) is some(state) {
+      found.push(Stop { at, state })
+    }
+  }
+
+  found
+}
+
+fn state_at(at: Inner, fixes: Corrections, shown: [Meter], hints: Hints) -> State? {
+  if is_doubtful(at, fixes.stands, shown, hints) { return :doubtful }
+  if is_possible(at, fixes.stands, shown, hints) { :possible } else { none }
+}
+
+fn is_doubtful(at: Meter, fixes: [StandFix], shown: [Meter], hints: Hints) -> Bool {
+  shown.has(at)
+    and hints.cautious.all(other => (other - at).abs() > sure_within)
+    and not fixes.any(fix => fix is :split(place) | :move(_, place) and place == at)
+}
+
+fn is_possible(at: Meter, fixes: [StandFix], shown: [Meter], hints: Hints) -> Bool {
+  hints.eager.has(at)
+    and shown.all(other => (other - at).abs() >= news_from)
+    and not fixes.any(fix => fix is :merge(_) | :move(..) and fix.covers(at))
+}

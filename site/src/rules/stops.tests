@@ -1,0 +1,40 @@
+import ./stands
+
+fn merge(start: Meter, end: Meter) -> StandFix { :merge(Span { start, end }) }
+
+fn listed(fixes: Corrections, detected: [Meter], hints: Hints) -> List<Text> {
+  all = stands.divide(stand_fixes.apply(fixes.stands, detected), [])
+  list(fixes, all, hints).map(stop => "{stop.at} {stop.state.label}")
+}
+
+const no_hints = Hints { cautious: [], eager: [] }
+
+test "a boundary is doubtful unless Sensitivity 3 has one within 10 m" {
+  hints = Hints { cautious: [90, 211, 310, 389], eager: [] }
+  expect listed(Corrections {}, [100, 200, 300, 400], hints) == ["200 Doubtful", "400 Doubtful"]
+  expect listed(Corrections {}, [], no_hints).is_empty()
+}
+
+test "one that she split at or moved to isn't doubtful, though a merge's other ends are" {
+  fixes = Corrections { stands: [:split(150), :move(400, 420), merge(150, 300)] }
+  expect listed(fixes, [200, 300, 400], no_hints) == ["300 Doubtful"]
+}
+
+test "a boundary at Sensitivity 8 is possible from 20 m away, in order with the doubtful" {
+  hints = Hints { cautious: [100], eager: [20, 80, 119, 281, 320, 2380] }
+  expect listed(Corrections {}, [100, 300], hints)
+    == ["20 Possible", "80 Possible", "300 Doubtful", "320 Possible", "2380 Possible"]
+}
+
+test "none is possible where a merge or a move keeps boundaries out" {
+  fixes = Corrections { stands: [merge(100, 400), :split(200), :move(600, 700)] }
+  hints = Hints { cautious: [100, 400], eager: [300, 420, each(590, 591), 650] }
+  expect listed(fixes, [], hints)
+    == if hints.eager.has(590) { ["420 Possible", "590 Possible"] } else { ["420 Possible"] }
+}
+
+test "a stop's sides are cut off at the strip's ends" {
+  (first, last) = (Stop { at: 10, state: :doubtful }, Stop { at: 2390, state: :doubtful })
+  expect [first.before(), first.after(), last.before(), last.after()].map(it => (it.start, it.end))
+    == [(0, 10), (10, 60), (2340, 2390), (2390, 2400)]
+}

@@ -1,0 +1,53 @@
+// The stops to make on foot, in order along the strip.
+import ../picture/viewport { Viewport }
+import ../rules/stops { Stop }
+import ../rules/strip { Span }
+import ../rules/trees { Group }
+import ../state/camera
+import ../state/parcel
+import ../state/tour
+import ../state/walk
+import ./words
+
+pub view WalkPanel() {
+  <div class="stack" id="walk" tabindex="-1">
+    <p class="muted">
+      "A Doubtful stop is a boundary that may not be real, and a Possible one is where one may be missing. The list can miss mistakes, so look about you between the stops too."
+    </p>
+    if walk.all.is_empty() {
+      <p>"This parcel has no stops."</p>
+    } else {
+      <ol aria-label="Stops">
+        for stop in walk.all key stop.at {
+          <StopRow stop={stop}/>
+        }
+      </ol>
+    }
+  </div>
+}
+
+view StopRow(stop: Stop) {
+  <li>
+    <button class="plain visit" data-at={stop.at} on.click={visit(stop)}>
+      <span class="title">
+        <b>{words.place(stop.at)}</b>" "<span class="state">{stop.state.label}</span>
+      </span>
+      <Side label="before" span={stop.before()}/>
+      <Side label="after" span={stop.after()}/>
+    </button>
+  </li>
+}
+
+view Side(label: Str, span: Span) {
+  group = Group(span, parcel.survey.trees)
+
+  <span class="side">
+    <small>"{words.place(span.meters())} {label} "</small>
+    "{words.density(group)} · {words.mean_height_of(group)}"
+  </span>
+}
+
+fn visit(stop: Stop) {
+  camera.glide_to(Viewport.around(F64(stop.at), tour.boundary_view_width))
+  Window.scroll_into_view("viewer")
+}

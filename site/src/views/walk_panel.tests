@@ -1,0 +1,64 @@
+import test_tabs { BrowserTab, css, wait }
+import ./helpers {
+  axis, click_and_settle, open_page, put_cursors, readout, set_dial, starts, stops, usual_stops,
+  walk_tab,
+}
+
+with test_tabs
+
+fn sides(tab: BrowserTab, at: Int) -> List<Text> { tab.texts(css(".visit[data-at='{at}'] .side")) }
+
+test "case 1: the stops are listed in order, and follow the sensitivity" {
+  set_time_limit(120s)
+  tab = open_page()
+  expect stops(tab) == usual_stops and tab.texts(walk_tab) == ["Walk 5"]
+  expect sides(tab, 1248) == ["50 m before 360/ha · 24.6 m", "50 m after 540/ha · 25.1 m?"]
+  expect tab.has_text(css("#walk"), "The list can miss mistakes")
+
+  set_dial(tab, "Sensitivity", 8)
+  expect stops(tab) == usual_stops.map(stop => stop.replace("Possible", "Doubtful"))
+  set_dial(tab, "Sensitivity", 1)
+  expect tab.texts(walk_tab) == ["Walk 9"]
+  expect stops(tab) == [234, 294, 1110, 1248, 1758, 1900, 2170, 2218, 2294].map(
+    at => "{at.with_commas()} m Possible"
+  )
+}
+
+test "case 4: a merge takes the possible stops inside it, and its end is still doubtful" {
+  set_time_limit(120s)
+  tab = open_page()
+  click_and_settle(tab, "Show stand 12")
+  tab.click("Merge with next")
+  expect starts(tab)[11..] == [1900, 2294]
+  expect stops(tab) == ["294 m Possible", "1,248 m Possible", "2,294 m Doubtful"]
+}
+
+test "each stop's sides read as the cursors do, and a click takes the picture there" {
+  set_time_limit(120s)
+  tab = open_page()
+  set_dial(tab, "Ground points needed", 25)
+  tab.click(walk_tab)
+  for at in [294, 2170, 2294] {
+    for i, (a, b) in [(at - 50, at), (at, at + 50)] {
+      put_cursors(tab, a, b)
+      expect sides(tab, at)[i].ends_with(" {readout(tab)[2]} · {readout(tab)[3]}")
+    }
+  }
+
+  click_and_settle(tab, css(".visit[data-at='294']"))
+  expect axis(tab).has("300 m") and tab.is_visible(css("#walk"))
+}
+
+test "an empty list says so" {
+  set_time_limit(120s)
+  tab = open_page()
+  expect not stops(tab).is_empty() and not tab.is_visible("This parcel has no stops.")
+  tab.store(
+    :unsent,
+    "corrections",
+    `{"parcels":[[1,{"stands":[{"merge":{"start":0,"end":2400}}]}]]}`,
+  )
+  wait(1s)
+  expect stops(tab).is_empty() and tab.is_visible("This parcel has no stops.")
+  expect tab.texts(walk_tab) == ["Walk"]
+}
