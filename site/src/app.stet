@@ -19,6 +19,7 @@ import ./views/stand_panel { StandPanel }
 import ./views/stand_table { StandTable }
 import ./views/top_bar { TopBar }
 import ./views/tree_panel { TreePanel }
+import ./views/walk_panel { WalkPanel }
 
 // Only the notebook saves corrections, and nothing else is saved but the parcel and the settings.
 claim never uses Storage.set except [notebook.revise, parcel.open, parcel.set_settings]
@@ -29,6 +30,7 @@ claim never uses notebook.revise except [
   StandPanel,
   BoundaryMarks,
   TreePanel,
+  WalkPanel,
   CorrectionsPanel,
   top_bar.Tool,
   run_shortcut,

@@ -9,12 +9,25 @@ pub const clearance = 10
 pub type Inner = Meter where clearance <= it <= strip.length_in_meters - clearance
 pub type Stretch = Span where it.start < it.end
 
-pub type StandFix = split(at: Inner) | merge(span: Stretch) | move(from: Meter, to: Inner)
+// What she found at a stop on her walk.
+pub table Answer | label: Str {
+  boundary       | "Boundary"
+  no_boundary    | "No boundary"
+}
+
+pub Answer is Json
+
+pub type StandFix =
+  | split(at: Inner)
+  | merge(span: Stretch)
+  | move(from: Meter, to: Inner)
+  | answer(at: Inner, given: Answer)
+
 pub StandFix is Json
 
 pub fn StandFix.span(self) -> Span {
   match self {
-    :split(at) => Span { start: at, end: at }
+    :split(at) | :answer(at, _) => Span { start: at, end: at }
     :merge(span) => span
     :move(from, to) => Span.between(from, to)
   }
@@ -23,7 +36,7 @@ pub fn StandFix.span(self) -> Span {
 // Whether the correction has a say about this place. It clears all but its own boundaries there.
 pub fn StandFix.covers(self, at: Meter) -> Bool {
   claim result == match self {
-    :split(place) => (at - place).abs() < 10
+    :split(place) | :answer(place, _) => (at - place).abs() < 10
     :merge(span) => span.start - 10 < at < span.end + 10
     :move(from, to) => from - 10 < at < to + 10 or to - 10 < at < from + 10
   }
@@ -36,6 +49,7 @@ pub fn StandFix.boundaries(self) -> List<Meter> {
   claim every at: Meter {
     result.has(at) == match self {
       :split(place) | :move(_, place) => at == place
+      :answer(place, given) => at == place and given == :boundary
       :merge(span) => at == span.start or at == span.end
     }
   }
@@ -44,6 +58,8 @@ pub fn StandFix.boundaries(self) -> List<Meter> {
     :split(at) => [at]
     :merge(span) => [span.start, span.end]
     :move(_, to) => [to]
+    :answer(at, :boundary) => [at]
+    :answer(_, :no_boundary) => []
   }
 }
 

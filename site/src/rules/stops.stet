@@ -1,7 +1,8 @@
 // The stops on the surveyor's walk: the boundaries that may be wrong, and those that may be
 // missing.
+import ./answers
 import ./detection { Scan, Settings }
-import ./stand_fixes { Inner, StandFix }
+import ./stand_fixes { Answer, Inner, StandFix }
 import ./strip { Meter, Span }
 import ./survey { Corrections }
 import ./trees { Group }
@@ -15,9 +16,16 @@ const news_from = 20
 // How much forest a stop shows on each side.
 pub const side_meters = 50
 
-pub table State | label: Str {
-  doubtful      | "Doubtful"
-  possible      | "Possible"
+pub table State | label: Str      | is_answered: Bool {
+  doubtful      | "Doubtful"      | false
+  possible      | "Possible"      | false
+  boundary      | "Boundary"      | true
+  no_boundary   | "No boundary"   | true
+  changed_since | "Changed since" | true
+}
+
+pub fn state_of(given: Answer) -> State {
+  if given == :boundary { :boundary } else { :no_boundary }
 }
 
 pub data Stop { at: Inner, state: State }
@@ -49,7 +57,7 @@ pub fn Hints.new(scan: Scan, settings: Settings) -> Hints {
 // `stands` are those on the page, with her corrections made.
 pub fn list(fixes: Corrections, stands: [Group], hints: Hints) -> List<Stop> {
   shown = stands.map(stand => stand.span.start)
-  places = shown + hints.eager
+  places = shown + hints.eager + held_places(fixes)
   var found = List<Stop>()
   for at in stand_fixes.clearance..=strip.length_in_meters - stand_fixes.clearance {
     if places.has(at) and state_at(at, fixes, shown, hints) is some(state) {
@@ -60,7 +68,22 @@ pub fn list(fixes: Corrections, stands: [Group], hints: Hints) -> List<Stop> {
   found
 }
 
+// The stops that stay where they are under any settings.
+fn held_places(fixes: Corrections) -> List<Meter> {
+  fixes.stands.filter(fix => fix is :answer(..)).map(fix => fix.span().start)
+}
+
 fn state_at(at: Inner, fixes: Corrections, shown: [Meter], hints: Hints) -> State? {
+  if answers.given_at(fixes.stands, at) is some(given) {
+    is_kept = match given {
+      :boundary => shown.has(at)
+      :no_boundary => not shown.any(other => is_beside(other, at))
+    }
+
+    return if is_kept { state_of(given) } else { :changed_since }
+  }
+
+  if held_places(fixes).any(held => is_beside(held, at)) { return none }
   if is_doubtful(at, fixes.stands, shown, hints) { return :doubtful }
   if is_possible(at, fixes.stands, shown, hints) { :possible } else { none }
 }
@@ -74,5 +97,8 @@ fn is_doubtful(at: Meter, fixes: [StandFix], shown: [Meter], hints: Hints) -> Bo
 fn is_possible(at: Meter, fixes: [StandFix], shown: [Meter], hints: Hints) -> Bool {
   hints.eager.has(at)
     and shown.all(other => (other - at).abs() >= news_from)
+    and not fixes.any(fix => fix is :answer(other, _) and (other - at).abs() < news_from)
     and not fixes.any(fix => fix is :merge(_) | :move(..) and fix.covers(at))
 }
+
+fn is_beside(a: Meter, b: Meter) -> Bool { (a - b).abs() < stand_fixes.clearance }

@@ -33,6 +33,32 @@ test "none is possible where a merge or a move keeps boundaries out" {
     == if hints.eager.has(590) { ["420 Possible", "590 Possible"] } else { ["420 Possible"] }
 }
 
+test "an answered stop stays, and keeps possible stops 20 m away and doubtful ones 10 m" {
+  fixes = Corrections { stands: [:answer(100, :no_boundary), :answer(300, :no_boundary)] }
+  expect listed(fixes, [], Hints { cautious: [], eager: [81, 120, 280, 319] })
+    == ["100 No boundary", "120 Possible", "280 Possible", "300 No boundary"]
+  expect listed(fixes, [91, 310], no_hints)
+    == ["100 No boundary", "300 No boundary", "310 Doubtful"]
+}
+
+test "an answer has changed since just while a later correction undoes it" {
+  (yes, no) = (StandFix.answer(200, :boundary), StandFix.answer(200, :no_boundary))
+  hints = Hints { cautious: [100, 300], eager: [] }
+  cases: List<(List<StandFix>, Text)> = [
+    ([yes, merge(100, 300)], "Changed since"),
+    ([yes, merge(100, 300), :split(200)], "Boundary"),
+    ([merge(100, 300), yes], "Boundary"),
+    ([yes, merge(200, 300)], "Boundary"),
+    ([yes, :move(200, 201)], "Changed since"),
+    ([no, :split(209)], "Changed since"),
+    ([no, :split(210)], "No boundary"),
+    ([no, :move(100, 250)], "No boundary"),
+  ]
+  for (made, state) in cases {
+    expect listed(Corrections { stands: made }, [100, 300], hints) == ["200 {state}"]
+  }
+}
+
 test "a stop's sides are cut off at the strip's ends" {
   (first, last) = (Stop { at: 10, state: :doubtful }, Stop { at: 2390, state: :doubtful })
   expect [first.before(), first.after(), last.before(), last.after()].map(it => (it.start, it.end))

@@ -165,7 +165,9 @@ spec fn is_last_word_on_crowns(fixes: [CrownFix], index: Int) -> Bool {
 // Whether the survey looks as she meant it to when she made this correction.
 pub fn Survey.shows_stand_fix(self, fix: StandFix) -> Bool {
   match fix {
-    :split(at) => @has_boundary(at)
+    :split(at) | :answer(at, :boundary) => @has_boundary(at)
+    :answer(at, :no_boundary) =>
+      @stands.all(stand => (stand.span.start - at).abs() >= stand_fixes.clearance)
     :merge(span) => @stands.any(stand => stand.span == span)
     :move(from, to) => @has_boundary(to) and (from == to or not @has_boundary(from))
   }

@@ -3,8 +3,10 @@
 import json { Json }
 import storage
 import extra/undo { History }
+import ../rules/answers
 import ../rules/crown_fixes { CrownFix }
-import ../rules/stand_fixes { StandFix }
+import ../rules/stand_fixes { Answer, Inner, StandFix }
+import ../rules/strip { Meter }
 import ../rules/survey { Corrections }
 import ./parcel
 
@@ -37,6 +39,13 @@ pub live can_redo = current_history().can_redo()
 pub fn fix_stands(fix: StandFix) { change(it => it.stands.push(fix)) }
 
 pub fn fix_crowns(fix: CrownFix) { change(it => it.crowns.push(fix)) }
+
+// If the answer is refused, this returns the boundary of hers that's in the way.
+pub fn answer(at: Inner, given: Answer) -> Meter? {
+  var in_the_way: Meter? = none
+  change(it => in_the_way = answers.give(edit it.stands, at, given))
+  in_the_way
+}
 
 pub fn take_back_stand_fix(index: Int, fix: StandFix) {
   change(it => survey.take_back(edit it.stands, index, fix))

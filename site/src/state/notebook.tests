@@ -1,8 +1,8 @@
 import random
 import test_tabs { BrowserTab, TabStorageArea, css, open_tab, wait }
-import ../rules/stand_fixes { Inner }
 import ../views/helpers {
   open_page, pick_place, put_cursors, readout, starts, under_extreme_settings, usual_starts,
+  walk_tab,
 }
 
 with test_tabs
@@ -166,6 +166,15 @@ test "another tab's correction isn't lost to a split, an Undo or a taking back a
   save_unheard(tab, [1330, 1450])
   tab.click("Take back: Split at 1,200 m")
   expect added(tab) == [1330, 1450]
+}
+
+test "an answer is refused for a boundary that another tab made at the same moment" {
+  set_time_limit(120s)
+  tab = open_page()
+  tab.click(walk_tab)
+  save_unheard(tab, [1250])
+  tab.click("Boundary at 1,248 m")
+  expect added(tab) == [1250] and tab.screen().contains("Your boundary at 1,250 m")
 }
 
 test "a correction that can't be saved is still shown, with a warning" {

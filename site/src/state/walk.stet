@@ -9,4 +9,4 @@ live other_settings = Settings { ..parcel.settings, sensitivity: 1, hits_needed:
 live hints = Hints(parcel.scan, @other_settings)
 
 pub live all = stops.list(notebook.corrections, parcel.survey.stands, @hints)
-pub live unanswered = @all.size
+pub live unanswered = @all.count(stop => not stop.state.is_answered)

@@ -71,6 +71,7 @@ fn describe_stand_fix(fix: StandFix) -> Text {
     :split(at) => "Split at {words.place(at)}"
     :merge(span) => "Merged {words.stretch(span)}"
     :move(from, to) => "Moved {words.place(from)} to {words.place(to)}"
+    :answer(at, given) => "Answered “{given.label}” at {words.place(at)}"
   }
 }
 

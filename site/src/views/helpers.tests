@@ -124,3 +124,14 @@ pub fn set_dial(tab: BrowserTab, dial: Str, to: Int) {
 pub const usual_stops: List<Text> = [
   "294 m Possible", "1,248 m Possible", "2,170 m Possible", "2,218 m Possible", "2,294 m Doubtful",
 ]
+
+pub fn answer_stop(tab: BrowserTab, at: Int, given: Str) {
+  tab.click(walk_tab)
+  tab.click("{given} at {at.with_commas()} m")
+}
+
+// Opens the Corrections tab, and reads its list.
+pub fn corrections(tab: BrowserTab) -> List<Text> {
+  tab.click(css("[role=tab]:last-child"))
+  tab.texts(css("#corrections li"))
+}

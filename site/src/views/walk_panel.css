@@ -6,3 +6,5 @@ li { display: grid; grid-template-columns: minmax(0, 1fr); gap: 0.5rem; margin: 
 .title b { color: var(--primary-text); font-size: 1.1rem; text-decoration: underline; }
 .state { color: var(--stop); font-weight: 600; }
 .side small { display: block; color: var(--muted-foreground); }
+.answered .state { color: var(--own); font-weight: 400; }
+[aria-pressed="true"] { background: var(--own); color: #1a0d30; }

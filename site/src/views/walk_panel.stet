@@ -1,9 +1,12 @@
 // The stops to make on foot, in order along the strip.
+import widgets/toasts
 import ../picture/viewport { Viewport }
+import ../rules/stand_fixes { Answer }
 import ../rules/stops { Stop }
 import ../rules/strip { Span }
 import ../rules/trees { Group }
 import ../state/camera
+import ../state/notebook
 import ../state/parcel
 import ../state/tour
 import ../state/walk
@@ -27,7 +30,7 @@ pub view WalkPanel() {
 }
 
 view StopRow(stop: Stop) {
-  <li>
+  <li class.answered={stop.state.is_answered}>
     <button class="plain visit" data-at={stop.at} on.click={visit(stop)}>
       <span class="title">
         <b>{words.place(stop.at)}</b>" "<span class="state">{stop.state.label}</span>
@@ -35,7 +38,26 @@ view StopRow(stop: Stop) {
       <Side label="before" span={stop.before()}/>
       <Side label="after" span={stop.after()}/>
     </button>
+    <div class="pair">
+      for given in Answer.all {
+        <button
+          aria-label="{given.label} at {words.place(stop.at)}"
+          aria-pressed={stop.state == stops.state_of(given)}
+          on.click={if stop.state != stops.state_of(given) { answer(stop, given) }}
+        >
+          {given.label}
+        </button>
+      }
+    </div>
   </li>
+}
+
+fn answer(stop: Stop, given: Answer) {
+  own = notebook.answer(stop.at, given) else return
+  toasts.show(
+    "Your boundary at {words.place(own)} is less than {stand_fixes.clearance} m away. Move it or take it back first.",
+    kind: :warning,
+  )
 }
 
 view Side(label: Str, span: Span) {

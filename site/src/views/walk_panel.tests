@@ -1,7 +1,7 @@
 import test_tabs { BrowserTab, css, wait }
 import ./helpers {
-  axis, click_and_settle, open_page, put_cursors, readout, set_dial, starts, stops, usual_stops,
-  walk_tab,
+  answer_stop, axis, click_and_settle, corrections, table_column, under_extreme_settings,
+  usual_starts, open_page, put_cursors, readout, set_dial, starts, stops, usual_stops, walk_tab,
 }
 
 with test_tabs
@@ -61,4 +61,68 @@ test "an empty list says so" {
   wait(1s)
   expect stops(tab).is_empty() and tab.is_visible("This parcel has no stops.")
   expect tab.texts(walk_tab) == ["Walk"]
+}
+
+test "case 2: “Boundary” splits the stand under any settings, until it's undone" {
+  set_time_limit(120s)
+  tab = open_page()
+  answer_stop(tab, 1248, "Boundary")
+  expect starts(tab) == (usual_starts + [1248]).sorted() and table_column(tab, 5)[7..9] == [49, 89]
+  expect stops(tab)[1] == "1,248 m Boundary" and tab.texts(walk_tab) == ["Walk 4"]
+  expect tab.attribute("Boundary at 1,248 m", "aria-pressed") == "true"
+  set_dial(tab, "Sensitivity", 1)
+  expect starts(tab).size == 10 and starts(tab).has(1248)
+  tab.click("Reset the settings")
+  tab.click("Undo")
+  expect starts(tab) == usual_starts and stops(tab) == usual_stops
+  tab.click("Redo")
+  expect stops(tab)[1] == "1,248 m Boundary"
+}
+
+test "case 3: “No boundary” leaves the stand's ends to the settings, and can be replaced" {
+  set_time_limit(120s)
+  tab = open_page()
+  answer_stop(tab, 2294, "No boundary")
+  expect starts(tab) == usual_starts[..13] and table_column(tab, 5)[12] == 46
+  expect stops(tab).last() == "2,294 m No boundary"
+  click_and_settle(tab, "Show stand 13")
+  expect tab.texts(css("#stand label small")) == ["Detected", "The strip's end"]
+  set_dial(tab, "Sensitivity", 8)
+  expect starts(tab)[16..] == [2218] and table_column(tab, 5)[16] == 42
+  tab.click("Reset the settings")
+  answer_stop(tab, 2294, "Boundary")
+  expect starts(tab) == usual_starts and corrections(tab) == ["Answered “Boundary” at 2,294 m"]
+}
+
+test "case 5: an answer that a move undoes has changed since, until the move is taken back" {
+  set_time_limit(120s)
+  tab = open_page()
+  answer_stop(tab, 1248, "Boundary")
+  click_and_settle(tab, "Show stand 9")
+  tab.type("Starts at", "1260")
+  tab.press("enter")
+  expect stops(tab)
+    == usual_stops.map(stop => stop.replace("248 m Possible", "248 m Changed since"))
+  expect tab.texts(walk_tab) == ["Walk 4"]
+  expect corrections(tab)[0] == "Answered “Boundary” at 1,248 m You've changed this since."
+  tab.click("Take back: Moved 1,248 m to 1,260 m")
+  expect stops(tab)[1] == "1,248 m Boundary"
+}
+
+test "answers outlast a reload and any settings, and are taken back one at a time" {
+  set_time_limit(120s)
+  tab = open_page()
+  answer_stop(tab, 294, "No boundary")
+  answer_stop(tab, 1248, "Boundary")
+  answer_stop(tab, 294, "No boundary")
+  tab.reload()
+  under_extreme_settings(tab, () => {
+    expect stops(tab).filter(stop => stop.ends_with("oundary"))
+      == ["294 m No boundary", "1,248 m Boundary"]
+    tab.click("Detection")
+  })
+
+  expect corrections(tab) == ["Answered “No boundary” at 294 m", "Answered “Boundary” at 1,248 m"]
+  tab.click("Take back: Answered “Boundary” at 1,248 m")
+  expect stops(tab)[..2] == ["294 m No boundary", "1,248 m Possible"]
 }
