@@ -53,6 +53,7 @@ main { display: grid; grid-template-columns: minmax(0, 1fr) 20rem; gap: 0.75rem;
 .sidebar #split { width: 100%; }
 .sidebar h2 { font-size: 1.15rem; }
 .sidebar .uncertain { color: var(--uncertain); }
+.sidebar .detail { overflow-wrap: anywhere; white-space: normal; }
 .sidebar .own { color: var(--own); }
 
 .pair { display: grid; grid-template-columns: repeat(2, minmax(0, 1fr)); gap: 0.5rem; align-items: start; }

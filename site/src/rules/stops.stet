@@ -2,6 +2,7 @@
 // missing.
 import ./answers
 import ./detection { Scan, Settings }
+import ./notes
 import ./stand_fixes { Answer, Inner, StandFix }
 import ./strip { Meter, Span }
 import ./survey { Corrections }
@@ -19,6 +20,7 @@ pub const side_meters = 50
 pub table State | label: Str      | is_answered: Bool {
   doubtful      | "Doubtful"      | false
   possible      | "Possible"      | false
+  note          | "Note"          | false
   boundary      | "Boundary"      | true
   no_boundary   | "No boundary"   | true
   changed_since | "Changed since" | true
@@ -28,7 +30,8 @@ pub fn state_of(given: Answer) -> State {
   if given == :boundary { :boundary } else { :no_boundary }
 }
 
-pub data Stop { at: Inner, state: State }
+// `note` is empty if she hasn't written one.
+pub data Stop { at: Inner, state: State, note: Text = "" }
 
 pub fn Stop.before(self) -> Span {
   claim result.end == @at and result.start == if @at < 50 { 0 } else { @at - 50 }
@@ -61,7 +64,7 @@ pub fn list(fixes: Corrections, stands: [Group], hints: Hints) -> List<Stop> {
   var found = List<Stop>()
   for at in stand_fixes.clearance..=strip.length_in_meters - stand_fixes.clearance {
     if places.has(at) and state_at(at, fixes, shown, hints) is some(state) {
-      found.push(Stop { at, state })
+      found.push(Stop { at, state, note: notes.text_at(fixes.notes, at) })
     }
   }
 
@@ -71,6 +74,7 @@ pub fn list(fixes: Corrections, stands: [Group], hints: Hints) -> List<Stop> {
 // The stops that stay where they are under any settings.
 fn held_places(fixes: Corrections) -> List<Meter> {
   fixes.stands.filter(fix => fix is :answer(..)).map(fix => fix.span().start)
+    + fixes.notes.map(note => note.at)
 }
 
 fn state_at(at: Inner, fixes: Corrections, shown: [Meter], hints: Hints) -> State? {
@@ -83,9 +87,11 @@ fn state_at(at: Inner, fixes: Corrections, shown: [Meter], hints: Hints) -> Stat
     return if is_kept { state_of(given) } else { :changed_since }
   }
 
-  if held_places(fixes).any(held => is_beside(held, at)) { return none }
+  is_noted = fixes.notes.any(note => note.at == at)
+  if not is_noted and held_places(fixes).any(held => is_beside(held, at)) { return none }
   if is_doubtful(at, fixes.stands, shown, hints) { return :doubtful }
-  if is_possible(at, fixes.stands, shown, hints) { :possible } else { none }
+  if is_possible(at, fixes.stands, shown, hints) { return :possible }
+  if is_noted { :note } else { none }
 }
 
 fn is_doubtful(at: Meter, fixes: [StandFix], shown: [Meter], hints: Hints) -> Bool {

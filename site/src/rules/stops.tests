@@ -59,6 +59,14 @@ test "an answer has changed since just while a later correction undoes it" {
   }
 }
 
+test "a noted stop stays, keeps its own state, and has others give way within 10 m" {
+  fixes = Corrections { notes: [100, 200, 300, 400].map(at => notes.Note { at, text: "ditch" }) }
+  hints = Hints { cautious: [], eager: [200, 291, 410] }
+  expect listed(fixes, [100], hints)
+    == ["100 Doubtful", "200 Possible", "300 Note", "400 Note", "410 Possible"]
+  expect listed(fixes, [109, 190], no_hints)[..3] == ["100 Note", "190 Doubtful", "200 Note"]
+}
+
 test "a stop's sides are cut off at the strip's ends" {
   (first, last) = (Stop { at: 10, state: :doubtful }, Stop { at: 2390, state: :doubtful })
   expect [first.before(), first.after(), last.before(), last.after()].map(it => (it.start, it.end))

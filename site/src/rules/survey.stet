@@ -4,16 +4,17 @@ import json { Json }
 import ./crown_fixes { CrownFix }
 import ./detection { Detection }
 import ./ground { Ground }
+import ./notes { Note }
 import ./stand_fixes { StandFix }
 import ./stands
 import ./strip { Meter, Point }
 import ./trees { Group, Tree }
 
 // Each list is in the order that she made them.
-pub data Corrections { stands: List<StandFix> = [], crowns: List<CrownFix> = [] }
+pub data Corrections { stands: List<StandFix> = [], crowns: List<CrownFix> = [], notes: List<Note> = [] }
 pub Corrections is Json
 
-pub fn Corrections.count(self) -> Int { @stands.size + @crowns.size }
+pub fn Corrections.count(self) -> Int { @stands.size + @crowns.size + @notes.size }
 
 // Does nothing if the correction isn't at that position, as when another tab has moved it.
 pub fn take_back<Fix: Equal + Copy>(edit fixes: List<Fix>, index: Int, fix: Fix) {

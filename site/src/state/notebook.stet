@@ -5,6 +5,7 @@ import storage
 import extra/undo { History }
 import ../rules/answers
 import ../rules/crown_fixes { CrownFix }
+import ../rules/notes { Note }
 import ../rules/stand_fixes { Answer, Inner, StandFix }
 import ../rules/strip { Meter }
 import ../rules/survey { Corrections }
@@ -47,12 +48,19 @@ pub fn answer(at: Inner, given: Answer) -> Meter? {
   in_the_way
 }
 
+// `make_change` sees the newest notes, and can't reach the stands.
+pub fn change_notes(make_change: fn(edit List<Note>)) { change(it => make_change(edit it.notes)) }
+
 pub fn take_back_stand_fix(index: Int, fix: StandFix) {
   change(it => survey.take_back(edit it.stands, index, fix))
 }
 
 pub fn take_back_crown_fix(index: Int, fix: CrownFix) {
   change(it => survey.take_back(edit it.crowns, index, fix))
+}
+
+pub fn take_back_note(index: Int, note: Note) {
+  change(it => survey.take_back(edit it.notes, index, note))
 }
 
 pub fn undo_last() {

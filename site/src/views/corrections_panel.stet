@@ -8,6 +8,7 @@ import ../rules/trees
 import ../state/camera
 import ../state/notebook
 import ../state/parcel
+import ../state/tour
 import ./clicks
 import ./words
 
@@ -46,13 +47,28 @@ pub view CorrectionsPanel() {
         }
       </ul>
     }
+    if not fixes.notes.is_empty() {
+      <h3>"Notes"</h3>
+      <ul class="list">
+        for i, note in fixes.notes key i {
+          <Correction
+            label="Note at {words.place(note.at)}"
+            detail={note.text}
+            is_shown={true}
+            on.visit={camera.glide_to(Viewport.around(F64(note.at), tour.boundary_view_width))}
+            on.take_back={notebook.take_back_note(i, note)}
+          />
+        }
+      </ul>
+    }
   </div>
 }
 
-view Correction(label: Str, is_shown: Bool, on.visit, on.take_back) {
+view Correction(label: Str, detail: Str = "", is_shown: Bool, on.visit, on.take_back) {
   <li>
     <div>
       <button class="link" on.click={on.visit()}>{label}</button>
+      if not detail.is_empty() { <small class="detail">{detail}</small> }
       if not is_shown { <small>"You've changed this since."</small> }
     </div>
     <button

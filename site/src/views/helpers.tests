@@ -135,3 +135,9 @@ pub fn corrections(tab: BrowserTab) -> List<Text> {
   tab.click(css("[role=tab]:last-child"))
   tab.texts(css("#corrections li"))
 }
+
+pub fn write_note(tab: BrowserTab, at: Int, text: Str) {
+  tab.click(walk_tab)
+  tab.type("Note at {at.with_commas()} m", text)
+  tab.press("enter")
+}

@@ -10,6 +10,7 @@ import ../state/notebook
 import ../state/parcel
 import ../state/tour
 import ../state/walk
+import ./note_field { NoteField }
 import ./words
 
 pub view WalkPanel() {
@@ -20,7 +21,7 @@ pub view WalkPanel() {
     if walk.all.is_empty() {
       <p>"This parcel has no stops."</p>
     } else {
-      <ol aria-label="Stops">
+      <ol aria-label="Stops" key={parcel.number}>
         for stop in walk.all key stop.at {
           <StopRow stop={stop}/>
         }
@@ -49,6 +50,13 @@ view StopRow(stop: Stop) {
         </button>
       }
     </div>
+    <NoteField
+      label="Note at {words.place(stop.at)}"
+      line={walk.draft_at(stop.at) else stop.note}
+      on.type={walk.type_note(stop.at, value)}
+      on.enter={walk.save_note(stop.at)}
+      on.leave={walk.save_note(stop.at)}
+    />
   </li>
 }
 
