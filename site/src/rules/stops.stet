@@ -2,7 +2,7 @@
 // missing.
 import ./answers
 import ./detection { Scan, Settings }
-import ./notes
+import ./notes { Note }
 import ./stand_fixes { Answer, Inner, StandFix }
 import ./strip { Meter, Span }
 import ./survey { Corrections }
@@ -69,6 +69,16 @@ pub fn list(fixes: Corrections, stands: [Group], hints: Hints) -> List<Stop> {
   }
 
   found
+}
+
+pub type Refusal = beside(stop: Inner) | blank | too_long
+
+// Adds a stop to those that are `listed`, by writing a note there.
+pub fn add(edit written: List<Note>, listed: [Stop], at: Inner, line: Str) -> Refusal? {
+  in_the_way = listed.filter(stop => is_beside(stop.at, at))
+  if in_the_way.min_by(stop => (stop.at - at).abs()) is some(nearest) { return :beside(nearest.at) }
+  if notes.is_blank(line) { return :blank }
+  if notes.write(edit written, at, line) { none } else { :too_long }
 }
 
 // The stops that stay where they are under any settings.

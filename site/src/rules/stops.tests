@@ -60,11 +60,24 @@ test "an answer has changed since just while a later correction undoes it" {
 }
 
 test "a noted stop stays, keeps its own state, and has others give way within 10 m" {
-  fixes = Corrections { notes: [100, 200, 300, 400].map(at => notes.Note { at, text: "ditch" }) }
+  fixes = Corrections { notes: [100, 200, 300, 400].map(at => Note { at, text: "ditch" }) }
   hints = Hints { cautious: [], eager: [200, 291, 410] }
   expect listed(fixes, [100], hints)
     == ["100 Doubtful", "200 Possible", "300 Note", "400 Note", "410 Possible"]
   expect listed(fixes, [109, 190], no_hints)[..3] == ["100 Note", "190 Doubtful", "200 Note"]
+}
+
+test "a stop is added from 10 m away, and a refusal names the nearest stop" {
+  all = [100, 112].map(at => Stop { at, state: :doubtful })
+  var written = List<Note>()
+  for (at, nearest) in [(91, 100), (100, 100), (107, 112), (121, 112)] {
+    expect add(edit written, all, at, "ditch") == some(:beside(nearest))
+  }
+
+  expect add(edit written, all, 90, " ") == some(:blank)
+  expect add(edit written, all, 90, "a".repeat(201)) == some(:too_long) and written.is_empty()
+  expect add(edit written, all, 90, "ditch") is none and add(edit written, all, 122, "rock") is none
+  expect written.map(note => note.at) == [90, 122]
 }
 
 test "a stop's sides are cut off at the strip's ends" {

@@ -2,7 +2,7 @@
 import ../rules/detection { Settings }
 import ../rules/notes
 import ../rules/stand_fixes { Inner }
-import ../rules/stops { Hints }
+import ../rules/stops { Hints, Refusal }
 import ./notebook
 import ./parcel
 
@@ -25,4 +25,11 @@ pub fn save_note(at: Inner) {
   var is_taken = false
   notebook.change_notes(it => is_taken = notes.write(edit it, at, line))
   if is_taken { @drafts.swap_remove((parcel.number, at)) }
+}
+
+pub fn add_stop(at: Inner, line: Str) -> Refusal? {
+  var refusal: Refusal? = none
+  notebook.change_notes(it => refusal = stops.add(edit it, @all, at, line))
+  if refusal is none { @drafts.swap_remove((parcel.number, at)) }
+  refusal
 }

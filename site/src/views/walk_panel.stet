@@ -10,6 +10,7 @@ import ../state/notebook
 import ../state/parcel
 import ../state/tour
 import ../state/walk
+import ./new_stop { NewStop }
 import ./note_field { NoteField }
 import ./words
 
@@ -27,6 +28,7 @@ pub view WalkPanel() {
         }
       </ol>
     }
+    <NewStop/>
   </div>
 }
 
