@@ -15,6 +15,7 @@ import ./canvas { PointCanvas }
 import ./choice_marks { ChoiceMarks }
 import ./cursor_marks { CursorMarks }
 import ./stand_band { StandBand }
+import ./stop_marks { StopMarks }
 import ./tree_marks { CrownOutlines, Ruler, TopMarks }
 
 // Below this scale, in pixels to a meter, the numbers would pile up on each other.
@@ -39,7 +40,9 @@ view SideView() {
       </svg>
       <PointCanvas frame={camera.frame} angle={:side} on.resize={camera.resize(value.0, value.1)}/>
       <svg class="fill" aria-hidden="true">
-        <LevelLines frame={camera.frame}/><TopMarks frame={camera.frame}/>
+        <LevelLines frame={camera.frame}/>
+        <StopMarks frame={camera.frame}/>
+        <TopMarks frame={camera.frame}/>
         if camera.frame.x_scale >= least_scale_for_choices {
           <ChoiceMarks frame={camera.frame} angle={:side}/>
         }

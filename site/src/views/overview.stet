@@ -3,6 +3,7 @@ import ../picture/viewport { Frame, Stage, Viewport }
 import ../rules/stands
 import ../state/camera
 import ../state/parcel
+import ../state/walk
 import ./canvas { PointCanvas }
 
 const tallest = 34.0
@@ -51,6 +52,9 @@ pub view Overview() {
       style.left="{percent(camera.shown.start)}%"
       style.width="{percent(camera.shown.width)}%"
     ></div>
+    for stop in walk.all key stop.at {
+      <i class="stop" class.answered={stop.state.is_answered} style.left="{percent(F64(stop.at))}%"></i>
+    }
   </div>
 }
 

@@ -7,6 +7,7 @@ label { font-size: 0.9rem; }
 .key .ground { background: #e09a55; }
 .key .treetop { background: #fff; }
 .key .uncertain { border: 1.5px solid var(--uncertain); }
+.key .stop { width: 8px; height: 8px; border-radius: 0; background: var(--stop); rotate: 45deg; }
 
 /* These are the colors of the ramp in picture/shading.stet. */
 .key .ramp { width: 4rem; background: linear-gradient(90deg, #4257a0, #2f8cc4, #1fa79b, #4fcb72, #b4e04f, #fbe98a, #fff8e0); }

@@ -30,6 +30,7 @@ pub view PictureBar() {
       if colors.coloring == :height { <li class="wide-only">"0"<i class="ramp"></i>"30 m"</li> }
       <li><i class="treetop"></i>"Treetop"</li>
       <li><i class="uncertain"></i>"Height uncertain"</li>
+      <li><i class="stop"></i>"Stop"</li>
     </ul>
   </div>
 }
