@@ -145,14 +145,10 @@ fn as_csv(rows: [StandRow]) -> Text {
       row.mean_height.map(words.tenths) else "",
       row.tallest.map(words.tenths) else "",
       "{row.uncertain}",
-      yes_or_no(row.is_tallest_uncertain),
-      yes_or_no(row.is_mean_uncertain),
+      words.yes_or_no(row.is_tallest_uncertain),
+      words.yes_or_no(row.is_mean_uncertain),
     ])
   }
 
   file.take_text()
-}
-
-fn yes_or_no(is_so: Bool) -> Str {
-  if is_so { "yes" } else { "no" }
 }

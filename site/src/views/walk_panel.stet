@@ -12,6 +12,7 @@ import ../state/tour
 import ../state/walk
 import ./new_stop { NewStop }
 import ./note_field { NoteField }
+import ./walk_file { DownloadWalk }
 import ./words
 
 pub view WalkPanel() {
@@ -19,6 +20,7 @@ pub view WalkPanel() {
     <p class="muted">
       "A Doubtful stop is a boundary that may not be real, and a Possible one is where one may be missing. The list can miss mistakes, so look about you between the stops too."
     </p>
+    <DownloadWalk/>
     if walk.all.is_empty() {
       <p>"This parcel has no stops."</p>
     } else {

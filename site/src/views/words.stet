@@ -23,6 +23,10 @@ pub fn doubt(is_uncertain: Bool) -> Str {
   if is_uncertain { "?" } else { "" }
 }
 
+pub fn yes_or_no(is_so: Bool) -> Str {
+  if is_so { "yes" } else { "no" }
+}
+
 pub fn density(group: Group) -> Text {
   if group.per_hectare() is some(count) { "{count.with_commas()}/ha" } else { "–" }
 }
