@@ -1,4 +1,7 @@
+import json
 import test_tabs { BrowserTab, css, wait }
+import ../rules/notes { Note }
+import ../rules/survey { Corrections }
 import ./helpers {
   answer_stop, axis, click_and_settle, corrections, table_column, under_extreme_settings,
   usual_starts, open_page, put_cursors, readout, set_dial, starts, stops, usual_stops, walk_tab,
@@ -125,4 +128,47 @@ test "answers outlast a reload and any settings, and are taken back one at a tim
   expect corrections(tab) == ["Answered “No boundary” at 294 m", "Answered “Boundary” at 1,248 m"]
   tab.click("Take back: Answered “Boundary” at 1,248 m")
   expect stops(tab)[..2] == ["294 m No boundary", "1,248 m Possible"]
+}
+
+test "the keyboard alone visits a stop, answers it, writes a note and adds a stop" {
+  set_time_limit(120s)
+  tab = open_page()
+  tab.press_in("Inspect", "right")
+  tab.press("right")
+  for _ in 0..2 { tab.press("tab") }
+  expect tab.is_focused("Download the walk")
+  for key in ["tab", "enter", "tab", "tab", "space"] { tab.press(key) }
+  wait(1s)
+  expect axis(tab).has("300 m") and tab.is_focused("No boundary at 294 m")
+
+  // These letters are also shortcuts.
+  for key in ["tab", "t", "u", "n", "l", "enter"] { tab.press(key) }
+  expect tab.is_focused("Note at 294 m")
+  for _ in 0..17 { tab.press("tab") }
+  for key in ["5", "0", "tab", "c", "enter"] { tab.press(key) }
+  expect corrections(tab)
+    == ["Answered “No boundary” at 294 m", "Note at 294 m tunl", "Note at 50 m c"]
+}
+
+test "the longest walk, with the longest notes, needs no scrolling sideways on a phone or a desk" {
+  set_time_limit(120s)
+  longest = Corrections {
+    stands: List.filled_by(100, i => :answer(10 + 10 * i, :no_boundary)),
+    notes: List.filled_by(239, i => Note { at: 10 + 10 * i, text: "W".repeat(200) }),
+  }
+
+  tab = open_page()
+  tab.store(:unsent, "corrections", `{"parcels":[[1,` + json.encode(longest) + "]]}")
+  for width in [1280, 390] {
+    tab.resize(width, 800)
+    expect corrections(tab).size == 339 and not tab.overflows_horizontally(css("[role=tabpanel]"))
+    expect stops(tab).size == 239 and tab.texts(walk_tab) == ["Walk 139"]
+    for part in ["html", "[role=tablist]", "[role=tabpanel]", "[aria-label='Note at 10 m']"] {
+      expect not tab.overflows_horizontally(css(part))
+    }
+  }
+
+  // The picture is far above the last stop.
+  click_and_settle(tab, css(".visit[data-at='2390']"))
+  expect 0.0 <= tab.bounding_box(css("#side")).y < 400.0 and axis(tab).has("2,350 m")
 }
