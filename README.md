@@ -18,6 +18,10 @@ It's written in Stet, whose pages are experimental. It has been tried only in Ch
 
 Corrections and settings are saved in the browser, and corrections outlast a crash of it. If they can't be saved or can't be read, the page says so. Undo goes back as far as a reload, or another tab's change to the same parcel. The table of stands downloads as CSV. On a phone it shows each stand's stage, ends, trees and mean height, and scrolls sideways to the rest.
 
+### How many mistakes the walk catches
+
+With the usual settings and no corrections, the 99 parcels have 154 mistaken boundaries, and **the walk has a stop within 10 m of 96 of them, or 62%.** That's 65 of the 110 real boundaries with none on the page within 10 m, and 31 of the 44 on the page with no real one within 10 m. A boundary that's put more than 10 m out counts once in each. There are 415 stops in all, about four to a parcel, and 319 of them are at no mistake.
+
 ## The rules
 
 1. **A tree's height is measured from the ground beneath that tree,** at its top's own distance and offset. It's uncertain if fewer than 10 points reached the ground within 2.5 m, and that number is a setting. An uncertain height has a question mark. **So does a mean height, wherever it's shown, exactly when more than half of its trees' heights are uncertain.** The CSV's numbers are plain, and its last column, `mean_is_uncertain`, says yes or no.

@@ -1,14 +1,28 @@
 import ../made_up/forest { Forest }
 import ../made_up/laser
+import ./stands
+import ./stops { Hints }
+import ./survey { Corrections }
 import ./trees
 
 // Boundaries that were planted, that were detected, and that were planted and then detected.
 data Tally { planted: Int = 0, found: Int = 0, matched: Int = 0 }
 
+// A boundary is missed, or made up, if it has no match within 10 m. It's caught by a stop that
+// near.
+data Mistakes {
+  missed: Int = 0,
+  missed_and_caught: Int = 0,
+  made_up: Int = 0,
+  made_up_and_caught: Int = 0,
+  stops: Int = 0,
+  needless_stops: Int = 0,
+}
+
 // Scanning is the slow part, so one pass over the parcels checks all that README.md says of them.
 test "every parcel keeps its peaks, and its ground, trees and boundaries are found" {
   set_time_limit(5m)
-  var fingerprint = 0, boundaries = Tally {}
+  var fingerprint = 0, boundaries = Tally {}, mistakes = Mistakes {}
   for parcel in 1..=99 {
     woods = forest.grow(parcel)
     scan = Scan(laser.fly_over(woods, parcel))
@@ -22,6 +36,16 @@ test "every parcel keeps its peaks, and its ground, trees and boundaries are fou
     boundaries.planted += tally.planted
     boundaries.found += tally.found
     boundaries.matched += tally.matched
+    count_mistakes(edit mistakes, woods, scan, detected.boundaries)
+  }
+
+  expect mistakes == Mistakes {
+    missed: 110,
+    missed_and_caught: 65,
+    made_up: 44,
+    made_up_and_caught: 31,
+    stops: 415,
+    needless_stops: 319,
   }
 
   expect boundaries.matched * 100 > 90 * max(boundaries.planted, boundaries.found)
@@ -69,3 +93,20 @@ fn tally_boundaries(woods: Forest, found: [Meter]) -> Tally {
     matched: planted.count(plot => found.any(at => (F64(at) - plot.start).abs() <= 10.0)),
   }
 }
+
+fn count_mistakes(edit mistakes: Mistakes, woods: Forest, scan: Scan, found: [Meter]) {
+  planted = woods.plots[1..].map(plot => plot.start)
+  shown = found.map(at => F64(at))
+  listed = stops.list(Corrections {}, stands.divide(found, []), Hints(scan, Settings {}))
+  places = listed.map(stop => F64(stop.at))
+  missed = planted.filter(at => not has_near(shown, at))
+  made_up = shown.filter(at => not has_near(planted, at))
+  mistakes.missed += missed.size
+  mistakes.missed_and_caught += missed.count(at => has_near(places, at))
+  mistakes.made_up += made_up.size
+  mistakes.made_up_and_caught += made_up.count(at => has_near(places, at))
+  mistakes.stops += places.size
+  mistakes.needless_stops += places.count(at => not has_near(missed + made_up, at))
+}
+
+fn has_near(places: [F64], at: F64) -> Bool { places.any(place => (place - at).abs() <= 10.0) }
