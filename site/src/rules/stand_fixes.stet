@@ -75,12 +75,33 @@ pub spec fn is_hers(fixes: [StandFix], at: Meter) -> Bool {
   fixes.any(fix => fix.boundaries().has(at))
 }
 
+// Whether a place has a boundary. The last correction that has a say about it decides.
+pub spec fn is_cut(fixes: [StandFix], detected: [Meter], at: Meter) -> Bool {
+  if fixes.is_empty() { return detected.has(at) }
+  last = fixes[fixes.size - 1]
+  if last.covers(at) {
+    last.boundaries().has(at)
+  } else {
+    is_cut(fixes[..fixes.size - 1], detected, at)
+  }
+}
+
+// The settings have no say where she has, and a boundary of hers is one that needs no detecting.
+pub proof fn hers_ignore_settings(fixes: [StandFix], detected: [Meter], at: Meter) {
+  claim if fixes.any(fix => fix.covers(at)) { is_cut(fixes, detected, at) == is_cut(fixes, [], at) }
+  claim is_cut(fixes, [], at) == (is_cut(fixes, detected, at) and is_hers(fixes, at))
+
+  if fixes.size > 0 { hers_ignore_settings(fixes[..fixes.size - 1], detected, at) }
+}
+
 // Whether no correction cuts off a sliver all by itself, as a merge of 100 m to 101 m would.
 pub spec fn leave_room(fixes: [StandFix]) -> Bool {
   every fix in fixes { strip.are_spaced(fix.boundaries(), 10) }
 }
 
 pub fn apply(fixes: [StandFix], detected: [Meter]) -> List<Meter> {
+  claim every at: Meter { result.has(at) == is_cut(fixes, detected, at) }
+
   // Where she has had her say, only she can change it.
   claim every i, fix in fixes {
     every at: Meter {

@@ -11,7 +11,12 @@ import ./strip { Meter, Point }
 import ./trees { Group, Tree }
 
 // Each list is in the order that she made them.
-pub data Corrections { stands: List<StandFix> = [], crowns: List<CrownFix> = [], notes: List<Note> = [] }
+pub data Corrections {
+  stands: List<StandFix> = [],
+  crowns: List<CrownFix> = [],
+  notes: List<Note> = [],
+}
+
 pub Corrections is Json
 
 pub fn Corrections.count(self) -> Int { @stands.size + @crowns.size + @notes.size }
@@ -106,6 +111,11 @@ pub fn resolve(
     if fixes.stands.all(fix => not fix.covers(at)) {
       result.has_boundary(at) == detected.boundaries.has(at)
     }
+  }
+
+  // Nothing else has a say about a boundary, so no note changes a stand.
+  claim every at in 1..strip.length_in_meters {
+    result.has_boundary(at) == stand_fixes.is_cut(fixes.stands, detected.boundaries, at)
   }
 
   var tops = crown_fixes.apply(fixes.crowns, detected.tops)

@@ -53,7 +53,11 @@ pub view Overview() {
       style.width="{percent(camera.shown.width)}%"
     ></div>
     for stop in walk.all key stop.at {
-      <i class="stop" class.answered={stop.state.is_answered} style.left="{percent(F64(stop.at))}%"></i>
+      <i
+        class="stop"
+        class.answered={stop.state.is_answered}
+        style.left="{percent(F64(stop.at))}%"
+      ></i>
     }
   </div>
 }
