@@ -26,6 +26,17 @@ pub fn is_too_long(line: Str) -> Bool { line.char_count() > most_characters and 
 // Replaces the note at this place, or removes it if the line is blank. Returns false if it's
 // refused.
 pub fn write(edit all: List<Note>, at: Inner, line: Str) -> Bool {
+  claim result == (is_blank(line) or line.char_count() <= 200)
+  claim if not result {
+    identical(all, old all)
+  } else if is_blank(line) {
+    all.all(note => note.at != at)
+  } else {
+    text_at(all, at) == line
+  }
+
+  claim all.filter(note => note.at != at) == (old all).filter(note => note.at != at)
+
   if is_too_long(line) { return false }
   if is_blank(line) or line != text_at(all, at) {
     all.retain(note => note.at != at)

@@ -4,6 +4,7 @@ import ./answers
 import ./detection { Scan, Settings }
 import ./notes { Note }
 import ./stand_fixes { Answer, Inner, StandFix }
+import ./stop_claims
 import ./strip { Meter, Span }
 import ./survey { Corrections }
 import ./trees { Group }
@@ -27,6 +28,8 @@ pub table State | label: Str      | is_answered: Bool {
 }
 
 pub fn state_of(given: Answer) -> State {
+  claim result.label == given.label and result.is_answered
+
   if given == :boundary { :boundary } else { :no_boundary }
 }
 
@@ -59,10 +62,25 @@ pub fn Hints.new(scan: Scan, settings: Settings) -> Hints {
 
 // `stands` are those on the page, with her corrections made.
 pub fn list(fixes: Corrections, stands: [Group], hints: Hints) -> List<Stop> {
+  claim every i in 1..result.size { result[i - 1].at < result[i].at }
+  claim every at: Inner {
+    result.any(stop => stop.at == at) == stop_claims.is_due(at, fixes, stands, hints)
+  }
+
+  claim every stop in result {
+    stop.state == stop_claims.state_due(stop.at, fixes, stands, hints)
+      and stop.note == notes.text_at(fixes.notes, stop.at)
+  }
+
   shown = stands.map(stand => stand.span.start)
   places = shown + hints.eager + held_places(fixes)
   var found = List<Stop>()
   for at in stand_fixes.clearance..=strip.length_in_meters - stand_fixes.clearance {
+    invariant every done: Inner {
+      found.any(stop => stop.at == done)
+        == (done < at and stop_claims.is_due(done, fixes, stands, hints))
+    }
+
     if places.has(at) and state_at(at, fixes, shown, hints) is some(state) {
       found.push(Stop { at, state, note: notes.text_at(fixes.notes, at) })
     }
@@ -75,6 +93,22 @@ pub type Refusal = beside(stop: Inner) | blank | too_long
 
 // Adds a stop to those that are `listed`, by writing a note there.
 pub fn add(edit written: List<Note>, listed: [Stop], at: Inner, line: Str) -> Refusal? {
+  claim (result is none)
+    == (listed.all(stop => (stop.at - at).abs() >= 10)
+      and not notes.is_blank(line)
+      and line.char_count() <= 200)
+  claim if result is some(:beside(near)) {
+    (near - at).abs() < 10 and listed.any(stop => stop.at == near)
+  }
+
+  claim if result is none {
+    notes.text_at(written, at) == line
+  } else {
+    identical(written, old written)
+  }
+
+  claim written.filter(note => note.at != at) == (old written).filter(note => note.at != at)
+
   in_the_way = listed.filter(stop => is_beside(stop.at, at))
   if in_the_way.min_by(stop => (stop.at - at).abs()) is some(nearest) { return :beside(nearest.at) }
   if notes.is_blank(line) { return :blank }
@@ -83,6 +117,8 @@ pub fn add(edit written: List<Note>, listed: [Stop], at: Inner, line: Str) -> Re
 
 // The stops that stay where they are under any settings.
 fn held_places(fixes: Corrections) -> List<Meter> {
+  claim every at: Meter { result.has(at) == stop_claims.is_held(at, fixes) }
+
   fixes.stands.filter(fix => fix is :answer(..)).map(fix => fix.span().start)
     + fixes.notes.map(note => note.at)
 }
