@@ -1,3 +1,5 @@
+import random
+import ./stand_choices
 import ./stands
 
 fn merge(start: Meter, end: Meter) -> StandFix { :merge(Span { start, end }) }
@@ -84,4 +86,56 @@ test "a stop's sides are cut off at the strip's ends" {
   (first, last) = (Stop { at: 10, state: :doubtful }, Stop { at: 2390, state: :doubtful })
   expect [first.before(), first.after(), last.before(), last.after()].map(it => (it.start, it.end))
     == [(0, 10), (10, 60), (2340, 2390), (2390, 2400)]
+}
+
+// Boundaries in the first 200 m or so, where her corrections will often run into each other.
+fn some_boundaries(edit rng: random.Rng) -> List<Meter> {
+  first = 20 + rng.below(20)
+  List.filled_by(4, i => first + 40 * i + rng.below(20))
+}
+
+fn starts_of(fixes: Corrections, detected: [Meter]) -> List<Meter> {
+  stands.divide(stand_fixes.apply(fixes.stands, detected), []).map(stand => stand.span.start)
+}
+
+fn answered_but(all: [Stop], left_out: Inner?) -> List<(Inner, State)> {
+  all.filter(stop => stop.state.is_answered and stop.at != left_out).map(it => (it.at, it.state))
+}
+
+test "whatever she does, stops keep 10 m apart, and an answer or a setting changes no other answer" (
+  seed: u32,
+) {
+  var rng = random.new(seed), fixes = Corrections {}, detected = List<Meter>(), hints = no_hints
+  for _ in 0..40 {
+    all = stands.divide(stand_fixes.apply(fixes.stands, detected), [])
+    before = list(fixes, all, hints)
+    (spot, index) = (10 + rng.below(200), rng.below(all.size))
+    stop = before.get(rng.below(before.size + 1))
+    step = rng.below(9)
+    match step {
+      0 => {
+        detected = some_boundaries(edit rng)
+        hints = Hints { cautious: some_boundaries(edit rng), eager: some_boundaries(edit rng) }
+      }
+      1 => _ = add(edit fixes.notes, before, spot, "ditch")
+      2 => expect notes.write(edit fixes.notes, stop?.at else continue, "rock".repeat(rng.below(2)))
+      3 | 4 => {
+        at = stop?.at else continue
+        _ = answers.give(edit fixes.stands, at, Answer.all[rng.below(2)])
+        expect starts_of(fixes, detected).filter(start => (start - at).abs() >= 10)
+          == all.map(stand => stand.span.start).filter(start => (start - at).abs() >= 10)
+      }
+      5 => fixes.stands.push(:split(stand_choices.split_place(all, index, spot) else continue))
+      6 if index > 0 => fixes.stands.push(stand_choices.merge(all, index))
+      7 if index > 0 => fixes.stands.push(stand_choices.move(all, index, spot) else continue)
+      else => if index < fixes.stands.size { fixes.stands.remove(index) }
+    }
+
+    after = list(fixes, stands.divide(stand_fixes.apply(fixes.stands, detected), []), hints)
+    expect every i in 1..after.size { after[i].at - after[i - 1].at >= 10 }
+    if step <= 4 {
+      just_answered = if step >= 3 { stop?.at } else { none }
+      expect answered_but(after, just_answered) == answered_but(before, just_answered)
+    }
+  }
 }

@@ -1,8 +1,8 @@
 import random
 import test_tabs { BrowserTab, TabStorageArea, css, open_tab, wait }
 import ../views/helpers {
-  open_page, pick_place, put_cursors, readout, starts, under_extreme_settings, usual_starts,
-  walk_tab,
+  answer_stop, open_page, pick_place, put_cursors, readout, starts, under_extreme_settings,
+  usual_starts, walk_tab, write_note,
 }
 
 with test_tabs
@@ -92,6 +92,19 @@ test "no setting changes what's saved, and a saved correction of each kind still
   tab.type("Parcel", "Parcel 2")
   tab.type("Parcel", "Parcel 1")
   expect_every_kind(tab)
+}
+
+test "answers and notes are saved in these words, and no setting changes them" {
+  set_time_limit(120s)
+  expected = [
+    `{"parcels":[[1,{"stands":[{"answer":[294,"no_boundary"]},{"answer":[1248,"boundary"]}],`,
+    `"crowns":[],"notes":[{"at":294,"text":"ditch"}]}]]}`,
+  ].join("")
+  tab = open_page()
+  answer_stop(tab, 294, "No boundary")
+  answer_stop(tab, 1248, "Boundary")
+  write_note(tab, 294, "ditch")
+  under_extreme_settings(tab, () => { expect tab.stored(:unsent, "corrections") == expected })
 }
 
 test "what an earlier version saved still shows, and is kept as she corrects any parcel" {
