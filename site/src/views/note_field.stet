@@ -11,7 +11,7 @@ pub view NoteField(label: Str, line: Str, on.type: Text, on.enter, on.leave) {
     value={line}
     on.input={on.type(value)}
     on.keydown.enter.prevent={on.enter()}
-    on.change={on.leave()}
+    on.blur={on.leave()}
   ></textarea>
   if notes.is_too_long(line) {
     <small class="danger" role="alert">

@@ -1,4 +1,4 @@
-import test_tabs { css, role }
+import test_tabs { css, role, wait }
 import ./helpers {
   answer_stop, corrections, open_page, set_dial, starts, stops, usual_starts, usual_stops, walk_tab,
   write_note,
@@ -62,4 +62,27 @@ test "a note is saved as she leaves its field, on one line, and is a correction 
   expect stops(tab)[1] == "1,248 m Boundary" and tab.value(field) == ""
   answer_stop(tab, 1248, "No boundary")
   expect corrections(tab) == ["Answered “No boundary” at 1,248 m"]
+}
+
+test "a note is saved when a finger on the picture takes its field away" {
+  set_time_limit(120s)
+  tab = open_page()
+  tab.click(walk_tab)
+  tab.type(field, "ditch")
+  tab.finger_down(css("#side"), 170.0, 30.0)
+  tab.finger_up()
+  wait(1s)
+  expect not tab.is_visible(field) and corrections(tab) == ["{field} ditch"]
+}
+
+test "a note that's typed back to what it was when she entered its field is saved too" {
+  set_time_limit(120s)
+  tab = open_page()
+  tab.click(walk_tab)
+  tab.click(field)
+  for key in ["a", "enter", "backspace", "tab"] { tab.press(key) }
+  expect corrections(tab).is_empty()
+  tab.click("Undo")
+  tab.click(walk_tab)
+  expect tab.value(field) == "a"
 }

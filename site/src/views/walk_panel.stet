@@ -35,6 +35,16 @@ pub view WalkPanel() {
 }
 
 view StopRow(stop: Stop) {
+  // A finger can open another tab without taking the focus, and the note's field then gets no blur.
+  task save_at_press {
+    run while walk.draft_at(stop.at) is not none
+
+    loop {
+      await Window.wait_for_press_outside("textarea:focus")
+      walk.save_note(stop.at)
+    }
+  }
+
   <li class.answered={stop.state.is_answered}>
     <button class="plain visit" data-at={stop.at} on.click={visit(stop)}>
       <span class="title">
