@@ -14,9 +14,10 @@ It's written in Stet, whose pages are experimental. It has been tried only in Ch
 - **Count.** Drag the cursors A and B, or type their places in whole meters from 0 to 2,400, to read the trees between them. Point at the bars, or Tab to them, for the count at each height.
 - **Correct a stand.** Click it to split or merge it, or drag a boundary by its grip. Parcel 1 has a boundary to find, at about 1,250 m, where pine gives way to spruce of the same height.
 - **Correct a tree.** Click it to see how it was measured, to merge its crown with a neighbor's, to split it at a lesser peak, or to say that it's no tree.
+- **Walk.** The Walk tab lists the places to check on foot, which are diamonds in the picture and the overview, and amber until they're answered. Click one to see it, answer "Boundary" or "No boundary", and write a note, which is saved at Enter or as you leave its field. The form at the end adds a stop of your own, and "Download the walk" gives the list as CSV.
 - **Tune.** The Detection tab has the settings, and can show what the forest was really made from.
 
-Corrections and settings are saved in the browser, and corrections outlast a crash of it. If they can't be saved or can't be read, the page says so. Undo goes back as far as a reload, or another tab's change to the same parcel. The table of stands downloads as CSV. On a phone it shows each stand's stage, ends, trees and mean height, and scrolls sideways to the rest.
+Answers and notes are corrections too. Corrections and settings are saved in the browser, and corrections outlast a crash of it. If they can't be saved or can't be read, the page says so. Undo goes back as far as a reload, or another tab's change to the same parcel. The table of stands downloads as CSV. On a phone it shows each stand's stage, ends, trees and mean height, and scrolls sideways to the rest.
 
 ### How many mistakes the walk catches
 
@@ -24,7 +25,7 @@ With the usual settings and no corrections, the 99 parcels have 154 mistaken bou
 
 ## The rules
 
-1. **A tree's height is measured from the ground beneath that tree,** at its top's own distance and offset. It's uncertain if fewer than 10 points reached the ground within 2.5 m, and that number is a setting. An uncertain height has a question mark. **So does a mean height, wherever it's shown, exactly when more than half of its trees' heights are uncertain.** The CSV's numbers are plain, and its last column, `mean_is_uncertain`, says yes or no.
+1. **A tree's height is measured from the ground beneath that tree,** at its top's own distance and offset. It's uncertain if fewer than 10 points reached the ground within 2.5 m, and that number is a setting. An uncertain height has a question mark. **So does a mean height, wherever it's shown, exactly when more than half of its trees' heights are uncertain.** The CSV's numbers are plain, and its last column, `mean_is_uncertain`, says yes or no. The walk's CSV has such a column for each side of a stop.
 2. **Each tree belongs to exactly one stand,** the one that its top is in. A top right on a boundary belongs to the stand that starts there, and is counted between the cursors in the same way.
 3. **The surveyor's splits and merges survive any change of settings,** for stands and for crowns. Only a later correction of her own can change one.
 4. **Two merged crowns are exactly one tree under any settings.** A merge is about both whole crowns, as they were when she made it. A lesser peak is part of a crown if it was then within 3.5 m of that tree's top, seen from above, and no other tree's top was nearer, whether or not it was offered for a split. The exceptions are below. Only she can make a tree of one, by a later split, by Undo or by taking the merge back. The higher top is kept, no other top is counted between the two, and other crowns still follow the settings.
@@ -51,6 +52,10 @@ The brief left these open:
 - The tops that a split or a merge leaves stay trees, even under "Lowest tree".
 - Boundaries are found from the tops as detected, so correcting a crown never moves one.
 - A crown's outline and colors go by its top's place and height, so they don't show all that a merged tree has. A split that's offered over 8 m along the strip is outside the tree panel's picture.
+- A tree's height is written beside or under its top, with a line to it, where the height axis or the picture's upper edge would hide it. The view from above says how much it's flattened or stretched.
+- A note's characters are Unicode code points, and a pasted line break becomes a space. One that's too long stays in its field until she mends it or reloads.
+- The form for a new stop also refuses the very meter of a stop, so that it never overwrites a note.
+- In the walk's CSV, a note that a spreadsheet would run as a formula or turn into a number or a date, such as `=1+1`, `- oja` or `3-4`, gets a `'` in front. Any other is as she wrote it.
 - A stand's stage, such as "Young", goes by mean height and density alone. So a stunted pine bog is called saplings.
 
 ## What's proved
@@ -59,30 +64,35 @@ The claims are in site/src/rules, most of them on `resolve` in survey.stet. They
 
 - **Heights.** Each tree's height is its top's elevation less that of the ground that was found beneath it. That's interpolated between the ground's four nearest corners, to within 2 cm. The tree is uncertain exactly when too few of the points within 2.5 m are at most 15 cm above that ground. Finding the ground is only tested.
 - **Stands.** They lie end to end over the whole strip. Each tree is in exactly one, no top is listed twice, and their counts add up to the total. A place is looked up in the stand that it's in, and rounding a click to a whole meter never takes it into another. Before she corrects them, no stand is shorter than "Shortest stand".
-- **Corrections survive.** Every split, merge, move and removal shows in the result, at each place where no later correction says the opposite. So a merged stand that's split again doesn't get its old boundary back, and a crown merge holds its other peaks after one is split off. Where no correction covers a place, the trees and boundaries there are just those that were detected. Taking one back takes no other off the list, though a later one may still hold the same place.
+- **Corrections survive.** Every split, merge, move, answer and removal shows in the result, at each place where no later correction says the opposite. So a merged stand that's split again doesn't get its old boundary back, and a crown merge holds its other peaks after one is split off. Where no correction covers a place, the trees and boundaries there are just those that were detected. Taking one back takes no other off the list, though a later one may still hold the same place.
 - **Correcting a stand** adds, removes or moves just the boundary that she meant. A split or a move is refused only if there's no room for it, or nothing would move. Her boundaries keep 10 m clear of all others, and no stand is shorter than that. These hold for corrections that the page offered, and not for a save that was edited to merge a sliver.
 - **Correcting a crown.** She's offered merges with the three nearest trees within 5 m that have no third tree between, and no top that a third has absorbed. She's offered splits at three peaks of the crown, or all of them where there are fewer, with absorbed tops first. The rest of the offers' order, and so which other peaks make the three, is only tested. A merge takes no third tree away. It covers both crowns and what's between their tops, and nothing else.
 - **What a merged tree has** is in its crown and in no other, and a top that's "Not a tree" is in none. A top stays absorbed, or stays "Not a tree", until she corrects that very top. A tree keeps what a merge gave it, until a later correction names that peak, splits off a top near it, or merges the tree into another. That leaves out a top that was already absorbed or "Not a tree" when an earlier version's merge listed it as a peak. A tree has nothing that no merge named, and loses what goes with a top that she splits off it. After several splits close together, that last is proved only of what went with a top that no earlier split was near. These are in holds.stet.
 - **No other tree takes hold of an absorbed top.** While she has corrected neither that top nor the tree that absorbed it, no merge or split that's offered between other trees covers it. This is in absorbed_tops.stet. A top that no correction covers is a tree just when it's detected, as above. Putting the two together, over a run of corrections that ends in taking the merge back, is only tested.
 - **Two merged crowns are one tree,** from the offer through to the survey, under any settings and whatever else she has made or taken back. The higher top is counted once, and no other tree stands in either crown or between the tops, unless a later correction of hers says so. A peak that a third tree had, or that was "Not a tree", is no part of either crown, and it's only tested that the correction that hid it goes on doing so. This is in merged_crowns.stet. It needs the trees that her corrections make to be peaks of the scan, and every offer is proved to keep to that. It doesn't cover merges that were saved before rule 4.
+- **The walk's stops** are just those that rule 5 gives, in order, each with its state and its note, whatever was detected at the two sensitivities. That those are 3 and 8, with her other settings, is only tested. A stop with a note or an answer is listed under any settings, and only her own boundaries decide whether an answer has changed since. Where the stands are at least 10 m long, two stops that are nearer than that are both hers. That her own keep 10 m apart, over a run of corrections, is only tested. No note has a say in where a boundary is. These are in stops.stet and stop_claims.stet.
+- **An answer** does what rule 6 says, under any settings, and takes no boundary of hers away but one at its own meter. It's refused just when one of hers is in the way, and then names it and changes nothing. This is in answers.stet.
+- **A note** changes no other note. It's refused just when it's over 200 characters and not blank, and a new stop is also refused when its note is blank or a stop is less than 10 m away. Telling what's blank, and keeping a note to one line, are only tested.
 - **Figures.** The trees between two cursors are exactly those whose tops are there. A group's tallest tree, mean height, density and count in each class of height are those of its trees. Its mean is uncertain exactly when its uncertain heights outnumber the rest. Writing the question mark in each place is only tested.
 
-The compiler checks three claims about the whole page, in site/src/app.stet. The function that saves corrections is reached only from the stand, tree and Corrections panels, a boundary's grip, the top bar's buttons and the keyboard's shortcuts. The one that saves settings is reached only from the Detection tab, which can't reach any of those. Nothing is saved in the browser but by those two and the one that saves the parcel. The claims don't say what those controls and functions then do, or where they save it. So it's only tested that saving a setting or the parcel leaves the corrections alone.
+The compiler checks three claims about the whole page, in site/src/app.stet. The function that saves corrections is reached only from the stand, tree, Walk and Corrections panels, a boundary's grip, the top bar's buttons and the keyboard's shortcuts. The one that saves settings is reached only from the Detection tab, which can't reach any of those. Nothing is saved in the browser but by those two and the one that saves the parcel. The claims don't say what those controls and functions then do, or where they save it. So it's only tested that saving a setting or the parcel leaves the corrections alone.
 
 ## What's only tested
 
 - **The ground,** against the terrain that the points were made from. Under a tree that isn't marked uncertain it's within half a meter. That's tested under every peak of all 99 parcels, so it holds under any settings. The worst is 0.497 m, in parcel 69, because the lowest twigs of a dense thicket pass for ground. Under an uncertain tree it can be further out.
 - **The trees and boundaries that are detected,** in all 99 parcels, but only with the usual settings. In each parcel it finds over 78% of the trees, and over 90% of its tops are real. Of all the parcels' boundaries together it finds over 90% to within 10 m. In each parcel it finds at least three quarters, except for parcel 64, where it finds 6 of 12. Three of its misses are between stands of nearly the same height, and three are edges of clearings with tall seed trees, which it puts 15 to 51 m out.
+- **That the search for boundaries finds the best cuts,** though it skips those that can't win. It's compared with a search that skips none.
 - Which points are peaks, how "Lowest tree" and "Crown width" choose among them, and a stand's stage.
 - The rest of the page: that it passes the right values to the rules, what it draws and writes, its gestures, Undo, and saving, including from two tabs and reading what earlier versions saved. The test of a crash only wipes `:local`, and a real one was tried by hand.
 
 ## The code
 
-In site/src, made_up/ grows the forest and flies the laser, rules/ has the detection and the rules, and picture/ has the geometry and painting. None of those has a var or a view. state/ holds what the page knows, and views/ shows it. Saved corrections name places and peaks in a parcel. So a change to made_up/, or one that finds other peaks, would strand them, and a test of every parcel guards against that. They're saved in Stet's `:unsent` area. Earlier versions saved in `:local`, which is still read and never changed, so a rollback to one of those shows her corrections as they were before the upgrade.
+In site/src, made_up/ grows the forest and flies the laser, rules/ has the detection and the rules, and picture/ has the geometry and painting. None of those has a var or a view. state/ holds what the page knows, and views/ shows it. Saved corrections name places and peaks in a parcel. So a change to made_up/, or one that finds other peaks, would strand them, and a test of every parcel guards against that. They're saved in Stet's `:unsent` area. Earlier versions saved in `:local`, which is still read and never changed, so a rollback to one of those shows her corrections as they were before the upgrade. A version from before the Walk tab says that it can't read a save that has an answer, and drops the notes from one that has none.
 
 It uses Stet's look, data_table, gestures, undo, zoomable's buttons, icons, tabs, dialog, toasts, tooltips and shortcuts. These parts were left:
 
 - extra/zoomable's frame scales a finished picture equally both ways. The strip is painted afresh at each zoom, with its own vertical scale.
 - widgets/range_slider spans a fixed range, and its thumbs can't cross. The cursors stand on a chart that pans and zooms.
 - extra/data_table's cards fit only three stands on a phone's screen, so there the table has narrower columns instead.
+- extra/data_table isn't used for the stops, which are a short form each, in a fixed order, in a narrow panel.
 - extra/panes keeps its panes side by side, and here they stack into one scrolling column on a phone.
