@@ -55,7 +55,7 @@ The brief left these open:
 - A tree's height is written beside or under its top, with a line to it, where the height axis or the picture's upper edge would hide it. The view from above says how much it's flattened or stretched.
 - A note's characters are Unicode code points, and a pasted line break becomes a space. One that's too long stays in its field until she mends it or reloads.
 - The form for a new stop also refuses the very meter of a stop, so that it never overwrites a note.
-- In the walk's CSV, a note that a spreadsheet would run as a formula or turn into a number or a date, such as `=1+1`, `- oja` or `3-4`, gets a `'` in front. Any other is as she wrote it.
+- In the walk's CSV, a note that a spreadsheet would run as a formula or turn into a number or a date, such as `=1+1`, `- oja` or `3-4`, gets a `'` in front. So does a formula right after a comma or a semicolon in it. Any other note is as she wrote it.
 - A stand's stage, such as "Young", goes by mean height and density alone. So a stunted pine bog is called saplings.
 
 ## What's proved
