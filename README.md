@@ -37,13 +37,16 @@ With the usual settings and no corrections, the 99 parcels have 154 mistaken bou
    - A merged tree that's "Not a tree" keeps all that it had, so its absorbed tops still stop a merge across them.
    - Two merges that an earlier version saved may hold one peak, which is then hidden until both are taken back. An absorbed top is offered by the tree that absorbed it, and any other peak by the later of the two. Nor did those versions save which of a crown's peaks had been trees. So if one of them merged a tree twice, and the first merge is taken back, its absorbed top counts as just a lesser peak of that tree.
    - **A merge that was saved before this rule** names only its two tops, and not the settings that it was made under, so its crowns can't be worked out. It holds those tops and what's between them, but a lower Crown width or Lowest tree can still make a tree of a lesser peak elsewhere in its crowns. To have it hold them too, take it back and make it again.
-5. **The walk has a stop wherever a boundary is in doubt, or she has written something.** "Sensitivity 3" and "Sensitivity 8" mean what would be detected there, with her other settings unchanged and before any correction.
+5. **The walk has a stop wherever a boundary is in doubt, or she has written something.** "Sensitivity 3" and "Sensitivity 8" mean what would be detected there, with her other settings unchanged, "Keep clearings whole" among them, and before any correction.
    - **Doubtful** is a boundary on the page with none within 10 m at Sensitivity 3, and exactly 10 m is within. One that she split at or moved to is never doubtful, even once a merge keeps it as an end. A merge's other ends can be.
    - **Possible** is a boundary at Sensitivity 8 that's at least 20 m from every boundary on the page and every answered stop. There's none where a merge or a move keeps detected boundaries out.
    - A stop with a note or an answer stays at its meter under any settings, and a Doubtful or Possible stop less than 10 m from it gives way. If it's unanswered, and neither Doubtful nor Possible, its state is **Note**.
    - **A stop that she hasn't answered changes no stand.**
 6. **An answer changes no boundary 10 m or more from its stop, makes no other boundary hers, and answers no other stop.** "Boundary" puts a boundary of hers at that meter, and "No boundary" keeps out any that's less than 10 m away. A new answer replaces the stop's old one. An answer is refused if a boundary of hers is at another meter less than 10 m away, and that includes the ends that a merge keeps. While later corrections undo an answer, its state is **Changed since**, which still counts as answered.
 7. **Her answers and notes survive any change of settings.** Only she can change one. A note is one line of up to 200 characters, and a blank one removes it. A note adds a stop at any whole meter from 10 to 2,390, unless a stop is less than 10 m away.
+8. **While "Keep clearings whole" is on, each run of neighboring Open stands is one stand.** Open is fewer than 150 trees a hectare under her settings, rounded as the table shows it. Any other neighbors stay apart. The switch never adds a boundary, moves one, or changes a tree or its height, and turning it on and off again gives back the same stands and stops. It's a setting, for every parcel, and is off at first and in settings that were saved without it.
+   - **It joins the stands as they're detected, and her corrections go on top.** So a boundary of hers stays, even between two Open stands, as rules 3 and 7 need.
+   - Nor does a correction change which stands are joined, or an answer could take away a boundary far from its stop, against rule 6. So a stand that's Open only through her corrections stays apart from an Open neighbor, until she merges them. One that was Open as detected is joined, even if her corrections have brought it up to 150.
 
 The brief left these open:
 
