@@ -1,5 +1,6 @@
 // What the page works out for itself, before the surveyor corrects it.
 import json { Json }
+import ./clearings
 import ./find_boundaries
 import ./find_ground
 import ./ground { Ground }
@@ -33,6 +34,7 @@ pub data Settings {
   sensitivity: Int = 5,
   shortest_stand: Int = 40,
   hits_needed: Int = 10,
+  keeps_clearings_whole: Bool = false,
 }
   where 2 <= lowest_tree <= 15
     and 60 <= crown_width <= 200
@@ -52,11 +54,14 @@ pub fn detect(scan: Scan, settings: Settings) -> Detection {
 
   claim strip.are_spaced(result.boundaries, settings.shortest_stand)
 
-  tops = treetops.pick_tops(scan.peaks, settings.lowest_tree, settings.crown_width)
-  Detection {
-    tops: tops.map(top => top.point),
-    boundaries: find_boundaries.find_boundaries(
-      tops, settings.sensitivity, settings.shortest_stand,
-    ),
+  picked = treetops.pick_tops(scan.peaks, settings.lowest_tree, settings.crown_width)
+  tops = picked.map(peak => peak.point)
+  found = find_boundaries.find_boundaries(picked, settings.sensitivity, settings.shortest_stand)
+  boundaries = if settings.keeps_clearings_whole {
+    clearings.keep_whole(found, tops)
+  } else {
+    found
   }
+
+  Detection { tops, boundaries }
 }

@@ -1,5 +1,5 @@
 // Divides the trees into stands.
-import ./strip { Distance, Meter, Span }
+import ./strip { Distance, Meter, Point, Span }
 import ./trees { Group, Tree }
 
 // The stands lie end to end, from the start of the strip to its end.
@@ -110,6 +110,11 @@ pub table Stage | label: Str    | finnish: Str                 | color: Literal 
 
 pub fn stage_of(stand: Group) -> Stage {
   stage_by(stand.per_hectare() else 0, stand.mean_height() else 0)
+}
+
+// Height has no say in this, so the trees needn't be measured.
+pub fn is_open(span: Span, tops: [Point]) -> Bool {
+  stage_by(trees.density_of(tops.count(top => span.holds(top)), span) else 0, 0) == :open
 }
 
 table stage_by(per_hectare: Int, mean_height: Int) -> Stage {

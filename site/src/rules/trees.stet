@@ -81,9 +81,13 @@ pub fn Group.per_hectare(self) -> Int? {
   claim (result is none) == (meters == 0)
   claim if result is some(density) { 2 * (density * meters - @trees.size * 1000).abs() <= meters }
 
-  square_meters = @span.meters() * 2 * strip.half_width / 100
+  density_of(@trees.size, @span)
+}
+
+pub fn density_of(count: Size, span: Span) -> Int? {
+  square_meters = span.meters() * 2 * strip.half_width / 100
   if square_meters == 0 { return none }
-  (@trees.size * 10_000 + square_meters / 2) / square_meters
+  (count * 10_000 + square_meters / 2) / square_meters
 }
 
 pub const class_meters = 2
