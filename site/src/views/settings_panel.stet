@@ -27,6 +27,17 @@ pub view SettingsPanel() {
       step={10}
       on.pick={parcel.set_settings(Settings { ..@now, shortest_stand: value })}
     />
+    <label id="clearings">
+      <input
+        type="checkbox"
+        role="switch"
+        aria-label="Keep clearings whole"
+        checked={@now.keeps_clearings_whole}
+        on.change={parcel.set_settings(Settings { ..@now, keeps_clearings_whole: checked })}
+      />
+      "Keep clearings whole"
+      <small>"Joins neighboring Open stands."</small>
+    </label>
     <AnswerSwitch/>
     <h3>"Trees"</h3>
     <Dial
