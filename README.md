@@ -15,13 +15,15 @@ It's written in Stet, whose pages are experimental. It has been tried only in Ch
 - **Correct a stand.** Click it to split or merge it, or drag a boundary by its grip. Parcel 1 has a boundary to find, at about 1,250 m, where pine gives way to spruce of the same height.
 - **Correct a tree.** Click it to see how it was measured, to merge its crown with a neighbor's, to split it at a lesser peak, or to say that it's no tree.
 - **Walk.** The Walk tab lists the places to check on foot, which are diamonds in the picture and the overview, and amber until they're answered. Click one to see it, answer "Boundary" or "No boundary", and write a note, which is saved at Enter or as you leave its field. The form at the end adds a stop of your own, and "Download the walk" gives the list as CSV.
-- **Tune.** The Detection tab has the settings, and can show what the forest was really made from.
+- **Tune.** The Detection tab has the settings, and can show what the forest was really made from. "Keep clearings whole" joins the Open stands that a few seed trees have cut a clearing into, and spares you the stops between them.
 
 Answers and notes are corrections too. Corrections and settings are saved in the browser, and corrections outlast a crash of it. If they can't be saved or can't be read, the page says so. Undo goes back as far as a reload, or another tab's change to the same parcel. The table of stands downloads as CSV. On a phone it shows each stand's stage, ends, trees and mean height, and scrolls sideways to the rest.
 
 ### How many mistakes the walk catches
 
 With the usual settings and no corrections, the 99 parcels have 154 mistaken boundaries, and **the walk has a stop within 10 m of 96 of them, or 62%.** That's 65 of the 110 real boundaries with none on the page within 10 m, and 31 of the 44 on the page with no real one within 10 m. A boundary that's put more than 10 m out counts once in each. There are 415 stops in all, about four to a parcel, and 319 of them are at no mistake.
+
+With "Keep clearings whole" on, there are **23 false boundaries instead of 44, and 230 stops instead of 415.** The same 110 real ones are missed. The walk then catches 75 of the 133 mistakes, or 56%: 10 of the false boundaries and 65 of the missed. The share is lower only because the 21 false ones that go were all caught before. 155 of the stops are at no mistake.
 
 ## The rules
 
@@ -90,7 +92,7 @@ The compiler checks three claims about the whole page, in site/src/app.stet. The
 
 ## The code
 
-In site/src, made_up/ grows the forest and flies the laser, rules/ has the detection and the rules, and picture/ has the geometry and painting. None of those has a var or a view. state/ holds what the page knows, and views/ shows it. Saved corrections name places and peaks in a parcel. So a change to made_up/, or one that finds other peaks, would strand them, and a test of every parcel guards against that. They're saved in Stet's `:unsent` area. Earlier versions saved in `:local`, which is still read and never changed, so a rollback to one of those shows her corrections as they were before the upgrade. A version from before the Walk tab says that it can't read a save that has an answer, and drops the notes from one that has none.
+In site/src, made_up/ grows the forest and flies the laser, rules/ has the detection and the rules, and picture/ has the geometry and painting. None of those has a var or a view. state/ holds what the page knows, and views/ shows it. Saved corrections name places and peaks in a parcel. So a change to made_up/, or one that finds other peaks, would strand them, and a test of every parcel guards against that. They're saved in Stet's `:unsent` area. Earlier versions saved in `:local`, which is still read and never changed, so a rollback to one of those shows her corrections as they were before the upgrade. A version from before the Walk tab says that it can't read a save that has an answer, and drops the notes from one that has none. One from before "Keep clearings whole" ignores the switch, and drops it when it next saves the settings.
 
 It uses Stet's look, data_table, gestures, undo, zoomable's buttons, icons, tabs, dialog, toasts, tooltips and shortcuts. These parts were left:
 

@@ -22,7 +22,7 @@ data Mistakes {
 // Scanning is the slow part, so one pass over the parcels checks all that README.md says of them.
 test "every parcel keeps its peaks, and its ground, trees and boundaries are found" {
   set_time_limit(5m)
-  var fingerprint = 0, boundaries = Tally {}, mistakes = Mistakes {}
+  var fingerprint = 0, boundaries = Tally {}, mistakes = Mistakes {}, when_whole = Mistakes {}
   for parcel in 1..=99 {
     woods = forest.grow(parcel)
     scan = Scan(laser.fly_over(woods, parcel))
@@ -36,7 +36,8 @@ test "every parcel keeps its peaks, and its ground, trees and boundaries are fou
     boundaries.planted += tally.planted
     boundaries.found += tally.found
     boundaries.matched += tally.matched
-    count_mistakes(edit mistakes, woods, scan, detected.boundaries)
+    count_mistakes(edit mistakes, woods, scan, Settings {})
+    count_mistakes(edit when_whole, woods, scan, Settings { keeps_clearings_whole: true })
   }
 
   expect mistakes == Mistakes {
@@ -46,6 +47,15 @@ test "every parcel keeps its peaks, and its ground, trees and boundaries are fou
     made_up_and_caught: 31,
     stops: 415,
     needless_stops: 319,
+  }
+
+  expect when_whole == Mistakes {
+    missed: 110,
+    missed_and_caught: 65,
+    made_up: 23,
+    made_up_and_caught: 10,
+    stops: 230,
+    needless_stops: 155,
   }
 
   expect boundaries.matched * 100 > 90 * max(boundaries.planted, boundaries.found)
@@ -94,10 +104,11 @@ fn tally_boundaries(woods: Forest, found: [Meter]) -> Tally {
   }
 }
 
-fn count_mistakes(edit mistakes: Mistakes, woods: Forest, scan: Scan, found: [Meter]) {
+fn count_mistakes(edit mistakes: Mistakes, woods: Forest, scan: Scan, settings: Settings) {
+  found = detect(scan, settings).boundaries
   planted = woods.plots[1..].map(plot => plot.start)
   shown = found.map(at => F64(at))
-  listed = stops.list(Corrections {}, stands.divide(found, []), Hints(scan, Settings {}))
+  listed = stops.list(Corrections {}, stands.divide(found, []), Hints(scan, settings))
   places = listed.map(stop => F64(stop.at))
   missed = planted.filter(at => not has_near(shown, at))
   made_up = shown.filter(at => not has_near(planted, at))
