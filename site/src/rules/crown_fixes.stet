@@ -95,6 +95,8 @@ pub fn apply(fixes: [CrownFix], detected: [Point]) -> List<Point> {
     if fixes.all(fix => not fix.covers(point)) { result.has(point) == detected.has(point) }
   }
 
+  claim if fixes.is_empty() { result == detected }
+
   // No correction has a tree counted twice.
   claim if detected.all_distinct(top => top) { result.all_distinct(top => top) }
 

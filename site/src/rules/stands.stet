@@ -109,11 +109,22 @@ pub table Stage | label: Str    | finnish: Str                 | color: Literal 
 }
 
 pub fn stage_of(stand: Group) -> Stage {
+  // Open is fewer than 150 trees a hectare, to the nearest tree. So it's under 149.5.
+  spec meters = stand.span.end - stand.span.start
+  claim if meters > 0 {
+    (result == :open) == (2 * stand.trees.size * 1000 < 299 * meters)
+  }
+
   stage_by(stand.per_hectare() else 0, stand.mean_height() else 0)
 }
 
 // Height has no say in this, so the trees needn't be measured.
 pub fn is_open(span: Span, tops: [Point]) -> Bool {
+  spec meters = span.end - span.start
+  claim if meters > 0 {
+    result == (2 * tops.count(top => span.holds(top)) * 1000 < 299 * meters)
+  }
+
   stage_by(trees.density_of(tops.count(top => span.holds(top)), span) else 0, 0) == :open
 }
 

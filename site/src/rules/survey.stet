@@ -113,6 +113,12 @@ pub fn resolve(
     }
   }
 
+  claim if fixes.crowns.is_empty() {
+    every stand in result.stands {
+      stand.trees.size == detected.tops.count(top => stand.span.holds(top))
+    }
+  }
+
   // Nothing else has a say about a boundary, so no note changes a stand.
   claim every at in 1..strip.length_in_meters {
     result.has_boundary(at) == stand_fixes.is_cut(fixes.stands, detected.boundaries, at)
