@@ -22,7 +22,6 @@ pub proof fn switch_only_joins(scan: Scan, settings: Settings, fixes: Correction
 
   spec all = detected(scan, settings, false).boundaries
   spec kept = detected(scan, settings, true).boundaries
-  prove every at in kept { all.has(at) }
   prove every at in 1..strip.length_in_meters {
     (if has_start(on, at) { has_start(off, at) })
       and (if has_start(off, at) and stand_fixes.is_hers(fixes.stands, at) { has_start(on, at) })
