@@ -47,7 +47,7 @@ With "Keep clearings whole" on, there are **23 false boundaries instead of 44, a
 6. **An answer changes no boundary 10 m or more from its stop, makes no other boundary hers, and answers no other stop.** "Boundary" puts a boundary of hers at that meter, and "No boundary" keeps out any that's less than 10 m away. A new answer replaces the stop's old one. An answer is refused if a boundary of hers is at another meter less than 10 m away, and that includes the ends that a merge keeps. While later corrections undo an answer, its state is **Changed since**, which still counts as answered.
 7. **Her answers and notes survive any change of settings.** Only she can change one. A note is one line of up to 200 characters, and a blank one removes it. A note adds a stop at any whole meter from 10 to 2,390, unless a stop is less than 10 m away.
 8. **While "Keep clearings whole" is on, each run of neighboring Open stands is one stand.** Open is fewer than 150 trees a hectare under her settings, rounded as the table shows it. Any other neighbors stay apart. The switch never adds a boundary, moves one, or changes a tree or its height, and turning it on and off again gives back the same stands and stops. It's a setting, for every parcel, and is off at first and in settings that were saved without it.
-   - **It joins the stands as they're detected, and her corrections go on top.** So a boundary of hers stays, even between two Open stands, as rules 3 and 7 need.
+   - **It joins the stands as they're detected, and her corrections go on top.** So a boundary of hers stays, even between two Open stands, as rules 3 and 7 need. That includes the ends of a stand that she merged.
    - Nor does a correction change which stands are joined, or an answer could take away a boundary far from its stop, against rule 6. So a stand that's Open only through her corrections stays apart from an Open neighbor, until she merges them. One that was Open as detected is joined, even if her corrections have brought it up to 150.
 
 The brief left these open:
@@ -69,6 +69,7 @@ The claims are in site/src/rules, most of them on `resolve` in survey.stet. They
 
 - **Heights.** Each tree's height is its top's elevation less that of the ground that was found beneath it. That's interpolated between the ground's four nearest corners, to within 2 cm. The tree is uncertain exactly when too few of the points within 2.5 m are at most 15 cm above that ground. Finding the ground is only tested.
 - **Stands.** They lie end to end over the whole strip. Each tree is in exactly one, no top is listed twice, and their counts add up to the total. A place is looked up in the stand that it's in, and rounding a click to a whole meter never takes it into another. Before she corrects them, no stand is shorter than "Shortest stand".
+- **"Keep clearings whole"** changes no tree or height, adds or moves no boundary, and takes away none of hers, whatever she has corrected. Before she corrects them, two neighbors are joined exactly when both are Open, and a stand is called Open exactly when it has under 150 trees a hectare, to the nearest tree. These are in clearing_claims.stet and stands.stet. That the walk follows the switch, and that turning it off gives back the same stands and stops, are only tested.
 - **Corrections survive.** Every split, merge, move, answer and removal shows in the result, at each place where no later correction says the opposite. So a merged stand that's split again doesn't get its old boundary back, and a crown merge holds its other peaks after one is split off. Where no correction covers a place, the trees and boundaries there are just those that were detected. Taking one back takes no other off the list, though a later one may still hold the same place.
 - **Correcting a stand** adds, removes or moves just the boundary that she meant. A split or a move is refused only if there's no room for it, or nothing would move. Her boundaries keep 10 m clear of all others, and no stand is shorter than that. These hold for corrections that the page offered, and not for a save that was edited to merge a sliver.
 - **Correcting a crown.** She's offered merges with the three nearest trees within 5 m that have no third tree between, and no top that a third has absorbed. She's offered splits at three peaks of the crown, or all of them where there are fewer, with absorbed tops first. The rest of the offers' order, and so which other peaks make the three, is only tested. A merge takes no third tree away. It covers both crowns and what's between their tops, and nothing else.
@@ -85,9 +86,9 @@ The compiler checks three claims about the whole page, in site/src/app.stet. The
 ## What's only tested
 
 - **The ground,** against the terrain that the points were made from. Under a tree that isn't marked uncertain it's within half a meter. That's tested under every peak of all 99 parcels, so it holds under any settings. The worst is 0.497 m, in parcel 69, because the lowest twigs of a dense thicket pass for ground. Under an uncertain tree it can be further out.
-- **The trees and boundaries that are detected,** in all 99 parcels, but only with the usual settings. In each parcel it finds over 78% of the trees, and over 90% of its tops are real. Of all the parcels' boundaries together it finds over 90% to within 10 m. In each parcel it finds at least three quarters, except for parcel 64, where it finds 6 of 12. Three of its misses are between stands of nearly the same height, and three are edges of clearings with tall seed trees, which it puts 15 to 51 m out.
+- **The trees and boundaries that are detected,** in all 99 parcels, but only with the usual settings. Mistakes and stops are also counted with "Keep clearings whole" on. In each parcel it finds over 78% of the trees, and over 90% of its tops are real. Of all the parcels' boundaries together it finds over 90% to within 10 m. In each parcel it finds at least three quarters, except for parcel 64, where it finds 6 of 12. Three of its misses are between stands of nearly the same height, and three are edges of clearings with tall seed trees, which it puts 15 to 51 m out.
 - **That the search for boundaries finds the best cuts,** though it skips those that can't win. It's compared with a search that skips none.
-- Which points are peaks, how "Lowest tree" and "Crown width" choose among them, and a stand's stage.
+- Which points are peaks, how "Lowest tree" and "Crown width" choose among them, and the stage of a stand that isn't Open.
 - The rest of the page: that it passes the right values to the rules, what it draws and writes, its gestures, Undo, and saving, including from two tabs and reading what earlier versions saved. The test of a crash only wipes `:local`, and a real one was tried by hand.
 
 ## The code
