@@ -65,23 +65,39 @@ The brief left these open:
 
 ## What's proved
 
-The claims are in site/src/rules, most of them on `resolve` in survey.stet. They hold for any laser points, any settings and any list of corrections, unless a limit is given here. They don't say that a call can't panic.
+These hold for any laser points, any settings and any corrections, unless a limit is given. Three gaps apply to them all:
 
-- **Heights.** Each tree's height is its top's elevation less that of the ground that was found beneath it. That's interpolated between the ground's four nearest corners, to within 2 cm. The tree is uncertain exactly when too few of the points within 2.5 m are at most 15 cm above that ground. Finding the ground is only tested.
-- **Stands.** They lie end to end over the whole strip. Each tree is in exactly one, no top is listed twice, and their counts add up to the total. A place is looked up in the stand that it's in, and rounding a click to a whole meter never takes it into another. Before she corrects them, no stand is shorter than "Shortest stand".
-- **"Keep clearings whole"** changes no tree or height, adds or moves no boundary, and takes away none of hers, whatever she has corrected. Before she corrects them, two neighbors are joined exactly when both are Open, and a stand is called Open exactly when it has under 150 trees a hectare, to the nearest tree. These are in clearing_claims.stet and stands.stet. That the walk follows the switch, and that turning it off gives back the same stands and stops, are only tested.
-- **Corrections survive.** Every split, merge, move, answer and removal shows in the result, at each place where no later correction says the opposite. So a merged stand that's split again doesn't get its old boundary back, and a crown merge holds its other peaks after one is split off. Where no correction covers a place, the trees and boundaries there are just those that were detected. Taking one back takes no other off the list, though a later one may still hold the same place.
-- **Correcting a stand** adds, removes or moves just the boundary that she meant. A split or a move is refused only if there's no room for it, or nothing would move. Her boundaries keep 10 m clear of all others, and no stand is shorter than that. These hold for corrections that the page offered, and not for a save that was edited to merge a sliver.
-- **Correcting a crown.** She's offered merges with the three nearest trees within 5 m that have no third tree between, and no top that a third has absorbed. She's offered splits at three peaks of the crown, or all of them where there are fewer, with absorbed tops first. The rest of the offers' order, and so which other peaks make the three, is only tested. A merge takes no third tree away. It covers both crowns and what's between their tops, and nothing else.
-- **What a merged tree has** is in its crown and in no other, and a top that's "Not a tree" is in none. A top stays absorbed, or stays "Not a tree", until she corrects that very top. A tree keeps what a merge gave it, until a later correction names that peak, splits off a top near it, or merges the tree into another. That leaves out a top that was already absorbed or "Not a tree" when an earlier version's merge listed it as a peak. A tree has nothing that no merge named, and loses what goes with a top that she splits off it. After several splits close together, that last is proved only of what went with a top that no earlier split was near. These are in holds.stet.
-- **No other tree takes hold of an absorbed top.** While she has corrected neither that top nor the tree that absorbed it, no merge or split that's offered between other trees covers it. This is in absorbed_tops.stet. A top that no correction covers is a tree just when it's detected, as above. Putting the two together, over a run of corrections that ends in taking the merge back, is only tested.
-- **Two merged crowns are one tree,** from the offer through to the survey, under any settings and whatever else she has made or taken back. The higher top is counted once, and no other tree stands in either crown or between the tops, unless a later correction of hers says so. A peak that a third tree had, or that was "Not a tree", is no part of either crown, and it's only tested that the correction that hid it goes on doing so. This is in merged_crowns.stet. It needs the trees that her corrections make to be peaks of the scan, and every offer is proved to keep to that. It doesn't cover merges that were saved before rule 4.
-- **The walk's stops** are just those that rule 5 gives, in order, each with its state and its note, whatever was detected at the two sensitivities. That those are 3 and 8, with her other settings, is only tested. A stop with a note or an answer is listed under any settings, and only her own boundaries decide whether an answer has changed since. Where the stands are at least 10 m long, two stops that are nearer than that are both hers. That her own keep 10 m apart, over a run of corrections, is only tested. No note has a say in where a boundary is. These are in stops.stet and stop_claims.stet.
-- **An answer** does what rule 6 says, under any settings, and takes no boundary of hers away but one at its own meter. It's refused just when one of hers is in the way, and then names it and changes nothing. This is in answers.stet.
-- **A note** changes no other note. It's refused just when it's over 200 characters and not blank, and a new stop is also refused when its note is blank or a stop is less than 10 m away. Telling what's blank, and keeping a note to one line, are only tested.
-- **Figures.** The trees between two cursors are exactly those whose tops are there. A group's tallest tree, mean height, density and count in each class of height are those of its trees. Its mean is uncertain exactly when its uncertain heights outnumber the rest. Writing the question mark in each place is only tested.
+- They're about the rules, and not the controls. That a click or a tap reaches the stop, stand or tree that she meant, and that her work is saved, are only tested. REVIEWS.md has cases where they fail.
+- They take the ground, the peaks and the detected boundaries as they were found. Finding those well is only tested.
+- They don't rule out a panic.
 
-The compiler checks three claims about the whole page, in site/src/app.stet. The function that saves corrections is reached only from the stand, tree, Walk and Corrections panels, a boundary's grip, the top bar's buttons and the keyboard's shortcuts. The one that saves settings is reached only from the Detection tab, which can't reach any of those. Nothing is saved in the browser but by those two and the one that saves the parcel. The claims don't say what those controls and functions then do, or where they save it. So it's only tested that saving a setting or the parcel leaves the corrections alone.
+The claims are in site/src/rules, most of them on `resolve` in survey.stet.
+
+- **Heights.** A tree's height is its top's elevation less that of the ground beneath it, which is interpolated between the ground's four nearest corners, to within 2 cm. It's uncertain exactly when too few points reached the ground within 2.5 m. A point counts if it's at most 15 cm above the ground.
+- **Stands.** They lie end to end over the whole strip. Each tree is in exactly one, no top is listed twice, and their counts add up to the total. Picking a place picks the stand that it's in, even once it's rounded to a whole meter. Before she corrects them, no stand is shorter than "Shortest stand". A stand is called Open exactly when it has under 150 trees a hectare, to the nearest tree.
+- **"Keep clearings whole"** changes no tree or height, adds or moves no boundary, and takes away none of hers. In a parcel with no corrections, to stands or to trees, it joins two neighbors exactly when both are Open. After a correction, two Open neighbors can stay apart, as rule 8 says. That the walk follows the switch, and that turning it off gives back the same stands and stops, are only tested. This is in clearing_claims.stet.
+- **Corrections survive.** Every split, merge, move, answer and "Not a tree" holds wherever no later correction says the opposite. So a merged stand that's split again doesn't get its old boundary back. Away from her corrections, the trees and boundaries are just those that were detected. Taking one back takes no other off the list, though a later one may still hold the same place.
+- **Correcting a stand** adds, removes or moves just the boundary that she meant, under the settings that she has then. Under others, a merge or a move also keeps out any boundary that's detected along its stretch. A split or a move is refused only if there's no room for it, or nothing would move. Her boundaries keep 10 m clear of all others, and no stand is shorter than that, unless the save was edited by hand.
+- **Correcting a crown.** She's offered merges with the three nearest trees within 5 m that have no third tree between them, and no top that a third has absorbed. She's offered splits at three of the crown's peaks, with absorbed tops first. Where there are fewer than three, she's offered them all. The rest of the order, and so which other peaks make the three, is only tested.
+- **A crown merge** covers both crowns and what's between their tops, and nothing else. It takes away just one tree when she makes it. Under other settings it can hide more, since a lesser peak of either crown may be a tree there.
+- **Two merged crowns are one tree,** under any settings and whatever else she has made or taken back. The higher top is counted once, and no other tree stands in either crown or between the tops, unless a later correction of hers says so. This doesn't cover merges that were saved before rule 4, or a save that was edited by hand. A peak that was a third tree's, or was "Not a tree", is no part of either crown, and it's only tested that it stays hidden. This is in merged_crowns.stet.
+- **What a merged tree has** is in its crown and in no other, and a top that's "Not a tree" is in none. This is in holds.stet.
+  - A top stays absorbed, or stays "Not a tree", until she corrects that very top.
+  - A tree keeps each peak that a merge gave it, until she corrects that peak, splits off a top near it, or merges the tree into another. That leaves out a top that was already absorbed or "Not a tree" when an earlier version's merge listed it.
+  - A tree holds no peak that no merge named, and loses those that go with a top that she splits off it. That loss isn't proved for a top that's near an earlier split.
+- **No other tree takes hold of an absorbed top.** No merge or split that's offered between other trees covers it, so long as she has corrected neither that top nor the tree that absorbed it. That taking the merge back then gives the tree back is only tested. This is in absorbed_tops.stet.
+- **The walk's stops** are just those that rule 5 gives, in order, each with its state. A stop with a note or an answer is listed under any settings, and only her own boundaries can make an answer "Changed since". Two stops that are less than 10 m apart are both hers. It's only tested that her own keep 10 m apart too, that each stop shows its own note, and that the two sensitivities are 3 and 8 with her other settings. This is in stops.stet and stop_claims.stet.
+- **An answer** does what rule 6 says, under any settings, and takes no boundary of hers away but one at its own meter. It's refused just when one of hers is in the way, and then names that one and changes nothing. This is in answers.stet.
+- **A note** changes no other note, and no boundary. It's refused just when it's over 200 characters and not blank. A new stop is also refused when its note is blank, or a stop is less than 10 m away. Telling what's blank, and keeping a note to one line, are only tested.
+- **Figures.** The trees between two cursors are exactly those whose tops are there. The tallest tree, mean height, density and count in each class of height are right for those trees, and for a stand's. A mean is uncertain exactly when more than half of its heights are. Writing the question mark in each place is only tested.
+
+The compiler also checks three claims about the whole page, in site/src/app.stet:
+
+- Only the stand, tree, Walk and Corrections panels, a boundary's grip, the top bar's buttons and the keyboard's shortcuts can call the function that saves corrections.
+- Only the Detection tab can call the one that saves settings, and it can't reach any of those controls.
+- Nothing is saved in the browser but by those two functions, and the one that saves which parcel is open.
+
+They don't say what those functions save, or where. So it's only tested that saving a setting or the parcel leaves the corrections alone.
 
 ## What's only tested
 
