@@ -1,4 +1,4 @@
-import test_tabs { BrowserTab, css, open_tab, wait }
+import test_tabs { BrowserTab, css, open_blank_tab, open_tab, wait }
 import ../made_up/forest
 import ../made_up/laser
 import ../rules/detection { Scan, Settings }
@@ -12,6 +12,36 @@ pub fn open_page() -> BrowserTab {
   tab.set_frame_rate(5)
   wait(1s)
   tab
+}
+
+pub fn open_touch_screen(width: Int = 390) -> BrowserTab {
+  tab = open_blank_tab()
+  tab.add_touch_screen()
+  tab.resize(width, 800)
+  tab.visit("/")
+  tab.set_frame_rate(5)
+  wait(1s)
+  tab
+}
+
+// A slow finger stays down for a second.
+pub type Pointer = mouse | finger | slow_finger
+
+pub fn open_for(pointer: Pointer) -> BrowserTab {
+  if pointer == :mouse { open_page() } else { open_touch_screen() }
+}
+
+pub fn press_with(tab: BrowserTab, pointer: Pointer, target: Str) {
+  match pointer {
+    :mouse => tab.click(target)
+    :finger => tab.tap(target)
+    :slow_finger => {
+      box = tab.bounding_box(target)
+      tab.finger_down(target, box.width / 2.0, box.height / 2.0)
+      wait(1s)
+      tab.finger_up()
+    }
+  }
 }
 
 // Where a place is across the picture, while the first view is still shown.
@@ -140,4 +170,13 @@ pub fn write_note(tab: BrowserTab, at: Int, text: Str) {
   tab.click(walk_tab)
   tab.type("Note at {at.with_commas()} m", text)
   tab.press("enter")
+}
+
+// Adds a stop by Enter, and waits for the message about it to go.
+pub fn add_own_stop(tab: BrowserTab, at: Int, text: Str) {
+  tab.click(walk_tab)
+  tab.type("New stop, in meters", "{at}")
+  tab.type("New stop's note", text)
+  tab.press("enter")
+  wait(6s)
 }
