@@ -1,7 +1,12 @@
 // What a press does while a field has typing that she hasn't entered.
-import test_tabs { BrowserTab, wait }
+import json
+import test_tabs { BrowserTab, css, wait }
+import ../rules/notes { Note }
+import ../rules/stand_fixes { Answer, Inner }
+import ../rules/survey { Corrections }
 import ./helpers {
-  Pointer, add_own_stop, corrections, open_for, press_with, starts, stops, usual_stops,
+  Pointer, add_own_stop, axis, corrections, open_for, press_with, starts, stops, usual_stops,
+  walk_tab,
 }
 
 with test_tabs
@@ -41,4 +46,64 @@ test "case 2: the stop whose note is erased can itself be answered" {
   expect stops(tab) == usual_stops[..1] + ["500 m Boundary"] + usual_stops[1..]
   expect tab.value(own_note) == "" and starts(tab).size == 15
   expect corrections(tab) == ["Answered “Boundary” at 500 m"]
+}
+
+// The first three are stops only because of their notes.
+const noted: List<Inner> = [100, 500, 2350, 1248]
+
+fn as_saved(fixes: Corrections) -> Text { `{"parcels":[[1,` + json.encode(fixes) + "]]}" }
+
+// Starts again with a note at each of those stops, and retypes one without Enter. Returns the notes
+// that she then means to have.
+fn retype_note(tab: BrowserTab, at: Inner, typed: Str) -> List<Note> {
+  var meant = noted.map(place => Note { at: place, text: "ditch" })
+  tab.store(:unsent, "corrections", as_saved(Corrections { notes: meant }))
+  tab.click(walk_tab)
+  field = "Note at {at.with_commas()} m"
+  scroll_until(tab, field, 380.0)
+  tab.type(field, typed)
+  meant.retain(note => note.at != at)
+  if not typed.is_empty() { meant.push(Note { at, text: typed }) }
+  meant
+}
+
+fn saved(tab: BrowserTab) -> Text? { tab.stored(:unsent, "corrections") }
+
+test "whichever note she's typing, an answer goes to the stop that she presses, and both are saved" {
+  set_time_limit(240s)
+  pointer = each(Pointer.finger, :mouse)
+  tab = open_for(pointer)
+  for (typed_at, typed) in noted.map(at => (at, "")) + [(500, "rock")] {
+    pressed: List<Inner> = [100, 294, 500, 1248, 2294, 2350]
+    for i, at in pressed {
+      given = Answer.all[i % 2]
+      meant = retype_note(tab, typed_at, typed)
+      press_with(tab, pointer, "{given.label} at {at.with_commas()} m")
+      expect saved(tab) == as_saved(Corrections { stands: [:answer(at, given)], notes: meant })
+    }
+  }
+}
+
+test "whichever note she has erased, the panel's other controls and the table's get her press" {
+  set_time_limit(240s)
+  pointer = each(Pointer.finger, :mouse)
+  tab = open_for(pointer)
+  for erased in noted {
+    for (stop, in_view) in [(erased, "{(erased / 50 * 50).with_commas()} m"), (2218, "2,200 m")] {
+      meant = retype_note(tab, erased, "")
+      press_with(tab, pointer, css(".visit[data-at='{stop}']"))
+      wait(1s)
+      expect axis(tab).has(in_view) and saved(tab) == as_saved(Corrections { notes: meant })
+    }
+
+    for field in ["Note at 2,170 m", "New stop's note"] {
+      meant = retype_note(tab, erased, "")
+      press_with(tab, pointer, field)
+      expect tab.is_focused(field) and saved(tab) == as_saved(Corrections { notes: meant })
+    }
+
+    meant = retype_note(tab, erased, "")
+    press_with(tab, pointer, "Show stand 3")
+    expect tab.value("Starts at") == "234" and saved(tab) == as_saved(Corrections { notes: meant })
+  }
 }
