@@ -19,13 +19,14 @@ import ./views/stand_panel { StandPanel }
 import ./views/stand_table { StandTable }
 import ./views/top_bar { TopBar }
 import ./views/tree_panel { TreePanel }
+import ./views/typing
 import ./views/walk_panel { WalkPanel }
 
 // Only the notebook saves corrections, and nothing else is saved but the parcel and the settings.
 claim never uses Storage.set except [notebook.revise, parcel.open, parcel.set_settings]
 
-// Only her controls for correcting, and Undo and Redo, can change a correction. None of them can
-// change a setting, and the panel that does can't reach them.
+// Only her controls for correcting, Undo and Redo, and a press that enters her typing can change a
+// correction. None of them can change a setting, and the panel that does can't reach them.
 claim never uses notebook.revise except [
   StandPanel,
   BoundaryMarks,
@@ -34,6 +35,7 @@ claim never uses notebook.revise except [
   CorrectionsPanel,
   top_bar.Tool,
   run_shortcut,
+  typing.watch_presses,
 ]
 
 claim never uses parcel.set_settings except [SettingsPanel]
@@ -43,6 +45,7 @@ view Page() {
 
   <div
     class="app dark"
+    on.mount={typing.watch_presses()}
     on.keydown={if @keys.press(event, commands.all) is some(id) { run_shortcut(id) }}
   >
     <TopBar/>

@@ -89,11 +89,12 @@ test "whichever note she has erased, the panel's other controls and the table's 
   pointer = each(Pointer.finger, :mouse)
   tab = open_for(pointer)
   for erased in noted {
-    for (stop, in_view) in [(erased, "{(erased / 50 * 50).with_commas()} m"), (2218, "2,200 m")] {
+    for stop in [erased, 2218] {
       meant = retype_note(tab, erased, "")
       press_with(tab, pointer, css(".visit[data-at='{stop}']"))
       wait(1s)
-      expect axis(tab).has(in_view) and saved(tab) == as_saved(Corrections { notes: meant })
+      expect axis(tab).has("{(stop / 100 * 100).with_commas()} m")
+      expect saved(tab) == as_saved(Corrections { notes: meant })
     }
 
     for field in ["Note at 2,170 m", "New stop's note"] {

@@ -7,4 +7,4 @@ li { display: grid; grid-template-columns: minmax(0, 1fr); gap: 0.5rem; margin: 
 .state { color: var(--stop); font-weight: 600; }
 .side small { display: block; color: var(--muted-foreground); }
 .answered .state { color: var(--own); font-weight: 400; }
-[aria-pressed="true"] { background: var(--own); color: #1a0d30; }
+.pair :global([aria-pressed="true"]) { background: var(--own); color: #1a0d30; }

@@ -1,17 +1,20 @@
 // The stops to make on foot, in order along the strip.
 import widgets/toasts
 import ../picture/viewport { Viewport }
+import ../rules/notes
 import ../rules/stand_fixes { Answer }
 import ../rules/stops { Stop }
 import ../rules/strip { Span }
 import ../rules/trees { Group }
 import ../state/camera
+import ../state/drafts
 import ../state/notebook
 import ../state/parcel
 import ../state/tour
 import ../state/walk
 import ./new_stop { NewStop }
 import ./note_field { NoteField }
+import ./typing { ButtonAsDrawn }
 import ./walk_file { DownloadWalk }
 import ./words
 
@@ -35,41 +38,31 @@ pub view WalkPanel() {
 }
 
 view StopRow(stop: Stop) {
-  // A finger can open another tab without taking the focus, and the note's field then gets no blur.
-  task save_at_press {
-    run while walk.draft_at(stop.at) is not none
-
-    loop {
-      await Window.wait_for_press_outside("textarea:focus")
-      walk.save_note(stop.at)
-    }
-  }
-
   <li class.answered={stop.state.is_answered}>
-    <button class="plain visit" data-at={stop.at} on.click={visit(stop)}>
+    <ButtonAsDrawn class="plain visit" data-at={stop.at} on.press={visit(stop)}>
       <span class="title">
         <b>{words.place(stop.at)}</b>" "<span class="state">{stop.state.label}</span>
       </span>
       <Side label="before" span={stop.before()}/>
       <Side label="after" span={stop.after()}/>
-    </button>
+    </ButtonAsDrawn>
     <div class="pair">
       for given in Answer.all {
-        <button
+        <ButtonAsDrawn
           aria-label="{given.label} at {words.place(stop.at)}"
           aria-pressed={stop.state == stops.state_of(given)}
-          on.click={if stop.state != stops.state_of(given) { answer(stop, given) }}
+          on.press={if stop.state != stops.state_of(given) { answer(stop, given) }}
         >
           {given.label}
-        </button>
+        </ButtonAsDrawn>
       }
     </div>
     <NoteField
       label="Note at {words.place(stop.at)}"
-      line={walk.draft_at(stop.at) else stop.note}
-      on.type={walk.type_note(stop.at, value)}
-      on.enter={walk.save_note(stop.at)}
-      on.leave={walk.save_note(stop.at)}
+      line={drafts.text_in(walk.note_field(stop.at)) else stop.note}
+      on.type={drafts.write(walk.note_field(stop.at), notes.one_line(value))}
+      on.enter={typing.enter()}
+      on.leave={typing.leave_field()}
     />
   </li>
 }
