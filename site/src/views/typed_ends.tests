@@ -1,5 +1,5 @@
 // What becomes of a stand's end that she types, and of the press that leaves its field.
-import test_tabs { BrowserTab }
+import test_tabs { BrowserTab, css, wait }
 import ./helpers { Pointer, corrections, open_for, press_with, starts, table_column, usual_starts }
 
 with test_tabs
@@ -47,4 +47,34 @@ test "case 4: the split is made 10 m from a typed end, and refused any nearer" {
   )
   expect starts(tab) == usual_starts.map(at => if at == 1416 { 1364 } else { at })
   expect table_column(tab, 5)[7] == 113 and corrections(tab) == ["Moved 1,416 m to 1,364 m"]
+}
+
+fn start_again(tab: BrowserTab) {
+  tab.store(:unsent, "corrections", none)
+  wait(6s)
+  tab.click("Stand 8")
+}
+
+test "whatever end she types, a split is at the place on its button, or she's told why not" {
+  set_time_limit(240s)
+  (pointer, presses_enter) =
+    each<(Pointer, Bool)>((:mouse, false), (:mouse, true), (:finger, false))
+  tab = open_for(pointer)
+  starts_typed = [0, 951, 952, 1110, 1345, 1346, 1400].map(to => ("Starts at", 1110, 952, 1406, to))
+  ends_typed =
+    [1120, 1355, 1364, 1365, 1604, 1605, 9999].map(to => ("Ends at", 1416, 1120, 1604, to))
+  for (field, from, lowest, highest, to) in starts_typed + ends_typed {
+    var meant = usual_starts.map(at => if at == from and lowest <= to <= highest { to } else { at })
+    has_room = meant[7] + 10 <= 1355 <= meant[8] - 10
+    start_again(tab)
+    tab.type(field, "{to}")
+    if presses_enter { tab.press("enter") }
+    if has_room or not presses_enter {
+      press_with(tab, pointer, "Split at 1,355 m")
+      expect tab.screen().contains("wasn't split at 1,355 m") == not has_room
+    }
+
+    if has_room { meant.insert(8, 1355) }
+    expect starts(tab) == meant and tab.has_text(css("#stand h2"), "Stand 8:")
+  }
 }
