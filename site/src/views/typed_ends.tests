@@ -1,6 +1,8 @@
 // What becomes of a stand's end that she types, and of the press that leaves its field.
 import test_tabs { BrowserTab, css, wait }
-import ./helpers { Pointer, corrections, open_for, press_with, starts, table_column, usual_starts }
+import ./helpers {
+  Pointer, corrections, open_for, press_with, starts, side, table_column, usual_starts, x_of,
+}
 
 with test_tabs
 
@@ -77,4 +79,32 @@ test "whatever end she types, a split is at the place on its button, or she's to
     if has_room { meant.insert(8, 1355) }
     expect starts(tab) == meant and tab.has_text(css("#stand h2"), "Stand 8:")
   }
+}
+
+const refusal = "That boundary takes whole meters from 1,120 to 1,604."
+
+fn press_at(tab: BrowserTab, pointer: Pointer, target: Str, x: F64, y: F64) {
+  if pointer == :mouse { return helpers.click_at(tab, target, x, y) }
+  tab.finger_down(target, x, y)
+  tab.finger_up()
+}
+
+fn press_sky(tab: BrowserTab, pointer: Pointer, distance: F64) {
+  press_at(tab, pointer, side, x_of(tab, distance), 30.0)
+}
+
+test "case 7: a tap on the sky enters the end that she typed, and picks its own stand" {
+  set_time_limit(120s)
+  tab = type_end(:finger, "Ends at", "1400")
+  press_sky(tab, :finger, 1450.0)
+  expect tab.texts(css("#stand hgroup"))[0].starts_with("Stand 9: Saplings 1,400–1,614 m")
+  expect tab.texts(css("#stand dd"))[1] == "375" and corrections(tab) == [moved]
+}
+
+test "case 7: an end that's no number is refused, and the tap still picks its stand" {
+  set_time_limit(120s)
+  tab = type_end(:finger, "Ends at", "abc")
+  press_sky(tab, :finger, 1450.0)
+  expect tab.is_visible(refusal) and tab.texts(css("#stand h2")) == ["Stand 9: Saplings"]
+  expect tab.value("Starts at") == "1416" and corrections(tab).is_empty()
 }
