@@ -1,7 +1,7 @@
 // What becomes of a stand's end that she types, and of the press that leaves its field.
 import test_tabs { BrowserTab, css, wait }
 import ./helpers {
-  Pointer, corrections, open_for, press_with, starts, side, table_column, usual_starts, x_of,
+  Pointer, axis, corrections, open_for, press_with, starts, side, table_column, usual_starts, x_of,
 }
 
 with test_tabs
@@ -107,4 +107,143 @@ test "case 7: an end that's no number is refused, and the tap still picks its st
   press_sky(tab, :finger, 1450.0)
   expect tab.is_visible(refusal) and tab.texts(css("#stand h2")) == ["Stand 9: Saplings"]
   expect tab.value("Starts at") == "1416" and corrections(tab).is_empty()
+}
+
+fn drag_to(tab: BrowserTab, pointer: Pointer, target: Str, distance: F64) {
+  tab.hover(side)
+  box = tab.bounding_box(target)
+  (x, y) = (box.width / 2.0, box.height / 2.0)
+  by = tab.bounding_box(side).x + x_of(tab, distance) - (box.x + x)
+  if pointer == :mouse { return helpers.drag_across(tab, target, (x, y), by) }
+  tab.finger_down(target, x, y)
+  tab.finger_move(target, x + by, y)
+  tab.finger_up()
+}
+
+// From `pan` on, each leaves the first view.
+type Way =
+  | sky_over_it
+  | sky_that_changes_stand
+  | tree
+  | name
+  | other_end
+  | slider
+  | merge
+  | cursors_to_ends
+  | cursor_field
+  | cursor
+  | grip
+  | tab_key
+  | panel
+  | help
+  | download
+  | pan
+  | table_row
+  | next_boundary
+  | parcel
+
+fn shows_stand(tab: BrowserTab, number: Int) -> Bool {
+  tab.has_text(css("#stand h2"), "Stand {number}:")
+}
+
+// Leaves the field, and checks that the press did its own job, with stand 8 ending at `end`.
+// Returns the corrections that the press should have made.
+fn leave(tab: BrowserTab, pointer: Pointer, way: Way, end: Int) -> List<Text> {
+  match way {
+    :sky_over_it => {
+      press_sky(tab, pointer, 1320.0)
+      expect tab.is_visible("Split at 1,320 m")
+    }
+    :sky_that_changes_stand => {
+      press_sky(tab, pointer, 1408.0)
+      expect shows_stand(tab, 8)
+    }
+    :tree => {
+      press_at(tab, pointer, css("#plan"), x_of(tab, 1360.0), 40.0)
+      expect tab.is_visible(css("#tree"))
+    }
+    :name => {
+      press_at(tab, pointer, "Stand 8", x_of(tab, 1405.0), 15.0)
+      expect tab.is_visible("Split at {((1295 + end) / 2).with_commas()} m")
+    }
+    :other_end => {
+      press_with(tab, pointer, "Starts at")
+      expect tab.is_focused("Starts at") and tab.value("Starts at") == "1110"
+    }
+    :slider => {
+      press_with(tab, pointer, "Where to split")
+      expect tab.is_visible("Split at 1,263 m")
+    }
+    :merge => {
+      press_with(tab, pointer, "Merge with previous")
+      return ["Merged 942–{end.with_commas()} m"]
+    }
+    :cursors_to_ends => {
+      press_with(tab, pointer, "Cursors to its ends")
+      expect tab.value("Cursor B, in meters") == "{end}"
+    }
+    :cursor_field => {
+      press_with(tab, pointer, "Cursor A, in meters")
+      expect tab.is_focused("Cursor A, in meters")
+    }
+    :cursor => {
+      drag_to(tab, pointer, css(".cursor", text: "B"), 1460.0)
+      expect tab.value("Cursor B, in meters") == "1460"
+    }
+    :grip => {
+      drag_to(tab, pointer, css(".grip"), 1440.0)
+      return ["Moved {end.with_commas()} m to 1,440 m"]
+    }
+    :tab_key => {
+      tab.press("tab")
+      expect tab.is_focused("Merge with previous")
+    }
+    :panel => {
+      press_with(tab, pointer, "Detection")
+      expect tab.is_visible("Sensitivity")
+    }
+    :help => {
+      press_with(tab, pointer, "Help")
+      tab.click("Close")
+    }
+    :download => {
+      press_with(tab, pointer, "Download CSV")
+      expect tab.downloads().last()?.text().contains("8,Mature,1110,{end},") == true
+    }
+    :pan => {
+      drag_to(tab, pointer, css("#plan"), 1300.0)
+      expect axis(tab).has("1,500 m")
+    }
+    :table_row => {
+      press_with(tab, pointer, "Show stand 3")
+      expect shows_stand(tab, 3)
+    }
+    :next_boundary => {
+      press_with(tab, pointer, "Next boundary")
+      expect shows_stand(tab, 9) and tab.value("Starts at") == "{end}"
+    }
+    :parcel => {
+      tab.type("Parcel", "Parcel 2")
+      expect tab.is_disabled("Undo")
+      tab.type("Parcel", "Parcel 1")
+    }
+  }
+
+  []
+}
+
+test "however she leaves a typed end, it's entered or refused, and her press does its own job" {
+  set_time_limit(240s)
+  pointer = each(Pointer.finger, :mouse)
+  is_number = each(true, false)
+  tab = open_for(pointer)
+  for way in Way.all {
+    if Int(way) > Int(Way.pan) { tab.reload() }
+    start_again(tab)
+    tab.type("Ends at", if is_number { "1400" } else { "abc" })
+    made = leave(tab, pointer, way, if is_number { 1400 } else { 1416 })
+    entered: List<Text> = if is_number { [moved] } else { [] }
+    expect (way, tab.is_visible(refusal)) == (way, not is_number)
+    expect (way, corrections(tab)) == (way, entered + made)
+  }
 }
