@@ -25,7 +25,7 @@ import ./views/walk_panel { WalkPanel }
 // Only the notebook saves corrections, and nothing else is saved but the parcel and the settings.
 claim never uses Storage.set except [notebook.revise, parcel.open, parcel.set_settings]
 
-// Only her controls for correcting, Undo and Redo, and a press that enters her typing can change a
+// Only her controls for correcting, Undo and Redo, and entering what she has typed can change a
 // correction. None of them can change a setting, and the panel that does can't reach them.
 claim never uses notebook.revise except [
   StandPanel,
@@ -35,9 +35,10 @@ claim never uses notebook.revise except [
   CorrectionsPanel,
   top_bar.Tool,
   run_shortcut,
-  typing.watch_presses,
+  typing.enter,
 ]
 
+claim never uses typing.enter except [StandPanel, WalkPanel, Chart, typing.watch_presses]
 claim never uses parcel.set_settings except [SettingsPanel]
 
 view Page() {

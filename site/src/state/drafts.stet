@@ -1,8 +1,9 @@
 // What she has typed and hasn't entered. It goes by what it was typed for, so that it outlasts its
-// field and can't pass to another stop.
+// field and can't pass to another stop or boundary.
 import ../rules/stand_fixes { Inner }
+import ../rules/strip { Meter }
 
-pub type Field = note(parcel: Int, at: Inner)
+pub type Field = note(parcel: Int, at: Inner) | boundary(at: Meter)
 
 var all = Map<Field, Text>()
 

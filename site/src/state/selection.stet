@@ -47,6 +47,13 @@ pub fn pick_stand(index: Int) {
   pick_place((span.start + span.end) / 2)
 }
 
+// Keeps this stand picked once its ends have moved, as near to the same place as it now reaches.
+pub fn keep_stand(index: Int) {
+  at = @place else return
+  span = parcel.survey.stands[index].span
+  @picked = :place(at.clamp(span.start, span.end - 1))
+}
+
 pub fn clear() { @picked = :nothing }
 
 pub fn show_panel(chosen: Panel) { @panel = chosen }

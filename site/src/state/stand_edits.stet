@@ -14,11 +14,12 @@ fn split_place_now() -> Inner? {
   stand_choices.split_place(parcel.survey.stands, try selection.stand_index, try selection.place)
 }
 
-pub fn split() {
-  at = @split_place else return
-  index = selection.stand_index else return
+// Splits at just this place. Returns false if the stand has no room for that.
+pub fn split(index: Int, at: Inner) -> Bool {
+  if stand_choices.split_place(parcel.survey.stands, index, at) != at { return false }
   notebook.fix_stands(:split(at))
   selection.pick_stand(index)
+  true
 }
 
 pub fn merge_across(boundary: Int) {

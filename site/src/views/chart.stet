@@ -17,6 +17,7 @@ import ./cursor_marks { CursorMarks }
 import ./stand_band { StandBand }
 import ./stop_marks { StopMarks }
 import ./tree_marks { CrownOutlines, Ruler, TopMarks }
+import ./typing
 
 // Below this scale, in pixels to a meter, the numbers would pile up on each other.
 const least_scale_for_choices = 9.0
@@ -90,7 +91,7 @@ view Pannable(id: HtmlName, label: Str, on.tap: (F64, F64), children: view()) {
     tabindex="0"
     on.pointerdown={if event.button == 0 { @pointers.press(event) }}
     on.pointermove={if @pointers.move(event) is some(motion) { camera.follow(motion) }}
-    on.pointerup={if @pointers.lift(event) { on.tap((event.x, event.y)) }}
+    on.pointerup={if @pointers.lift(event) { on.tap((event.x, event.y)) } else { typing.enter() }}
     on.pointercancel={@pointers.cancel(event)}
     on.wheel.prevent={camera.follow(wheel_motion(event))}
     on.keydown={press_key(event)}

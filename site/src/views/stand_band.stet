@@ -5,6 +5,7 @@ import ../rules/trees { Group }
 import ../state/camera
 import ../state/parcel
 import ../state/selection
+import ./typing { ButtonAsDrawn }
 import ./words
 
 pub view StandBand() {
@@ -22,19 +23,19 @@ view StandName(index: Int, stand: Group) {
 
   if left < right {
     stage = stands.stage_of(stand)
-    <button
+    <ButtonAsDrawn
       class="plain name"
       style.left="{left}%"
       style.width="{right - left}%"
       style.color={stage.color}
       aria-label="Stand {index + 1}"
       aria-pressed={selection.stand_index == index}
-      on.click={selection.pick_place(middle_in_view(stand.span))}
+      on.press={selection.pick_place(middle_in_view(parcel.survey.stands[index].span))}
     >
       <b>"{index + 1}"</b>
       <span>" {stage.label}"</span>
       <small>" {words.mean_height_of(stand)} · {words.density(stand)}"</small>
-    </button>
+    </ButtonAsDrawn>
   }
 }
 

@@ -2,17 +2,20 @@
 import icons { Icon }
 import widgets/toasts
 import ../picture/viewport { Viewport }
-import ../rules/stand_fixes
+import ../rules/stand_fixes { Inner }
 import ../rules/stands
 import ../rules/strip { Meter }
 import ../rules/trees { Group }
 import ../state/camera
 import ../state/cursors
+import ../state/drafts
 import ../state/parcel
 import ../state/selection
 import ../state/stand_edits
 import ./clicks
+import ./place_field { PlaceField }
 import ./readout { Figures }
+import ./typing { ButtonAsDrawn }
 import ./words
 
 pub view StandPanel(index: Int, stand: Group) {
@@ -33,18 +36,8 @@ pub view StandPanel(index: Int, stand: Group) {
     </div>
     <h3>"Boundaries"</h3>
     <div class="pair" key={index}>
-      <BoundaryField
-        label="Starts at"
-        at={stand.span.start}
-        is_fixed={index == 0}
-        on.move={move(index, index, value)}
-      />
-      <BoundaryField
-        label="Ends at"
-        at={stand.span.end}
-        is_fixed={is_last}
-        on.move={move(index, index + 1, value)}
-      />
+      <BoundaryField label="Starts at" at={stand.span.start} is_fixed={index == 0}/>
+      <BoundaryField label="Ends at" at={stand.span.end} is_fixed={is_last}/>
     </div>
     <div class="pair">
       <button
@@ -61,32 +54,21 @@ pub view StandPanel(index: Int, stand: Group) {
       </button>
     </div>
     <h3>"Split"</h3>
-    <Splitter stand={stand}/>
+    <Splitter index={index} stand={stand}/>
   </div>
 }
 
-// The stand is picked again, since the place that was picked may now be in its neighbor.
-fn move(index: Int, boundary: Int, typed: Str) {
-  to = words.read_place(typed) else {
-    room = stand_edits.room_to_move(boundary)
-    (first, last) = (room.start.with_commas(), room.end.with_commas())
-    return toasts.show("That boundary takes whole meters from {first} to {last}.", kind: :warning)
-  }
-
-  stand_edits.move(boundary, to)
-  selection.pick_stand(index)
-}
-
-view BoundaryField(label: Str, at: Int, is_fixed: Bool, on.move: Text) {
+// Escape closes the panel, and calls off what she was typing.
+view BoundaryField(label: Str, at: Meter, is_fixed: Bool) {
   <label>
     {label}
     <span class="input">
-      <input
-        inputmode="numeric"
+      <PlaceField
+        field={:boundary(at)}
+        entered="{at}"
         aria-label={label}
         disabled={is_fixed}
-        value="{at}"
-        on.change={on.move(value)}
+        on.keydown.escape={drafts.forget(:boundary(at))}
       />
       <span>"m"</span>
     </span>
@@ -102,7 +84,7 @@ view BoundaryField(label: Str, at: Int, is_fixed: Bool, on.move: Text) {
   </label>
 }
 
-view Splitter(stand: Group) {
+view Splitter(index: Int, stand: Group) {
   if stand_fixes.room_within(stand.span) is some(room) and stand_edits.split_place is some(place) {
     at: Meter = place
     <input
@@ -113,13 +95,24 @@ view Splitter(stand: Group) {
       max={room.end}
       value={at}
       on.input={selection.pick_place(value)}
+      on.change={typing.enter()}
     />
-    <button id="split" on.click={if clicks.is_single(event) { stand_edits.split() }}>
+    <ButtonAsDrawn id="split" on.press={if clicks.is_single(value) { split(index, place) }}>
       <Icon name={icons.scissors}/>"Split at {words.place(at)}"
-    </button>
+    </ButtonAsDrawn>
   } else {
     <p class="muted">
       "This stand is too short to split. Each part needs {stand_fixes.clearance} m."
     </p>
   }
+}
+
+// The press may have entered an end that leaves no room at the place on the button.
+fn split(index: Int, at: Inner) {
+  if stand_edits.split(index, at) { return }
+  ends = words.stretch(parcel.survey.stands[index].span)
+  toasts.show(
+    "Stand {index + 1} wasn't split at {words.place(at)}. It now runs {ends}, and each part needs {stand_fixes.clearance} m.",
+    kind: :warning,
+  )
 }

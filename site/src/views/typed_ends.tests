@@ -1,5 +1,5 @@
 // What becomes of a stand's end that she types, and of the press that leaves its field.
-import test_tabs { BrowserTab, css, wait }
+import test_tabs { BrowserTab, css, role, wait }
 import ./helpers {
   Pointer, axis, corrections, open_for, press_with, starts, side, table_column, usual_starts, x_of,
 }
@@ -204,7 +204,8 @@ fn leave(tab: BrowserTab, pointer: Pointer, way: Way, end: Int) -> List<Text> {
     }
     :help => {
       press_with(tab, pointer, "Help")
-      tab.click("Close")
+      expect tab.is_visible(role(:dialog))
+      tab.press("escape")
     }
     :download => {
       press_with(tab, pointer, "Download CSV")
@@ -243,7 +244,54 @@ test "however she leaves a typed end, it's entered or refused, and her press doe
     tab.type("Ends at", if is_number { "1400" } else { "abc" })
     made = leave(tab, pointer, way, if is_number { 1400 } else { 1416 })
     entered: List<Text> = if is_number { [moved] } else { [] }
-    expect (way, tab.is_visible(refusal)) == (way, not is_number)
-    expect (way, corrections(tab)) == (way, entered + made)
+    expect "{way.name}: {tab.is_visible(refusal)}" == "{way.name}: {not is_number}"
+    listed = corrections(tab).map(line => line.replace(" You've changed this since.", ""))
+    expect (way, listed) == (way, entered + made)
   }
+}
+
+test "a stand's name picks that stand, even if the end that she typed takes it out of view" {
+  set_time_limit(120s)
+  pointer = each(Pointer.finger, :mouse)
+  tab = type_end(pointer, "Ends at", "1550")
+  press_with(tab, pointer, "Stand 9")
+  expect shows_stand(tab, 9) and tab.value("Starts at") == "1550"
+}
+
+test "a row of the table picks its own stand, even if the end that she typed sorts it elsewhere" {
+  set_time_limit(120s)
+  tab = open_for(:mouse)
+  tab.click(css(".table-sort", text: "Trees"))
+  tab.click("Stand 8")
+  tab.type("Ends at", "1600")
+  tab.click("Show stand 9")
+  expect shows_stand(tab, 9) and tab.value("Starts at") == "1600"
+}
+
+test "a number that's half typed outlasts a scroll and a press in its field, and Escape drops it" {
+  set_time_limit(120s)
+  tab = type_end(:finger, "Ends at", "14")
+  heading = css("#stand hgroup")
+  tab.finger_down(heading, 200.0, 10.0)
+  tab.finger_move(heading, 200.0, 70.0)
+  tab.finger_up()
+  tab.tap("Ends at")
+  wait(1s)
+  expect tab.value("Ends at") == "14" and not tab.screen().contains("That boundary")
+  tab.type("Ends at", "1400")
+  tab.press("escape")
+  tab.tap("Stand 8")
+  expect tab.value("Ends at") == "1416" and corrections(tab).is_empty()
+}
+
+test "a typed end goes to its own boundary or to none, whatever another tab does meanwhile" {
+  set_time_limit(120s)
+  tab = type_end(:mouse, "Ends at", "1400")
+  tab.store(:unsent, "corrections", `{"parcels":[[1,{"stands":[{"split":700}]}]]}`)
+  expect corrections(tab) == ["Split at 700 m", moved]
+  start_again(tab)
+  tab.type("Ends at", "1400")
+  tab.store(:unsent, "corrections", `{"parcels":[[1,{"stands":[{"split":1420}]}]]}`)
+  expect corrections(tab) == ["Split at 1,420 m"]
+  expect tab.is_visible("There's no longer a boundary at 1,416 m, so nothing was moved.")
 }
