@@ -1,6 +1,7 @@
 import test_tabs { BrowserTab, css, role, wait }
 import ./helpers {
-  axis, drag_across, expected_trees, in_meters, open_page, put_cursors, readout, side, within, x_of,
+  axis, drag_across, expected_trees, in_meters, open_page, open_touch_screen, put_cursors, readout,
+  side, within, x_of,
 }
 
 with test_tabs
@@ -147,4 +148,30 @@ test "cursors that are far away can be brought into view" {
   put_cursors(tab, 0, 10)
   tab.click("Bring the cursors into view")
   expect places(tab) == ["1343", "1438"]
+}
+
+test "a typed place doesn't come back to undo a later drag of its cursor" {
+  set_time_limit(120s)
+  tab = open_touch_screen()
+  tab.type("Cursor A, in meters", "1320")
+  box = tab.bounding_box(cursor_a)
+  by = x_of(tab, 1450.0) - x_of(tab, 1340.0)
+  tab.finger_down(cursor_a, box.width / 2.0, 10.0)
+  tab.finger_move(cursor_a, box.width / 2.0 + by, 10.0)
+  tab.finger_up()
+  expect places(tab) == ["1450", "1400"]
+  tab.tap("Cursor B, in meters")
+  expect places(tab) == ["1450", "1400"] and readout(tab)[0] == "50 m"
+}
+
+test "a typed place is entered before the press that leaves it does its job" {
+  set_time_limit(120s)
+  tab = if each(true, false) { open_touch_screen() } else { open_page() }
+  tab.type("Cursor A, in meters", "1320")
+  tab.tap("Stand 8")
+  expect places(tab) == ["1320", "1400"] and readout(tab)[0] == "80 m"
+  tab.type("Cursor B, in meters", "far")
+  tab.click("Cursors to its ends")
+  expect places(tab) == ["1110", "1416"]
+  expect tab.is_visible("Cursor B takes whole meters from 0 to 2,400.")
 }
