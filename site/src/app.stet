@@ -38,7 +38,7 @@ claim never uses notebook.revise except [
   typing.enter,
 ]
 
-claim never uses typing.enter except [StandPanel, WalkPanel, Chart, typing.watch_presses]
+claim never uses typing.enter except [StandPanel, WalkPanel, Chart, Readout, typing.watch_presses]
 claim never uses parcel.set_settings except [SettingsPanel]
 
 view Page() {

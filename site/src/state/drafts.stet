@@ -2,8 +2,9 @@
 // field and can't pass to another stop or boundary.
 import ../rules/stand_fixes { Inner }
 import ../rules/strip { Meter }
+import ./cursors { Cursor }
 
-pub type Field = note(parcel: Int, at: Inner) | boundary(at: Meter)
+pub type Field = note(parcel: Int, at: Inner) | boundary(at: Meter) | cursor(Cursor)
 
 var all = Map<Field, Text>()
 

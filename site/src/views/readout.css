@@ -5,7 +5,7 @@
 .places label { display: flex; width: 6.6rem; padding-inline: 0.5rem; gap: 0.25rem; }
 .places .letter { color: var(--cursor); font-weight: 700; }
 .places span { padding: 0; }
-.places input { min-width: 0; padding-inline: 0; text-align: right; }
+.places :global(input) { min-width: 0; padding-inline: 0; text-align: right; }
 
 .figures { display: grid; grid-template-columns: repeat(3, auto); gap: 0.6rem 0.75rem; margin: 0; }
 dt { color: var(--muted-foreground); font-size: 12px; font-weight: 400; white-space: nowrap; }

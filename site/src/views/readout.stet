@@ -1,10 +1,9 @@
 // The figures for the trees between the cursors.
 import icons { Icon }
-import widgets/toasts
 import ../picture/shading
-import ../rules/strip
 import ../rules/trees { Group }
 import ../state/cursors { Cursor }
+import ./place_field { PlaceField }
 import ./words
 
 pub view Readout() {
@@ -13,11 +12,10 @@ pub view Readout() {
       for cursor in Cursor.all {
         <label class="input">
           <span class="letter">{cursor.letter}</span>
-          <input
-            inputmode="numeric"
+          <PlaceField
+            field={:cursor(cursor)}
+            entered="{cursors.place_of(cursor)}"
             aria-label="Cursor {cursor.letter}, in meters"
-            value="{cursors.place_of(cursor)}"
-            on.change={move_to_typed(cursor, value)}
           />
           <span>"m"</span>
         </label>
@@ -34,13 +32,6 @@ pub view Readout() {
     <Figures group={cursors.between} length_label="A to B"/>
     <Histogram counts={cursors.between.height_classes()}/>
   </div>
-}
-
-// A field that reads a number by itself can only say that this one "isn't valid".
-fn move_to_typed(cursor: Cursor, typed: Str) {
-  if words.read_place(typed) is some(at) { return cursors.move(cursor, at) }
-  last = strip.length_in_meters.with_commas()
-  toasts.show("Cursor {cursor.letter} takes whole meters from 0 to {last}.", kind: :warning)
 }
 
 pub view Figures(group: Group, length_label: Str = "Length") {

@@ -4,6 +4,7 @@ import browser
 import page
 import widgets/toasts
 import ../rules/strip { Meter }
+import ../state/cursors { Cursor }
 import ../state/drafts
 import ../state/notebook
 import ../state/parcel
@@ -32,6 +33,10 @@ pub fn enter() {
         drafts.forget(field)
         move_boundary(at, typed)
       }
+      :cursor(cursor) => {
+        drafts.forget(field)
+        move_cursor(cursor, typed)
+      }
     }
   }
 }
@@ -49,6 +54,12 @@ fn move_boundary(from: Meter, typed: Str) {
   picked = selection.stand_index
   stand_edits.move(boundary, to)
   if picked is some(index) { selection.keep_stand(index) }
+}
+
+fn move_cursor(cursor: Cursor, typed: Str) {
+  if words.read_place(typed) is some(at) { return cursors.move(cursor, at) }
+  last = strip.length_in_meters.with_commas()
+  warn("Cursor {cursor.letter} takes whole meters from 0 to {last}.")
 }
 
 fn warn(message: Str) { toasts.show(message, kind: :warning) }
