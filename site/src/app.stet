@@ -8,6 +8,7 @@ import ./state/parcel
 import ./views/boundary_marks { BoundaryMarks }
 import ./views/chart { Chart }
 import ./views/corrections_panel { CorrectionsPanel }
+import ./views/field_keys
 import ./views/help { Help }
 import ./views/overview { Overview }
 import ./views/picture_bar { PictureBar }
@@ -47,7 +48,9 @@ view Page() {
   <div
     class="app dark"
     on.mount={typing.watch_presses()}
-    on.keydown={if @keys.press(event, commands.all) is some(id) { run_shortcut(id) }}
+    on.keydown={
+      if @keys.press(field_keys.for_shortcuts(event), commands.all) is some(id) { run_shortcut(id) }
+    }
   >
     <TopBar/>
     <SaveWarning/>

@@ -1,30 +1,37 @@
 // The form that adds a stop of her own, by writing a note there.
 import widgets/toasts
-import ../rules/notes
 import ../rules/stand_fixes { Inner }
 import ../rules/strip
+import ../state/drafts
 import ../state/walk
 import ./note_field { NoteField }
+import ./place_field { PlaceField }
 import ./words
 
 // These outlast the view, since a click on the picture to find the place opens another tab.
-var place = ""
-var line = ""
+live place = drafts.text_in(:new_stop_place) else ""
+live line = drafts.text_in(:new_stop_note) else ""
 
 pub view NewStop() {
   var refusal = ""
 
-  <form class="stack" id="new-stop" on.submit={@refusal = add()} on.input={@refusal = ""}>
+  task clear_refusal {
+    restart on @place, @line
+
+    @refusal = ""
+  }
+
+  <form class="stack" id="new-stop" on.submit={@refusal = add()}>
     <h3>"Add a stop"</h3>
     <label class="input">
       <span>"At"</span>
-      <input inputmode="numeric" aria-label="New stop, in meters" value={edit @place}/>
+      <PlaceField field={:new_stop_place} entered="" aria-label="New stop, in meters"/>
       <span>"m"</span>
     </label>
     <NoteField
       label="New stop's note"
-      line={@line}
-      on.type={@line = notes.one_line(value)}
+      field={:new_stop_note}
+      entered=""
       on.enter={@refusal = add()}
     />
     if not @refusal.is_empty() { <small class="danger" role="alert">{@refusal}</small> }
@@ -47,7 +54,8 @@ fn add() -> Text {
     }
   }
 
-  (@place, @line) = ("", "")
+  drafts.forget(:new_stop_place)
+  drafts.forget(:new_stop_note)
   toasts.show("Added a stop at {words.place(at)}.")
   ""
 }

@@ -1,7 +1,12 @@
 // A field for a note. It's a textarea only so that a long line wraps, and Enter doesn't break it.
 import ../rules/notes
+import ../state/drafts { Field }
+import ./field_keys
+import ./typing
 
-pub view NoteField(label: Str, line: Str, on.type: Text, on.enter, on.leave) {
+pub view NoteField(label: Str, field: Field, entered: Str, on.enter) {
+  line = drafts.text_in(field) else entered
+
   <textarea
     rows="1"
     aria-label={label}
@@ -9,9 +14,11 @@ pub view NoteField(label: Str, line: Str, on.type: Text, on.enter, on.leave) {
     enterkeyhint="done"
     aria-invalid={notes.is_too_long(line)}
     value={line}
-    on.input={on.type(value)}
+    on.input={field_keys.write(field, entered, notes.one_line(value), event.handle)}
+    on.beforeinput={field_keys.before_input(field, event.handle)}
+    on.keydown={field_keys.press(field, event)}
     on.keydown.enter.prevent={on.enter()}
-    on.blur={on.leave()}
+    on.blur={typing.leave_field()}
   ></textarea>
   if notes.is_too_long(line) {
     <small class="danger" role="alert">

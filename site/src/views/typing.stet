@@ -20,13 +20,17 @@ const focused_place = "[inputmode=numeric]:focus"
 
 var is_pressing = false
 
-// A note that's too long stays in its field.
+// A note that's too long stays in its field, and a new stop waits for its form to be sent.
 pub fn enter() {
   claim never uses notebook.revise except [walk.save_note, stand_edits.move]
 
   @is_pressing = false
   for field in copy drafts.fields {
-    typed = copy drafts.text_in(field) else continue
+    typed = copy drafts.text_in(field) else {
+      drafts.forget(field)
+      continue
+    }
+
     match field {
       :note(number, at) => if number == parcel.number { walk.save_note(at) }
       :boundary(at) => {
@@ -37,6 +41,7 @@ pub fn enter() {
         drafts.forget(field)
         move_cursor(cursor, typed)
       }
+      :new_stop_place | :new_stop_note => if typed.is_empty() { drafts.forget(field) }
     }
   }
 }

@@ -1,13 +1,11 @@
 // The stops to make on foot, in order along the strip.
 import widgets/toasts
 import ../picture/viewport { Viewport }
-import ../rules/notes
 import ../rules/stand_fixes { Answer }
 import ../rules/stops { Stop }
 import ../rules/strip { Span }
 import ../rules/trees { Group }
 import ../state/camera
-import ../state/drafts
 import ../state/notebook
 import ../state/parcel
 import ../state/tour
@@ -59,10 +57,9 @@ view StopRow(stop: Stop) {
     </div>
     <NoteField
       label="Note at {words.place(stop.at)}"
-      line={drafts.text_in(walk.note_field(stop.at)) else stop.note}
-      on.type={drafts.write(walk.note_field(stop.at), notes.one_line(value))}
+      field={walk.note_field(stop.at)}
+      entered={stop.note}
       on.enter={typing.enter()}
-      on.leave={typing.leave_field()}
     />
   </li>
 }
