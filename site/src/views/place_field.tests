@@ -1,5 +1,5 @@
-import test_tabs { css }
-import ./helpers { open_touch_screen }
+import test_tabs { css, wait }
+import ./helpers { open_page, open_touch_screen, walk_tab }
 
 with test_tabs
 
@@ -17,4 +17,34 @@ test "case 8: on a touch screen, the cursors' places are shown in full" {
   tab.tap("Stand 8")
   expect tab.value(cursor_b) == "2400" and not tab.overflows_horizontally(cursor_b)
   expect not tab.overflows_horizontally(css("html"))
+}
+
+// All digits are equally wide on this page, so 2,400 is as wide as any place.
+test "every field for a place shows the widest one whole, in any window from 320 pixels up" {
+  set_time_limit(240s)
+  tab = if each(true, false) { open_touch_screen() } else { open_page() }
+  tab.click("Stand 8")
+  panels: List<(Text, List<Text>)> = [
+    ("Inspect", [cursor_a, cursor_b, "Starts at", "Ends at"]),
+    (walk_tab, [cursor_a, cursor_b, "New stop, in meters"]),
+  ]
+
+  // The layout changes at 544 and 992 pixels.
+  for width in [320, 360, 390, 543, 544, 768, 991, 992, 1180, 1920] {
+    tab.resize(width, 800)
+    for (panel, fields) in panels {
+      wait(6s)
+      tab.click(panel)
+      expect tab.count(css("input:not([type])")) == fields.size
+      for field in fields {
+        tab.type(field, "2,400")
+        box = tab.bounding_box(field)
+        expect not tab.overflows_horizontally(field) and box.x + box.width <= F64(width)
+        expect not tab.overflows_horizontally(css("html"))
+        tab.press("ctrl+z")
+      }
+    }
+
+    expect not tab.overflows_horizontally(css(".readout"))
+  }
 }
