@@ -46,5 +46,14 @@ test "every field for a place shows the widest one whole, in any window from 320
     }
 
     expect not tab.overflows_horizontally(css(".readout"))
+
+    // The unit stays on its number's line.
+    expect tab.bounding_boxes(css(".places label")).all(box => box.height < 50.0)
   }
+}
+
+test "on a desk, the fields leave room for the bars beside the figures" {
+  set_time_limit(120s)
+  tab = open_page()
+  expect tab.bounding_box(css(".histogram")).x > tab.bounding_box(css(".readout .figures")).x
 }
