@@ -3,8 +3,11 @@
 import browser
 import widgets/shortcuts
 import ../state/drafts { Field, Stroke }
+import ./typing
 
 pub fn write(field: Field, entered: Str, typed: Str, event: EventHandle) {
+  // Or else a press that's still waiting for its click would enter this, half typed.
+  typing.end_press()
   drafts.write(field, entered, typed, stroke_of(input_type(event)))
 }
 

@@ -108,3 +108,10 @@ test "whichever note she has erased, the panel's other controls and the table's 
     expect tab.value("Starts at") == "234" and saved(tab) == as_saved(Corrections { notes: meant })
   }
 }
+
+test "a double click after an erased note answers one stop, though the list moves under it" {
+  set_time_limit(120s)
+  tab = erase_own_note(:mouse, 380.0)
+  tab.double_click("Boundary at 1,248 m")
+  expect corrections(tab) == ["Answered “Boundary” at 1,248 m"]
+}

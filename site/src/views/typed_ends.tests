@@ -295,3 +295,26 @@ test "a typed end goes to its own boundary or to none, whatever another tab does
   expect corrections(tab) == ["Split at 1,420 m"]
   expect tab.is_visible("There's no longer a boundary at 1,416 m, so nothing was moved.")
 }
+
+test "a drag with no click enters the end that she had typed, and not the one that she types next" {
+  set_time_limit(120s)
+  tab = type_end(:finger, "Ends at", "1400")
+  drag_to(tab, :finger, css("#overview"), 1300.0)
+  wait(1s)
+  expect starts(tab).has(1400)
+  drag_to(tab, :finger, css("#overview"), 1480.0)
+  tab.type("Ends at", "13")
+  wait(1s)
+  expect tab.value("Ends at") == "13" and corrections(tab) == [moved]
+}
+
+test "a drag that selects what she's typing enters nothing, wherever it ends" {
+  set_time_limit(120s)
+  tab = type_end(:mouse, "Ends at", "14")
+  tab.point_at("Ends at", 60.0, 10.0)
+  tab.pointer_down()
+  tab.point_at(side, 800.0, 200.0)
+  tab.pointer_up()
+  wait(1s)
+  expect tab.value("Ends at") == "14" and not tab.screen().contains("That boundary")
+}

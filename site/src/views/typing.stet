@@ -79,9 +79,6 @@ pub fn watch_presses() {
   window.on_pointerup(_ => wait_for_click(), capture: true)
   window.on_pointercancel(_ => scroll_instead(), capture: true)
   window.on_click(event => if not is_on(event, "[data-as-drawn]") { end_press() }, capture: true)
-
-  // A menu that a press opens may keep the press's end from the page.
-  window.on_keydown(event => if event.key == "Tab" { end_press() }, capture: true)
 }
 
 // The page is drawn again between entering her typing and an ordinary button's click. This is for
@@ -99,6 +96,7 @@ pub view ButtonAsDrawn(on.press: PointerEvent, children: view(), ...button) {
   </button>
 }
 
+// A menu keeps the end of its press from the page, so a press that opens one isn't waited for.
 fn begin_press(event: browser.PointerEvent) {
   if event.button != 0 or is_on(event, "{focused_place}, textarea:focus, select") {
     return end_press()
@@ -121,7 +119,8 @@ action wait_for_click() {
   end_press()
 }
 
-fn end_press() {
+// This does nothing if the press began in the field that she's typing in.
+pub fn end_press() {
   if @is_pressing { enter() }
 }
 
