@@ -1,5 +1,7 @@
 # Reviews
 
+The bugs below have since been fixed, except for the tab that stops saving, which README.md gives as a known fault. The owner has answered all the questions, and README.md has the answers.
+
 ## 2027-01-09, at b2b70f3
 
 Tried in headless Chromium, with a mouse at 1280 by 800 and by emulated touch at 390 by 800. No real phone was used.
