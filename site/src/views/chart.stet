@@ -91,7 +91,9 @@ view Pannable(id: HtmlName, label: Str, on.tap: (F64, F64), children: view()) {
     tabindex="0"
     on.pointerdown={if event.button == 0 { @pointers.press(event) }}
     on.pointermove={if @pointers.move(event) is some(motion) { camera.follow(motion) }}
-    on.pointerup={if @pointers.lift(event) { on.tap((event.x, event.y)) } else { typing.end_press() }}
+    on.pointerup={
+      if @pointers.lift(event) { on.tap((event.x, event.y)) } else { typing.end_press() }
+    }
     on.pointercancel={@pointers.cancel(event)}
     on.wheel.prevent={camera.follow(wheel_motion(event))}
     on.keydown={press_key(event)}
