@@ -1,6 +1,7 @@
 import test_tabs { BrowserTab, css, role, wait }
 import ../views/helpers {
-  axis, expected_trees, open_page, pick_place, starts, usual_starts, within,
+  axis, click_and_settle, cursor_places, expected_trees, open_page, pick_place, readout, starts,
+  usual_starts, within,
 }
 
 with test_tabs
@@ -61,4 +62,17 @@ test "the keyboard undoes and redoes, and opens the help" {
   expect tab.has_text(role(:dialog), "Next tree of uncertain height")
   tab.click("Close")
   expect tab.count(role(:dialog)) == 0
+}
+
+test "after a zoom to a stand, the keyboard fetches the cursors and levels the ground" {
+  set_time_limit(120s)
+  tab = open_page()
+  tab.click("Stand 9")
+  click_and_settle(tab, "Zoom to stand")
+  expect tab.texts(css(".band b")) == ["8", "9", "10"]
+  tab.press("c")
+  expect cursor_places(tab) == ["1446", "1584"] and readout(tab)[1] == "257"
+  tab.press("l")
+  expect tab.is_checked("Level the ground")
+  expect tab.texts(css("#scale"))[0].starts_with("Meters above the ground")
 }

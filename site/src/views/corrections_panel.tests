@@ -1,7 +1,7 @@
 import test_tabs { BrowserTab, css }
 import ./helpers {
-  axis, click_and_settle, expected_trees, open_page, pick_place, pick_tree, starts, table_column,
-  usual_starts, within,
+  axis, click_and_settle, cursor_places, expected_trees, open_page, pick_place, pick_tree, readout,
+  starts, table_column, walk_tab, within,
 }
 
 with test_tabs
@@ -48,4 +48,19 @@ test "a removed top is remembered after a reload, and can be taken back" {
   expect listed(tab) == [label] and table_column(tab, 5).sum() == all.size - 1
   tab.click("Take back: {label}")
   expect listed(tab).is_empty() and table_column(tab, 5).sum() == all.size
+}
+
+test "a click on a listed note takes the picture to its stop" {
+  set_time_limit(120s)
+  tab = open_page()
+  tab.click(walk_tab)
+  tab.type("New stop, in meters", "500")
+  tab.type("New stop's note", "ditch")
+  tab.click("Add the stop")
+  expect tab.is_visible("Added a stop at 500 m.")
+  open_list(tab)
+  click_and_settle(tab, "Note at 500 m")
+  tab.click("Bring the cursors into view")
+  expect cursor_places(tab) == ["460", "540"]
+  expect readout(tab)[1] == "106" and readout(tab)[3] == "12.1 m?"
 }

@@ -99,6 +99,10 @@ pub fn table_column(tab: BrowserTab, column: Int) -> List<Int> {
 
 pub fn starts(tab: BrowserTab) -> List<Int> { table_column(tab, 3) }
 
+pub fn stages(tab: BrowserTab) -> List<Text> {
+  tab.texts(css(".stand-table tbody td:nth-child(2)"))
+}
+
 pub fn in_meters(centimeters: Int) -> Text {
   decimeters = (centimeters + 5) / 10
   "{decimeters / 10}.{decimeters % 10}"
@@ -109,6 +113,10 @@ pub fn put_cursors(tab: BrowserTab, a: Int, b: Int) {
     tab.type("Cursor {letter}, in meters", "{at}")
     tab.press("enter")
   }
+}
+
+pub fn cursor_places(tab: BrowserTab) -> List<Text> {
+  ["A", "B"].map(letter => tab.value("Cursor {letter}, in meters"))
 }
 
 pub fn readout(tab: BrowserTab) -> List<Text> { tab.texts(css(".readout dd")) }

@@ -1,7 +1,7 @@
 import test_tabs { css, role, wait }
 import ./helpers {
-  answer_stop, corrections, open_page, set_dial, starts, stops, usual_starts, usual_stops, walk_tab,
-  write_note,
+  add_own_stop, answer_stop, corrections, open_page, set_dial, starts, stops, usual_starts,
+  usual_stops, walk_tab, write_note,
 }
 
 with test_tabs
@@ -44,6 +44,20 @@ test "a note that's too long is refused, and stays in its field until she shorte
   write_note(tab, 1248, "ä".repeat(200))
   expect tab.count(css("#walk [role=alert]")) == 0
   expect corrections(tab) == ["{field} {"ä".repeat(200)}"]
+}
+
+test "a note that's too long waits in its own parcel, whatever another has at that meter" {
+  set_time_limit(120s)
+  tab = open_page()
+  write_note(tab, 294, "a".repeat(201))
+  tab.type("Parcel", "Parcel 2")
+  add_own_stop(tab, 294, "rock")
+  expect tab.value("Note at 294 m") == "rock"
+  tab.type("Parcel", "Parcel 1")
+  expect tab.value("Note at 294 m") == "a".repeat(201)
+  expect tab.texts(css("#walk [role=alert]"))
+    == ["Too long to save: a note has up to 200 characters, and this has 201."]
+  expect corrections(tab).is_empty()
 }
 
 test "a note is saved as she leaves its field, on one line, and is a correction like the others" {

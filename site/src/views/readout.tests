@@ -1,16 +1,12 @@
 import test_tabs { BrowserTab, css, role, wait }
 import ./helpers {
-  axis, drag_across, expected_trees, in_meters, open_page, open_touch_screen, put_cursors, readout,
-  side, within, x_of,
+  axis, cursor_places, drag_across, expected_trees, in_meters, open_page, open_touch_screen,
+  put_cursors, readout, side, within, x_of,
 }
 
 with test_tabs
 
 const cursor_a = css(".cursor", text: "A")
-
-fn places(tab: BrowserTab) -> List<Text> {
-  ["A", "B"].map(letter => tab.value("Cursor {letter}, in meters"))
-}
 
 test "the figures are those of the trees between the cursors, whichever comes first" {
   set_time_limit(120s)
@@ -79,7 +75,7 @@ test "anything but a whole meter of the strip is refused with the range, and mov
     tab.type("Cursor A, in meters", typed)
     tab.press("enter")
     expect tab.is_visible("Cursor A takes whole meters from 0 to 2,400.")
-    expect readout(tab)[..2] == ["60 m", "25"] and places(tab) == ["1340", "1400"]
+    expect readout(tab)[..2] == ["60 m", "25"] and cursor_places(tab) == ["1340", "1400"]
     wait(6s)
   }
 }
@@ -99,7 +95,9 @@ test "a cursor is dragged, even past the other, without moving the view" {
   tab = open_page()
   before = axis(tab)
   drag_across(tab, cursor_a, (5.0, 10.0), x_of(tab, 1425.0) - x_of(tab, 1340.0))
-  expect places(tab) == ["1425", "1400"] and readout(tab)[0] == "25 m" and axis(tab) == before
+  expect cursor_places(tab) == ["1425", "1400"]
+    and readout(tab)[0] == "25 m"
+    and axis(tab) == before
   shade = tab.bounding_box(css(".between"))
   expect (shade.x - tab.bounding_box(side).x).is_near(x_of(tab, 1400.0), 1.0)
 }
@@ -111,11 +109,11 @@ test "once a drag has begun, a cursor follows a meter at a time, and back to whe
   tab.pointer_down()
   for at in [1350, 1349, 1348, 1340, 1341] {
     tab.point_at(side, x_of(tab, F64(at)), 100.0)
-    expect places(tab)[0] == "{at}"
+    expect cursor_places(tab)[0] == "{at}"
   }
 
   tab.pointer_up()
-  expect places(tab) == ["1341", "1400"]
+  expect cursor_places(tab) == ["1341", "1400"]
 }
 
 test "Escape puts back a cursor that's being dragged" {
@@ -124,11 +122,11 @@ test "Escape puts back a cursor that's being dragged" {
   tab.hover(cursor_a)
   tab.pointer_down()
   tab.point_at(side, x_of(tab, 1360.0), 100.0)
-  expect places(tab) == ["1360", "1400"]
+  expect cursor_places(tab) == ["1360", "1400"]
   tab.press("escape")
   tab.point_at(side, x_of(tab, 1370.0), 100.0)
   tab.pointer_up()
-  expect places(tab) == ["1340", "1400"]
+  expect cursor_places(tab) == ["1340", "1400"]
 }
 
 test "the arrow keys move a cursor, and stop at the end of the strip" {
@@ -136,10 +134,10 @@ test "the arrow keys move a cursor, and stop at the end of the strip" {
   tab = open_page()
   tab.press_in(cursor_a, "right")
   tab.press("shift+left")
-  expect places(tab)[0] == "1331"
+  expect cursor_places(tab)[0] == "1331"
   put_cursors(tab, 4, 100)
   tab.press_in(cursor_a, "shift+left")
-  expect places(tab)[0] == "0" and tab.texts(css(".band b"))[0] == "1"
+  expect cursor_places(tab)[0] == "0" and tab.texts(css(".band b"))[0] == "1"
 }
 
 test "cursors that are far away can be brought into view" {
@@ -147,7 +145,7 @@ test "cursors that are far away can be brought into view" {
   tab = open_page()
   put_cursors(tab, 0, 10)
   tab.click("Bring the cursors into view")
-  expect places(tab) == ["1343", "1438"]
+  expect cursor_places(tab) == ["1343", "1438"]
 }
 
 test "a typed place doesn't come back to undo a later drag of its cursor" {
@@ -159,9 +157,9 @@ test "a typed place doesn't come back to undo a later drag of its cursor" {
   tab.finger_down(cursor_a, box.width / 2.0, 10.0)
   tab.finger_move(cursor_a, box.width / 2.0 + by, 10.0)
   tab.finger_up()
-  expect places(tab) == ["1450", "1400"]
+  expect cursor_places(tab) == ["1450", "1400"]
   tab.tap("Cursor B, in meters")
-  expect places(tab) == ["1450", "1400"] and readout(tab)[0] == "50 m"
+  expect cursor_places(tab) == ["1450", "1400"] and readout(tab)[0] == "50 m"
 }
 
 test "a typed place is entered before the press that leaves it does its job" {
@@ -169,9 +167,9 @@ test "a typed place is entered before the press that leaves it does its job" {
   tab = if each(true, false) { open_touch_screen() } else { open_page() }
   tab.type("Cursor A, in meters", "1320")
   tab.tap("Stand 8")
-  expect places(tab) == ["1320", "1400"] and readout(tab)[0] == "80 m"
+  expect cursor_places(tab) == ["1320", "1400"] and readout(tab)[0] == "80 m"
   tab.type("Cursor B, in meters", "far")
   tab.click("Cursors to its ends")
-  expect places(tab) == ["1110", "1416"]
+  expect cursor_places(tab) == ["1110", "1416"]
   expect tab.is_visible("Cursor B takes whole meters from 0 to 2,400.")
 }

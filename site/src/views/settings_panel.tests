@@ -2,7 +2,7 @@ import test_tabs { BrowserTab, css, open_blank_tab, wait }
 import ../rules/detection { Settings }
 import ./helpers {
   answer_stop, click_and_settle, corrections, expected_trees, open_page, put_cursors, readout,
-  set_dial, starts, stops, table_column, usual_starts, usual_stops, write_note,
+  set_dial, stages, starts, stops, table_column, usual_starts, usual_stops, write_note,
 }
 
 with test_tabs
@@ -66,8 +66,6 @@ fn flip_switch(tab: BrowserTab) {
 fn stand(tab: BrowserTab, number: Int) -> List<Int> {
   [3, 4, 5].map(column => table_column(tab, column)[number - 1])
 }
-
-fn stages(tab: BrowserTab) -> List<Text> { tab.texts(css(".stand-table tbody td:nth-child(2)")) }
 
 fn stop_places(tab: BrowserTab) -> List<Text> { stops(tab).map(stop => stop.cut(' ').0) }
 

@@ -1,7 +1,7 @@
 import test_tabs { BrowserTab, css, role, wait }
 import ./helpers {
-  click_and_settle, drag_across, expected_trees, open_page, pick_place, readout, side, starts,
-  table_column, under_extreme_settings, usual_starts, within, x_of,
+  click_and_settle, corrections, drag_across, expected_trees, open_page, pick_place, readout, side,
+  stages, starts, table_column, under_extreme_settings, usual_starts, within, x_of,
 }
 
 with test_tabs
@@ -97,6 +97,18 @@ test "a boundary is dragged, and stays there under any settings" {
   under_extreme_settings(tab, () => {
     expect starts(tab).filter(at => 1410 <= at < 1450) == [1440]
   })
+}
+
+test "a boundary that's dragged past its neighbor stops 10 m short of it" {
+  set_time_limit(120s)
+  tab = open_page()
+  tab.press_in(side, "0")
+  wait(1s)
+  pixels_per_meter = tab.bounding_box(side).width / 2400.0
+  drag_across(tab, css(".grip[data-at='1416']"), (7.0, 10.0), (2100.0 - 1416.0) * pixels_per_meter)
+  expect corrections(tab) == ["Moved 1,416 m to 1,604 m"]
+  expect starts(tab)[8..10] == [1604, 1614] and table_column(tab, 5)[7..9] == [487, 17]
+  expect stages(tab)[7] == "Young"
 }
 
 test "a boundary that's only clicked, or whose drag is cut short, isn't corrected" {

@@ -1,7 +1,7 @@
 import test_tabs { BrowserTab, css, wait }
 import ./helpers {
-  axis, click_and_settle, expected_trees, in_meters, open_page, readout, side, starts, table_column,
-  usual_starts, within, x_of,
+  axis, click_and_settle, expected_trees, in_meters, open_page, readout, set_dial, side, starts,
+  table_column, usual_starts, within, x_of,
 }
 
 with test_tabs
@@ -103,6 +103,24 @@ test "a row shows its own stand, however the table is sorted" {
   click_and_settle(tab, "Show stand 3")
   expect tab.attribute("Stand 3", "aria-pressed") == "true"
   expect axis(tab).has("300 m")
+}
+
+test "the file keeps the strip's order when the table is sorted, and an empty stand has no heights" {
+  set_time_limit(120s)
+  tab = open_page()
+  set_dial(tab, "Lowest tree", 15)
+  tab.click("Per hectare")
+  tab.click("Download CSV")
+  expect table_column(tab, 1) == [1, 3, 6, 7, 5, 4, 2]
+  for column in [7, 8] {
+    expect tab.texts(css(".stand-table tbody td:nth-child({column})"))[0] == "–"
+  }
+
+  file = tab.downloads()[0]
+  rows = file.text().lines()[1..]
+  expect file.name == "parcel-1-stands.csv"
+  expect rows.map(row => row.cut(',').0) == ["1", "2", "3", "4", "5", "6", "7"]
+  expect rows[0] == "1,Open,0,114,0,0,,,0,no,no"
 }
 
 test "the band names the stands in view, and the boundary is drawn between them" {

@@ -1,8 +1,8 @@
 import test_tabs { BrowserTab, css, wait }
 import ../rules/trees { Tree }
 import ./helpers {
-  click_and_settle, click_at, expected_trees, in_meters, open_page, pick_tree, put_cursors, readout,
-  side, starts, table_column, under_extreme_settings, usual_starts, within,
+  click_and_settle, click_at, corrections, expected_trees, in_meters, open_page, pick_tree,
+  put_cursors, readout, side, starts, table_column, under_extreme_settings, usual_starts, within,
 }
 
 with test_tabs
@@ -154,4 +154,17 @@ test "the first merge on offer names the nearest tree, and doubts an uncertain h
   expect nearest.is_uncertain
   expect tab.texts(css(".choices button"))[0]
     == "1 Merge with {in_meters(nearest.height)} m? top, {in_meters(centimeters.to_int_clamped())} m away"
+}
+
+test "a tree's link picks its stand, which counts the top that she has split off" {
+  set_time_limit(120s)
+  tab = open_page()
+  tab.click("Visit a tree")
+  expect tab.has_text(css("#tree hgroup"), "At 1,391.2 m")
+  tab.click(choice(tab, "Split off 23.9 m? top, 2.6 m away"))
+  expect tree_count(tab) == 2076
+  tab.click("stand 8")
+  expect tab.has_text(css("#stand h2"), "Stand 8:") and tab.texts(css("#stand dd"))[1] == "139"
+  expect tab.is_visible("Split at 1,263 m")
+  expect corrections(tab) == ["Split a crown at 1,390.0 m"]
 }

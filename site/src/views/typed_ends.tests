@@ -250,6 +250,13 @@ test "however she leaves a typed end, it's entered or refused, and her press doe
   }
 }
 
+test "a merge across the end that she typed comes after its move, and overrules it" {
+  set_time_limit(120s)
+  tab = type_end(:mouse, "Ends at", "1400")
+  tab.click("Merge with next")
+  expect corrections(tab) == ["{moved} You've changed this since.", "Merged 1,110–1,614 m"]
+}
+
 test "a stand's name picks that stand, even if the end that she typed takes it out of view" {
   set_time_limit(120s)
   pointer = each(Pointer.finger, :mouse)
