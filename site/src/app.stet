@@ -8,6 +8,7 @@ import ./state/parcel
 import ./views/boundary_marks { BoundaryMarks }
 import ./views/chart { Chart }
 import ./views/corrections_panel { CorrectionsPanel }
+import ./views/entry_timing
 import ./views/field_keys
 import ./views/help { Help }
 import ./views/overview { Overview }
@@ -39,15 +40,25 @@ claim never uses notebook.revise except [
   typing.enter,
 ]
 
-claim never uses typing.enter except [StandPanel, WalkPanel, Chart, Readout, typing.watch_presses]
 claim never uses parcel.set_settings except [SettingsPanel]
+
+// Only these parts of the page enter her typing, and only at the moments that entry_timing gives.
+claim never uses typing.enter except [
+  StandPanel,
+  WalkPanel,
+  Chart,
+  Readout,
+  entry_timing.watch_presses,
+]
+
+claim never uses typing.enter except [entry_timing.end_press_and_enter]
 
 view Page() {
   var keys = shortcuts.Listener()
 
   <div
     class="app dark"
-    on.mount={typing.watch_presses()}
+    on.mount={entry_timing.watch_presses()}
     on.keydown={
       if @keys.press(field_keys.for_shortcuts(event), commands.all) is some(id) { run_shortcut(id) }
     }

@@ -14,10 +14,10 @@ import ./boundary_marks { BoundaryMarks }
 import ./canvas { PointCanvas }
 import ./choice_marks { ChoiceMarks }
 import ./cursor_marks { CursorMarks }
+import ./entry_timing
 import ./stand_band { StandBand }
 import ./stop_marks { StopMarks }
 import ./tree_marks { CrownOutlines, Ruler, TopMarks }
-import ./typing
 
 // Below this scale, in pixels to a meter, the numbers would pile up on each other.
 const least_scale_for_choices = 9.0
@@ -92,7 +92,7 @@ view Pannable(id: HtmlName, label: Str, on.tap: (F64, F64), children: view()) {
     on.pointerdown={if event.button == 0 { @pointers.press(event) }}
     on.pointermove={if @pointers.move(event) is some(motion) { camera.follow(motion) }}
     on.pointerup={
-      if @pointers.lift(event) { on.tap((event.x, event.y)) } else { typing.end_press() }
+      if @pointers.lift(event) { on.tap((event.x, event.y)) } else { entry_timing.after_pan() }
     }
     on.pointercancel={@pointers.cancel(event)}
     on.wheel.prevent={camera.follow(wheel_motion(event))}

@@ -3,11 +3,10 @@
 import browser
 import widgets/shortcuts
 import ../state/drafts { Field, Stroke }
-import ./typing
+import ./entry_timing
 
 pub fn write(field: Field, entered: Str, typed: Str, event: EventHandle) {
-  // Or else a press that's still waiting for its click would enter this, half typed.
-  typing.end_press()
+  entry_timing.before_keystroke()
   drafts.write(field, entered, typed, stroke_of(input_type(event)))
 }
 

@@ -3,14 +3,13 @@ import page
 import extra/gestures
 import ../rules/strip { Meter, Span }
 import ../state/camera
-import ./typing
+import ./entry_timing
 
 // `slip` is how far from the grip's middle it was taken, in meters.
 data Grab { pointer: Int, from: Meter, slip: F64 }
 
 // `on.drag` follows the pointer. Then comes `on.drop`, or else `on.cancel` with where it began, if
-// it was only a click, the drag is interrupted or Escape is pressed. What she was typing is entered
-// just before the drop, since any sooner could take the grip away.
+// it was only a click, the drag is interrupted or Escape is pressed.
 pub view Handle(
   at: Meter,
   room: Span,
@@ -45,7 +44,7 @@ pub view Handle(
     if @pointers.lift(event) { return give_up() }
     target = target_of(event) else return
     @grab = none
-    typing.enter()
+    entry_timing.before_drop()
     on.drop(target)
   }
 

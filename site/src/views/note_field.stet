@@ -1,13 +1,15 @@
 // A field for a note. It's a textarea only so that a long line wraps, and Enter doesn't break it.
 import ../rules/notes
 import ../state/drafts { Field }
+import ./entry_timing
 import ./field_keys
-import ./typing
 
+// entry_timing.stet knows this field by `data-note-field`.
 pub view NoteField(label: Str, field: Field, entered: Str, on.enter) {
   line = drafts.text_in(field) else entered
 
   <textarea
+    data-note-field=""
     rows="1"
     aria-label={label}
     placeholder="Note"
@@ -18,7 +20,7 @@ pub view NoteField(label: Str, field: Field, entered: Str, on.enter) {
     on.beforeinput={field_keys.before_input(field, event.handle)}
     on.keydown={field_keys.press(field, event)}
     on.keydown.enter.prevent={on.enter()}
-    on.blur={typing.leave_field()}
+    on.blur={entry_timing.at_blur()}
   ></textarea>
   if notes.is_too_long(line) {
     <small class="danger" role="alert">

@@ -5,7 +5,7 @@ import ../rules/trees { Group }
 import ../state/camera
 import ../state/parcel
 import ../state/selection
-import ./typing { ButtonAsDrawn }
+import ./button_as_drawn { ButtonAsDrawn }
 import ./words
 
 pub view StandBand() {

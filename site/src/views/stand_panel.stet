@@ -12,10 +12,11 @@ import ../state/drafts
 import ../state/parcel
 import ../state/selection
 import ../state/stand_edits
+import ./button_as_drawn { ButtonAsDrawn }
 import ./clicks
+import ./entry_timing
 import ./place_field { PlaceField }
 import ./readout { Figures }
-import ./typing { ButtonAsDrawn }
 import ./words
 
 pub view StandPanel(index: Int, stand: Group) {
@@ -95,7 +96,7 @@ view Splitter(index: Int, stand: Group) {
       max={room.end}
       value={at}
       on.input={selection.pick_place(value)}
-      on.change={typing.enter()}
+      on.change={entry_timing.after_slide()}
     />
     <ButtonAsDrawn id="split" on.press={if clicks.is_single(value) { split(index, place) }}>
       <Icon name={icons.scissors}/>"Split at {words.place(at)}"

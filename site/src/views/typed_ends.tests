@@ -315,6 +315,18 @@ test "a drag with no click enters the end that she had typed, and not the one th
   expect tab.value("Ends at") == "13" and corrections(tab) == [moved]
 }
 
+test "a finger that pans the picture or sets the slider enters a typed end as it lifts" {
+  set_time_limit(120s)
+  tab = type_end(:finger, "Ends at", "1400")
+  if each(true, false) {
+    drag_to(tab, :finger, css("#plan"), 1300.0)
+  } else {
+    tab.tap("Where to split")
+  }
+
+  expect starts(tab).has(1400)
+}
+
 test "a drag that selects what she's typing enters nothing, wherever it ends" {
   set_time_limit(120s)
   tab = type_end(:mouse, "Ends at", "14")

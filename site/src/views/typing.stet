@@ -1,7 +1,5 @@
-// Enters what she has typed as she leaves its field. That can move or rename what's under her
-// finger, so if she leaves by a press, it waits until the press has reached its control.
-import browser
-import page
+// Enters what she has typed: as a note, a boundary's move or a cursor's place. entry_timing.stet
+// decides when.
 import widgets/toasts
 import ../rules/strip { Meter }
 import ../state/cursors { Cursor }
@@ -13,18 +11,10 @@ import ../state/stand_edits
 import ../state/walk
 import ./words
 
-// A tap's click comes well within this time of the finger's lifting.
-const longest_wait_for_click = 500ms
-
-const focused_place = "[inputmode=numeric]:focus"
-
-var is_pressing = false
-
 // A note that's too long stays in its field, and a new stop waits for its form to be sent.
 pub fn enter() {
   claim never uses notebook.revise except [walk.save_note, stand_edits.move]
 
-  @is_pressing = false
   for field in copy drafts.fields {
     typed = copy drafts.text_in(field) else {
       drafts.forget(field)
@@ -68,62 +58,3 @@ fn move_cursor(cursor: Cursor, typed: Str) {
 }
 
 fn warn(message: Str) { toasts.show(message, kind: :warning) }
-
-pub fn leave_field() {
-  if not @is_pressing { enter() }
-}
-
-// A finger can press a control, or take the field away, without moving the focus.
-pub fn watch_presses() {
-  window.on_pointerdown(event => begin_press(event), capture: true)
-  window.on_pointerup(_ => wait_for_click(), capture: true)
-  window.on_pointercancel(_ => scroll_instead(), capture: true)
-  window.on_click(event => if not is_on(event, "[data-as-drawn]") { end_press() }, capture: true)
-}
-
-// The page is drawn again between entering her typing and an ordinary button's click. This is for
-// a button which that could rename or remove: `on.press` has the values that she saw on it.
-pub view ButtonAsDrawn(on.press: PointerEvent, children: view(), ...button) {
-  <button
-    data-as-drawn=""
-    on.click={
-      enter()
-      on.press(event)
-    }
-    ...
-  >
-    children()
-  </button>
-}
-
-// A menu keeps the end of its press from the page, so a press that opens one isn't waited for.
-fn begin_press(event: browser.PointerEvent) {
-  if event.button != 0 or is_on(event, "{focused_place}, textarea:focus, select") {
-    return end_press()
-  }
-
-  wait_for_click.stop()
-  @is_pressing = true
-}
-
-// She may scroll for a look at the picture with a number half typed. A note is safe to save.
-fn scroll_instead() {
-  if page.exists(focused_place) { @is_pressing = false } else { end_press() }
-}
-
-// Not every press ends in a click. One on a disabled button doesn't.
-action wait_for_click() {
-  restart if running
-
-  await sleep(longest_wait_for_click)
-  end_press()
-}
-
-// This does nothing if the press began in the field that she's typing in.
-pub fn end_press() {
-  if @is_pressing { enter() }
-}
-
-fn is_on(event: Event, selector: Str) -> Bool {
-  event.target_element?.closest(selector) is not none
-}

@@ -10,9 +10,10 @@ import ../state/notebook
 import ../state/parcel
 import ../state/tour
 import ../state/walk
+import ./button_as_drawn { ButtonAsDrawn }
+import ./entry_timing
 import ./new_stop { NewStop }
 import ./note_field { NoteField }
-import ./typing { ButtonAsDrawn }
 import ./walk_file { DownloadWalk }
 import ./words
 
@@ -59,7 +60,7 @@ view StopRow(stop: Stop) {
       label="Note at {words.place(stop.at)}"
       field={walk.note_field(stop.at)}
       entered={stop.note}
-      on.enter={typing.enter()}
+      on.enter={entry_timing.at_enter_key()}
     />
   </li>
 }
