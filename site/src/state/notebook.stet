@@ -10,6 +10,7 @@ import ../rules/stand_fixes { Answer, Inner, StandFix }
 import ../rules/strip { Meter }
 import ../rules/survey { Corrections }
 import ./parcel
+import ./refusals { Refusal }
 
 data Notebook { parcels: Map<Int, Corrections> = Map() }
 Notebook is Json
@@ -41,11 +42,10 @@ pub fn fix_stands(fix: StandFix) { change(it => it.stands.push(fix)) }
 
 pub fn fix_crowns(fix: CrownFix) { change(it => it.crowns.push(fix)) }
 
-// If the answer is refused, this returns the boundary of hers that's in the way.
-pub fn answer(at: Inner, given: Answer) -> Meter? {
+pub fn answer(at: Inner, given: Answer) -> Refusal? {
   var in_the_way: Meter? = none
   change(it => in_the_way = answers.give(edit it.stands, at, given))
-  in_the_way
+  in_the_way.map(own => Refusal.own_boundary_beside(own))
 }
 
 // `make_change` sees the newest notes, and can't reach the stands.

@@ -2,10 +2,11 @@
 import ../rules/detection { Settings }
 import ../rules/notes
 import ../rules/stand_fixes { Inner }
-import ../rules/stops { Hints, Refusal }
+import ../rules/stops { Hints }
 import ./drafts { Field }
 import ./notebook
 import ./parcel
+import ./refusals { Refusal }
 
 // The hints don't depend on these two settings, so their sliders needn't wait for them.
 live other_settings = Settings { ..parcel.settings, sensitivity: 1, hits_needed: 1 }
@@ -24,8 +25,9 @@ pub fn save_note(at: Inner) {
 }
 
 pub fn add_stop(at: Inner, line: Str) -> Refusal? {
-  var refusal: Refusal? = none
+  var refusal: stops.Refusal? = none
   notebook.change_notes(it => refusal = stops.add(edit it, @all, at, line))
-  if refusal is none { drafts.forget(note_field(at)) }
-  refusal
+  if refusal is some(reason) { return :new_stop(reason) }
+  drafts.forget(note_field(at))
+  none
 }

@@ -6,6 +6,7 @@ import ../state/parcel
 import ../state/selection
 import ../state/stand_edits
 import ./handle { Handle }
+import ./refusal_messages
 import ./words
 
 pub view BoundaryMarks() {
@@ -41,7 +42,7 @@ view Boundary(index: Int, start: Meter) {
     on.drag={@dragged_to = value}
     on.drop={
       @dragged_to = none
-      stand_edits.move(index, value)
+      refusal_messages.warn(stand_edits.move(index, value))
     }
     on.cancel={@dragged_to = none}
   >

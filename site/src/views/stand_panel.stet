@@ -1,8 +1,7 @@
 // The picked stand: its figures, and the ways to correct it.
 import icons { Icon }
-import widgets/toasts
 import ../picture/viewport { Viewport }
-import ../rules/stand_fixes { Inner }
+import ../rules/stand_fixes
 import ../rules/stands
 import ../rules/strip { Meter }
 import ../rules/trees { Group }
@@ -17,6 +16,7 @@ import ./clicks
 import ./entry_timing
 import ./place_field { PlaceField }
 import ./readout { Figures }
+import ./refusal_messages
 import ./words
 
 pub view StandPanel(index: Int, stand: Group) {
@@ -98,7 +98,12 @@ view Splitter(index: Int, stand: Group) {
       on.input={selection.pick_place(value)}
       on.change={entry_timing.after_slide()}
     />
-    <ButtonAsDrawn id="split" on.press={if clicks.is_single(value) { split(index, place) }}>
+    <ButtonAsDrawn
+      id="split"
+      on.press={
+        if clicks.is_single(value) { refusal_messages.warn(stand_edits.split(index, place)) }
+      }
+    >
       <Icon name={icons.scissors}/>"Split at {words.place(at)}"
     </ButtonAsDrawn>
   } else {
@@ -106,14 +111,4 @@ view Splitter(index: Int, stand: Group) {
       "This stand is too short to split. Each part needs {stand_fixes.clearance} m."
     </p>
   }
-}
-
-// The press may have entered an end that leaves no room at the place on the button.
-fn split(index: Int, at: Inner) {
-  if stand_edits.split(index, at) { return }
-  ends = words.stretch(parcel.survey.stands[index].span)
-  toasts.show(
-    "Stand {index + 1} wasn't split at {words.place(at)}. It now runs {ends}, and each part needs {stand_fixes.clearance} m.",
-    kind: :warning,
-  )
 }

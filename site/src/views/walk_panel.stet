@@ -1,5 +1,4 @@
 // The stops to make on foot, in order along the strip.
-import widgets/toasts
 import ../picture/viewport { Viewport }
 import ../rules/stand_fixes { Answer }
 import ../rules/stops { Stop }
@@ -14,6 +13,7 @@ import ./button_as_drawn { ButtonAsDrawn }
 import ./entry_timing
 import ./new_stop { NewStop }
 import ./note_field { NoteField }
+import ./refusal_messages
 import ./walk_file { DownloadWalk }
 import ./words
 
@@ -65,13 +65,7 @@ view StopRow(stop: Stop) {
   </li>
 }
 
-fn answer(stop: Stop, given: Answer) {
-  own = notebook.answer(stop.at, given) else return
-  toasts.show(
-    "Your boundary at {words.place(own)} is less than {stand_fixes.clearance} m away. Move it or take it back first.",
-    kind: :warning,
-  )
-}
+fn answer(stop: Stop, given: Answer) { refusal_messages.warn(notebook.answer(stop.at, given)) }
 
 view Side(label: Str, span: Span) {
   group = Group(span, parcel.survey.trees)
