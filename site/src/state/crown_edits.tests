@@ -1,6 +1,7 @@
 import test_tabs { BrowserTab, css }
 import ../views/helpers {
-  expected_trees, open_page, pick_tree, put_cursors, readout, starts, table_column,
+  corrections, expected_trees, open_page, pick_tree, put_cursors, readout, saved_corrections,
+  set_dial, starts, table_column,
 }
 
 with test_tabs
@@ -18,25 +19,15 @@ fn open_pair() -> BrowserTab {
 
 fn choose(tab: BrowserTab, label: Str) { tab.click(css(".choices button", showing: label)) }
 
-fn set_width(tab: BrowserTab, percent: Int) {
-  tab.click("Detection")
-  tab.type("Crown width", "{percent}")
-}
-
 // The trees between the cursors, and those in the whole parcel.
 fn counts(tab: BrowserTab) -> (Text, Int) { (readout(tab)[1], table_column(tab, 5).sum()) }
-
-fn listed(tab: BrowserTab) -> List<Text> {
-  tab.click(css("[role=tab]:last-child"))
-  tab.texts(css("#corrections li"))
-}
 
 test "two merged crowns are one tree at any crown width, and after a reload" {
   set_time_limit(120s)
   tab = open_pair()
   choose(tab, merge)
   for (width, total) in [(100, 2074), (70, 2328), (200, 1038), (60, 2400)] {
-    set_width(tab, width)
+    set_dial(tab, "Crown width", width)
     expect counts(tab) == ("1", total) and readout(tab)[4] == "25.9 m?"
   }
 
@@ -51,7 +42,7 @@ test "other crowns still follow the settings after a merge" {
   choose(tab, merge)
   put_cursors(tab, 1355, 1365)
   expect readout(tab)[1] == "5"
-  set_width(tab, 60)
+  set_dial(tab, "Crown width", 60)
   expect readout(tab)[1] == "7"
 }
 
@@ -59,12 +50,12 @@ test "undoing a merge or taking it back frees its lesser peaks too" {
   set_time_limit(120s)
   tab = open_pair()
   choose(tab, merge)
-  set_width(tab, 60)
+  set_dial(tab, "Crown width", 60)
   tab.click("Undo")
   expect counts(tab) == ("3", 2402)
   tab.click("Redo")
   expect counts(tab) == ("1", 2400)
-  expect listed(tab) == ["Merged crowns at 1,391.2 m"]
+  expect corrections(tab) == ["Merged crowns at 1,391.2 m"]
   tab.click("Take back: Merged crowns at 1,391.2 m")
   expect counts(tab) == ("3", 2402)
 }
@@ -76,7 +67,7 @@ test "a peak that was split off before a merge stays a tree" {
   expect readout(tab)[1] == "3"
   choose(tab, merge)
   for width in [100, 60, 200] {
-    set_width(tab, width)
+    set_dial(tab, "Crown width", width)
     expect readout(tab)[1] == "2"
   }
 }
@@ -87,7 +78,7 @@ test "a split after a merge frees just the top that it names" {
   choose(tab, merge)
   choose(tab, "Split off 25.9 m? top, 2.5 m away")
   for width in [100, 60, 200] {
-    set_width(tab, width)
+    set_dial(tab, "Crown width", width)
     expect readout(tab)[1] == "2"
   }
 }
@@ -97,9 +88,9 @@ test "a tree that's merged again keeps all that it had, even if the first merge 
   tab = open_pair()
   choose(tab, merge)
   choose(tab, "Merge with 25.6 m? top, 3.2 m away")
-  set_width(tab, 60)
+  set_dial(tab, "Crown width", 60)
   expect counts(tab) == ("1", 2399)
-  expect listed(tab) == ["Merged crowns at 1,391.2 m", "Merged crowns at 1,396.3 m"]
+  expect corrections(tab) == ["Merged crowns at 1,391.2 m", "Merged crowns at 1,396.3 m"]
   tab.click("Take back: Merged crowns at 1,391.2 m")
   expect counts(tab) == ("1", 2399)
   tab.click("Take back: Merged crowns at 1,396.3 m")
@@ -115,10 +106,10 @@ test "a merge that was saved as two bare tops still opens and holds" {
   tab.store(:local, "corrections", `{"parcels":[[1,{"stands":[{"split":1250}],` + crowns + `}]]}`)
   tab.reload()
   put_cursors(tab, 1389, 1395)
-  expect listed(tab) == ["Split at 1,250 m", "Merged crowns at 1,391.2 m"]
+  expect corrections(tab) == ["Split at 1,250 m", "Merged crowns at 1,391.2 m"]
   expect counts(tab) == ("1", 2074) and starts(tab).size == 15
   for (width, total) in [(200, 1038), (60, 2401)] {
-    set_width(tab, width)
+    set_dial(tab, "Crown width", width)
     expect counts(tab).1 == total
   }
 }
@@ -138,7 +129,7 @@ fn offers(tab: BrowserTab, verb: Str) -> List<Text> {
 }
 
 fn take_back(tab: BrowserTab, label: Str) {
-  expect listed(tab).any(line => line.starts_with(label))
+  expect corrections(tab).any(line => line.starts_with(label))
   tab.click("Take back: {label}")
 }
 
@@ -167,7 +158,7 @@ test "taking back a merge gives its tree back, though a neighbor has merged sinc
   expect total(tab) == 2074
   pick(tab, "1,400.1 m")
   expect tab.texts(css("#tree h2")) == ["A tree of 26.2 m"]
-  take_back(tab, listed(tab)[0])
+  take_back(tab, corrections(tab)[0])
   expect total(tab) == 2075
 }
 
@@ -224,7 +215,7 @@ test "the tops that a tree absorbed still come first after a reload, with the fi
   choose(tab, merge)
   choose(tab, "Merge with 25.6 m? top, 3.2 m away")
   take_back(tab, "Merged crowns at 1,391.2 m")
-  expect tab.stored(:unsent, "corrections")?.contains(`"former_tops":[{"distance":139125,`) == true
+  expect saved_corrections(tab)?.contains(`"former_tops":[{"distance":139125,`) == true
   tab.reload()
   pick(tab, "1,393.7 m")
   expect offers(tab, "Split off")[..2].sorted()

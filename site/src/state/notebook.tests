@@ -1,8 +1,8 @@
 import random
-import test_tabs { BrowserTab, TabStorageArea, css, open_tab, wait }
+import test_tabs { BrowserTab, TabStorageArea, wait }
 import ../views/helpers {
-  answer_stop, open_page, pick_place, put_cursors, readout, starts, under_extreme_settings,
-  usual_starts, walk_tab, write_note,
+  answer_stop, corrections_tab, open_page, pick_place, put_cursors, readout, saved_corrections,
+  starts, under_extreme_settings, usual_starts, walk_tab, write_note,
 }
 
 with test_tabs
@@ -74,7 +74,7 @@ fn trees_between(tab: BrowserTab, a: Int, b: Int) -> Text {
 }
 
 fn expect_every_kind(tab: BrowserTab) {
-  expect tab.stored(:unsent, "corrections") == every_kind
+  expect saved_corrections(tab) == every_kind
   expect starts(tab).filter(at => 106 < at < 150 or 398 < at < 794 or 1240 < at < 1260)
     == [140, 408, 784, 1250]
   expect [(1389, 1395), (1358, 1359), (1356, 1357)].map(((a, b)) => trees_between(tab, a, b))
@@ -104,7 +104,7 @@ test "answers and notes are saved in these words, and no setting changes them" {
   answer_stop(tab, 294, "No boundary")
   answer_stop(tab, 1248, "Boundary")
   write_note(tab, 294, "ditch")
-  under_extreme_settings(tab, () => { expect tab.stored(:unsent, "corrections") == expected })
+  under_extreme_settings(tab, () => { expect saved_corrections(tab) == expected })
 }
 
 test "what an earlier version saved still shows, and is kept as she corrects any parcel" {
@@ -126,7 +126,7 @@ test "a correction that an earlier version saved doesn't return once it's taken 
   set_time_limit(120s)
   tab = open_page()
   tab.store(:local, "corrections", `{"parcels":[[1,{"stands":[{"split":1250}]}]]}`)
-  tab.click(css("[role=tab]:last-child"))
+  tab.click(corrections_tab)
   tab.click("Take back: Split at 1,250 m")
   tab.reload()
   expect added(tab).is_empty()
@@ -175,7 +175,7 @@ test "another tab's correction isn't lost to a split, an Undo or a taking back a
   tab.click("Undo")
   expect added(tab) == [1200, 1330, 1450]
 
-  tab.click(css("[role=tab]:last-child"))
+  tab.click(corrections_tab)
   save_unheard(tab, [1330, 1450])
   tab.click("Take back: Split at 1,200 m")
   expect added(tab) == [1330, 1450]
@@ -223,7 +223,7 @@ test "she's told when her saved corrections can't be read, and they aren't erase
   tab.store(area, "corrections", unreadable)
   tab.reload()
   expect tab.screen().contains("can't be read")
-  tab.click(css("[role=tab]:last-child"))
+  tab.click(corrections_tab)
   expect not tab.screen().contains("You haven't corrected")
 
   split_at(tab, 1330)
@@ -236,7 +236,7 @@ test "a taking back can still be undone after another tab has worked on another 
   (first, second) = (open_page(), open_page())
   second.type("Parcel", "Parcel 2")
   split_at(first, 1330)
-  first.click(css("[role=tab]:last-child"))
+  first.click(corrections_tab)
   first.click("Take back: Split at 1,330 m")
   split_at(second, 1400)
   wait(1s)
@@ -252,7 +252,7 @@ test "the keys for Undo and Redo save nothing when there's nothing to undo or re
   tab.store(:unsent, "corrections", unreadable)
   tab.press("ctrl+z")
   tab.press("ctrl+shift+z")
-  expect tab.stored(:unsent, "corrections") == unreadable
+  expect saved_corrections(tab) == unreadable
 }
 
 // What Undo and Redo should bring back in the first parcel, with the next step last.
@@ -261,7 +261,7 @@ data Steps { back: List<Corrections> = [], forward: List<Corrections> = [] }
 // Splits at a place, or takes that split back if it's there already.
 fn toggle_split(tab: BrowserTab, edit fixes: Corrections, at: Inner) {
   if fixes.stands.find(:split(at)) is some(index) {
-    tab.click(css("[role=tab]:last-child"))
+    tab.click(corrections_tab)
     tab.click("Take back: Split at {at.with_commas()} m")
     fixes.stands.remove(index)
   } else {
@@ -307,7 +307,7 @@ test "in any order, Undo and Redo step through all her work since another tab ch
       }
     }
 
-    expect (tab.stored(:unsent, "corrections") else json.encode(Notebook {})) == json.encode(model)
+    expect (saved_corrections(tab) else json.encode(Notebook {})) == json.encode(model)
   }
 }
 

@@ -1,7 +1,9 @@
+import json
 import test_tabs { BrowserTab, css, open_blank_tab, open_tab, wait }
 import ../made_up/forest
 import ../made_up/laser
 import ../rules/detection { Scan, Settings }
+import ../rules/survey { Corrections }
 import ../rules/trees { Tree }
 
 pub const side = css("#side")
@@ -146,12 +148,16 @@ pub fn pick_tree(tab: BrowserTab, tree: Tree) {
   click_at(tab, css("#plan"), x_of(tab, F64(tree.top.distance) / 100.0), y)
 }
 
+// These two tabs have a count in their labels, so they go by their places.
 pub const walk_tab = css("[role=tab]:nth-child(3)")
+pub const corrections_tab = css("[role=tab]:last-child")
 
-// Each stop's place and state, as the Walk tab lists them.
+// Each stop's place and state, as the Walk tab lists them while it's open.
+pub fn shown_stops(tab: BrowserTab) -> List<Text> { tab.texts(css("#walk .title")) }
+
 pub fn stops(tab: BrowserTab) -> List<Text> {
   tab.click(walk_tab)
-  tab.texts(css("#walk .title"))
+  shown_stops(tab)
 }
 
 pub fn set_dial(tab: BrowserTab, dial: Str, to: Int) {
@@ -168,11 +174,19 @@ pub fn answer_stop(tab: BrowserTab, at: Int, given: Str) {
   tab.click("{given} at {at.with_commas()} m")
 }
 
-// Opens the Corrections tab, and reads its list.
+// What the Corrections tab lists while it's open.
+pub fn shown_corrections(tab: BrowserTab) -> List<Text> { tab.texts(css("#corrections li")) }
+
 pub fn corrections(tab: BrowserTab) -> List<Text> {
-  tab.click(css("[role=tab]:last-child"))
-  tab.texts(css("#corrections li"))
+  tab.click(corrections_tab)
+  shown_corrections(tab)
 }
+
+pub fn saved_corrections(tab: BrowserTab) -> Text? { tab.stored(:unsent, "corrections") }
+
+// The save that has these corrections to the first parcel. It follows any change of format, so a
+// test that pins the format spells its save out.
+pub fn as_saved(fixes: Corrections) -> Text { `{"parcels":[[1,` + json.encode(fixes) + "]]}" }
 
 pub fn write_note(tab: BrowserTab, at: Int, text: Str) {
   tab.click(walk_tab)
@@ -180,11 +194,16 @@ pub fn write_note(tab: BrowserTab, at: Int, text: Str) {
   tab.press("enter")
 }
 
+// Fills in the form for a new stop, and doesn't send it.
+pub fn type_new_stop(tab: BrowserTab, at: Str, text: Str) {
+  tab.click(walk_tab)
+  tab.type("New stop, in meters", at)
+  tab.type("New stop's note", text)
+}
+
 // Adds a stop by Enter, and waits for the message about it to go.
 pub fn add_own_stop(tab: BrowserTab, at: Int, text: Str) {
-  tab.click(walk_tab)
-  tab.type("New stop, in meters", "{at}")
-  tab.type("New stop's note", text)
+  type_new_stop(tab, "{at}", text)
   tab.press("enter")
   wait(6s)
 }

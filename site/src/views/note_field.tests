@@ -1,7 +1,7 @@
 import test_tabs { css, role, wait }
 import ./helpers {
-  add_own_stop, answer_stop, corrections, open_page, set_dial, starts, stops, usual_starts,
-  usual_stops, walk_tab, write_note,
+  add_own_stop, answer_stop, corrections, corrections_tab, open_page, set_dial, starts, stops,
+  usual_starts, usual_stops, walk_tab, write_note,
 }
 
 with test_tabs
@@ -67,7 +67,7 @@ test "a note is saved as she leaves its field, on one line, and is a correction 
   tab.type(field, "under\nthe line?")
   tab.click("Boundary at 1,248 m")
   expect tab.value(field) == "under the line?" and stops(tab)[1] == "1,248 m Boundary"
-  expect tab.texts(css("[role=tab]:last-child")) == ["Corrections 2"]
+  expect tab.texts(corrections_tab) == ["Corrections 2"]
   for _ in 0..2 { tab.click("Undo") }
   expect tab.value(field) == "ditch"
   for _ in 0..2 { tab.click("Redo") }

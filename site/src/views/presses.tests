@@ -1,12 +1,11 @@
 // What a press does while a field has typing that she hasn't entered.
-import json
 import test_tabs { BrowserTab, css, wait }
 import ../rules/notes { Note }
 import ../rules/stand_fixes { Answer, Inner }
 import ../rules/survey { Corrections }
 import ./helpers {
-  Pointer, add_own_stop, axis, corrections, open_for, press_with, starts, stops, usual_stops,
-  walk_tab,
+  Pointer, add_own_stop, as_saved, axis, corrections, open_for, press_with, saved_corrections,
+  starts, stops, usual_stops, walk_tab,
 }
 
 with test_tabs
@@ -51,8 +50,6 @@ test "case 2: the stop whose note is erased can itself be answered" {
 // The first three are stops only because of their notes.
 const noted: List<Inner> = [100, 500, 2350, 1248]
 
-fn as_saved(fixes: Corrections) -> Text { `{"parcels":[[1,` + json.encode(fixes) + "]]}" }
-
 // Starts again with a note at each of those stops, and retypes one without Enter. Returns the notes
 // that she then means to have.
 fn retype_note(tab: BrowserTab, at: Inner, typed: Str) -> List<Note> {
@@ -67,8 +64,6 @@ fn retype_note(tab: BrowserTab, at: Inner, typed: Str) -> List<Note> {
   meant
 }
 
-fn saved(tab: BrowserTab) -> Text? { tab.stored(:unsent, "corrections") }
-
 test "whichever note she's typing, an answer goes to the stop that she presses, and both are saved" {
   set_time_limit(240s)
   pointer = each(Pointer.finger, :mouse)
@@ -79,7 +74,8 @@ test "whichever note she's typing, an answer goes to the stop that she presses, 
       given = Answer.all[i % 2]
       meant = retype_note(tab, typed_at, typed)
       press_with(tab, pointer, "{given.label} at {at.with_commas()} m")
-      expect saved(tab) == as_saved(Corrections { stands: [:answer(at, given)], notes: meant })
+      expect saved_corrections(tab)
+        == as_saved(Corrections { stands: [:answer(at, given)], notes: meant })
     }
   }
 }
@@ -94,18 +90,20 @@ test "whichever note she has erased, the panel's other controls and the table's 
       press_with(tab, pointer, css(".visit[data-at='{stop}']"))
       wait(1s)
       expect axis(tab).has("{(stop / 100 * 100).with_commas()} m")
-      expect saved(tab) == as_saved(Corrections { notes: meant })
+      expect saved_corrections(tab) == as_saved(Corrections { notes: meant })
     }
 
     for field in ["Note at 2,170 m", "New stop's note"] {
       meant = retype_note(tab, erased, "")
       press_with(tab, pointer, field)
-      expect tab.is_focused(field) and saved(tab) == as_saved(Corrections { notes: meant })
+      expect tab.is_focused(field)
+        and saved_corrections(tab) == as_saved(Corrections { notes: meant })
     }
 
     meant = retype_note(tab, erased, "")
     press_with(tab, pointer, "Show stand 3")
-    expect tab.value("Starts at") == "234" and saved(tab) == as_saved(Corrections { notes: meant })
+    expect tab.value("Starts at") == "234"
+      and saved_corrections(tab) == as_saved(Corrections { notes: meant })
   }
 }
 

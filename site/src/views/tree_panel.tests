@@ -2,7 +2,8 @@ import test_tabs { BrowserTab, css, wait }
 import ../rules/trees { Tree }
 import ./helpers {
   click_and_settle, click_at, corrections, expected_trees, in_meters, open_page, pick_tree,
-  put_cursors, readout, side, starts, table_column, under_extreme_settings, usual_starts, within,
+  put_cursors, readout, set_dial, side, starts, table_column, under_extreme_settings, usual_starts,
+  within,
 }
 
 with test_tabs
@@ -58,8 +59,7 @@ test "a picked tree that new settings leave out is no longer shown" {
   tab = open_page()
   pick_tree(tab, tallest_between(1430, 1470))
   expect tab.count(css(".ruler")) == 1
-  tab.click("Detection")
-  tab.type("Lowest tree", "10")
+  set_dial(tab, "Lowest tree", 10)
   tab.click("Inspect")
   expect tab.count(css(".ruler")) == 0 and tab.count(css("#tree")) == 0
 }
@@ -89,8 +89,7 @@ test "a split crown is two trees, even when settings would leave both out" {
   tab.double_click(choice(tab, "Split off"))
   expect tree_count(tab) == all.size + 1 and starts(tab) == usual_starts
   put_cursors(tab, 1430, 1460)
-  tab.click("Detection")
-  tab.type("Lowest tree", "15")
+  set_dial(tab, "Lowest tree", 15)
   expect readout(tab)[1] == "2"
 }
 

@@ -1,7 +1,8 @@
 // What Ctrl+Z and Ctrl+Shift+Z do in the text fields.
 import test_tabs { BrowserTab, css }
 import ./helpers {
-  add_own_stop, answer_stop, corrections, open_page, stops, usual_stops, walk_tab, write_note,
+  add_own_stop, answer_stop, corrections, open_page, put_cursors, saved_corrections, shown_stops,
+  stops, usual_stops, walk_tab, write_note,
 }
 
 with test_tabs
@@ -9,8 +10,6 @@ with test_tabs
 fn type_keys(tab: BrowserTab, text: Str) {
   for key in text.chars { tab.press("{key}") }
 }
-
-fn titles(tab: BrowserTab) -> List<Text> { tab.texts(css("#walk .title")) }
 
 test "case 5: in an empty note the keys are Undo and Redo, and once she types they're the note's" {
   set_time_limit(120s)
@@ -23,9 +22,9 @@ test "case 5: in an empty note the keys are Undo and Redo, and once she types th
   answer_stop(tab, 1248, "Boundary")
   tab.click(second)
   tab.press("ctrl+z")
-  expect tab.is_focused(second) and tab.value(first) == "spruce" and titles(tab) == usual_stops
+  expect tab.is_focused(second) and tab.value(first) == "spruce" and shown_stops(tab) == usual_stops
   tab.press("ctrl+shift+z")
-  expect titles(tab)[1] == "1,248 m Boundary"
+  expect shown_stops(tab)[1] == "1,248 m Boundary"
   type_keys(tab, "pine")
   tab.press("ctrl+z")
   expect tab.is_focused(second) and tab.value(second) == ""
@@ -60,12 +59,10 @@ const walk_fields: List<Text> = [
   "New stop's note",
 ]
 
-fn saved(tab: BrowserTab) -> Text? { tab.stored(:unsent, "corrections") }
-
 // Enters something in most fields, so that there's earlier typing to undo by mistake, and opens one
 // panel. Returns the fields that then show.
 fn use_the_fields(tab: BrowserTab, is_walk: Bool) -> List<Text> {
-  helpers.put_cursors(tab, 1330, 1390)
+  put_cursors(tab, 1330, 1390)
   write_note(tab, 294, "spruce")
   write_note(tab, 1248, "pine")
   add_own_stop(tab, 500, "ditch")
@@ -83,7 +80,7 @@ test "in any field with typing, the keys undo and redo just that typing" {
   set_time_limit(240s)
   tab = open_page()
   fields = use_the_fields(tab, each(true, false))
-  (texts, fixes) = (fields.map(field => tab.value(field)), saved(tab))
+  (texts, fixes) = (fields.map(field => tab.value(field)), saved_corrections(tab))
   for i, field in fields {
     tab.press_in(field, "end")
     type_keys(tab, "12")
@@ -99,7 +96,7 @@ test "in any field with typing, the keys undo and redo just that typing" {
       var meant = copy texts
       meant[i].add(typed)
       expect fields.map(other => tab.value(other)) == meant
-      expect tab.is_focused(field) and saved(tab) == fixes
+      expect tab.is_focused(field) and saved_corrections(tab) == fixes
     }
   }
 }
@@ -108,14 +105,15 @@ test "in any field with no typing, the keys do just what the top bar's buttons d
   set_time_limit(240s)
   tab = open_page()
   fields = use_the_fields(tab, each(true, false))
-  after = (fields.map(field => tab.value(field)), saved(tab))
+  after = (fields.map(field => tab.value(field)), saved_corrections(tab))
   tab.click("Undo")
-  before = (fields.map(field => tab.value(field)), saved(tab))
+  before = (fields.map(field => tab.value(field)), saved_corrections(tab))
   tab.click("Redo")
   for field in fields {
     for (key, meant) in [("ctrl+z", before), ("ctrl+shift+z", after)] {
       tab.press_in(field, key)
-      expect (fields.map(other => tab.value(other)), saved(tab)) == meant and tab.is_focused(field)
+      expect (fields.map(other => tab.value(other)), saved_corrections(tab)) == meant
+        and tab.is_focused(field)
     }
   }
 }

@@ -1,10 +1,10 @@
-import json
 import test_tabs { BrowserTab, css, wait }
 import ../rules/notes { Note }
 import ../rules/survey { Corrections }
 import ./helpers {
-  answer_stop, axis, click_and_settle, corrections, table_column, under_extreme_settings,
-  usual_starts, open_page, put_cursors, readout, set_dial, starts, stops, usual_stops, walk_tab,
+  answer_stop, as_saved, axis, click_and_settle, corrections, open_page, put_cursors, readout,
+  set_dial, starts, stops, table_column, under_extreme_settings, usual_starts, usual_stops,
+  walk_tab,
 }
 
 with test_tabs
@@ -158,7 +158,7 @@ test "the longest walk, with the longest notes, needs no scrolling sideways on a
   }
 
   tab = open_page()
-  tab.store(:unsent, "corrections", `{"parcels":[[1,` + json.encode(longest) + "]]}")
+  tab.store(:unsent, "corrections", as_saved(longest))
   for width in [1280, 390] {
     tab.resize(width, 800)
     expect corrections(tab).size == 339 and not tab.overflows_horizontally(css("[role=tabpanel]"))
