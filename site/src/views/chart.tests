@@ -1,5 +1,5 @@
 import test_tabs { css, wait }
-import ./helpers { axis, click_and_settle, drag_across, open_page, side, x_of }
+import ./helpers { axis, click_and_settle, drag_by, open_page, side, x_of }
 
 with test_tabs
 
@@ -7,7 +7,13 @@ test "dragging moves the strip with the pointer" {
   set_time_limit(120s)
   tab = open_page()
   expect axis(tab).has("1,320 m") and not axis(tab).has("1,560 m")
-  drag_across(tab, side, (x_of(tab, 1450.0), 60.0), x_of(tab, 1350.0) - x_of(tab, 1450.0))
+  drag_by(
+    tab,
+    :mouse,
+    side,
+    (x_of(tab, 1450.0), 60.0),
+    (x_of(tab, 1350.0) - x_of(tab, 1450.0), 0.0),
+  )
   label = tab.bounding_box(css(".axis span", text: "1,500 m"))
   expect (label.x + label.width / 2.0 - tab.bounding_box(side).x).is_near(x_of(tab, 1400.0), 1.5)
 }

@@ -33,29 +33,78 @@ pub fn open_for(pointer: Pointer) -> BrowserTab {
   if pointer == :mouse { open_page() } else { open_touch_screen() }
 }
 
-pub fn press_with(tab: BrowserTab, pointer: Pointer, target: Str) {
-  match pointer {
-    :mouse => tab.click(target)
-    :finger => tab.tap(target)
-    :slow_finger => {
-      box = tab.bounding_box(target)
-      tab.finger_down(target, box.width / 2.0, box.height / 2.0)
-      wait(1s)
-      tab.finger_up()
-    }
-  }
-}
-
 // Where a place is across the picture, while the first view is still shown.
 pub fn x_of(tab: BrowserTab, distance: F64) -> F64 {
   (distance - 1295.0) / 190.0 * tab.bounding_box(side).width
 }
 
-pub fn drag_across(tab: BrowserTab, target: Str, from: (F64, F64), by: F64) {
-  tab.point_at(target, from.0, from.1)
+// Every press and drag is made of these three. `x` and `y` are from the target's top left corner.
+pub fn hold_at(tab: BrowserTab, pointer: Pointer, target: Str, x: F64, y: F64) {
+  if pointer != :mouse { return tab.finger_down(target, x, y) }
+  tab.point_at(target, x, y)
   tab.pointer_down()
-  tab.point_at(target, from.0 + by, from.1)
-  tab.pointer_up()
+}
+
+pub fn slide_to(tab: BrowserTab, pointer: Pointer, target: Str, x: F64, y: F64) {
+  if pointer == :mouse { tab.point_at(target, x, y) } else { tab.finger_move(target, x, y) }
+}
+
+pub fn let_go(tab: BrowserTab, pointer: Pointer) {
+  if pointer == :slow_finger { wait(1s) }
+  if pointer == :mouse { tab.pointer_up() } else { tab.finger_up() }
+}
+
+// Takes hold of a target by its middle.
+pub fn hold(tab: BrowserTab, pointer: Pointer, target: Str) {
+  box = tab.bounding_box(target)
+  hold_at(tab, pointer, target, box.width / 2.0, box.height / 2.0)
+}
+
+// Slides what's held to a place in the first view.
+pub fn slide_to_place(tab: BrowserTab, pointer: Pointer, distance: F64) {
+  slide_to(tab, pointer, side, x_of(tab, distance), 100.0)
+}
+
+pub fn press_with(tab: BrowserTab, pointer: Pointer, target: Str) {
+  match pointer {
+    :mouse => tab.click(target)
+    :finger => tab.tap(target)
+    :slow_finger => {
+      hold(tab, pointer, target)
+      let_go(tab, pointer)
+    }
+  }
+}
+
+pub fn press_at(tab: BrowserTab, pointer: Pointer, target: Str, x: F64, y: F64) {
+  hold_at(tab, pointer, target, x, y)
+  let_go(tab, pointer)
+}
+
+// `by` is in pixels, to the right and down.
+pub fn drag_by(tab: BrowserTab, pointer: Pointer, target: Str, from: (F64, F64), by: (F64, F64)) {
+  hold_at(tab, pointer, target, from.0, from.1)
+  slide_to(tab, pointer, target, from.0 + by.0, from.1 + by.1)
+  let_go(tab, pointer)
+}
+
+// Drags a target's middle straight across to a place in the first view.
+pub fn drag_to(tab: BrowserTab, pointer: Pointer, target: Str, distance: F64) {
+  tab.hover(side)  // This scrolls the picture into view.
+  box = tab.bounding_box(target)
+  across = tab.bounding_box(side).x + x_of(tab, distance) - (box.x + box.width / 2.0)
+  drag_by(tab, pointer, target, (box.width / 2.0, box.height / 2.0), (across, 0.0))
+}
+
+// Presses the sky over a place in the first view.
+pub fn pick_place(tab: BrowserTab, distance: F64, pointer: Pointer = :mouse) {
+  press_at(tab, pointer, side, x_of(tab, distance), 30.0)
+}
+
+// Clicks the place of a tree's top in the picture from above, in the first view.
+pub fn pick_tree(tab: BrowserTab, tree: Tree) {
+  y = (0.5 - F64(tree.top.offset) / 1000.0) * tab.bounding_box(css("#plan")).height
+  press_at(tab, :mouse, css("#plan"), x_of(tab, F64(tree.top.distance) / 100.0), y)
 }
 
 // Clicks a control, and lets the view glide to wherever that sends it.
@@ -123,15 +172,6 @@ pub fn cursor_places(tab: BrowserTab) -> List<Text> {
 
 pub fn readout(tab: BrowserTab) -> List<Text> { tab.texts(css(".readout dd")) }
 
-pub fn click_at(tab: BrowserTab, target: Str, x: F64, y: F64) {
-  tab.point_at(target, x, y)
-  tab.pointer_down()
-  tab.pointer_up()
-}
-
-// Clicks the sky over a place in the first view.
-pub fn pick_place(tab: BrowserTab, distance: F64) { click_at(tab, side, x_of(tab, distance), 30.0) }
-
 // Goes through the settings that find the fewest and the most of everything, and back to the usual.
 pub fn under_extreme_settings(tab: BrowserTab, check: fn()) {
   dials = ["Sensitivity", "Shortest stand", "Lowest tree", "Crown width"]
@@ -140,12 +180,6 @@ pub fn under_extreme_settings(tab: BrowserTab, check: fn()) {
     for i, dial in dials { tab.type(dial, "{values[i]}") }
     check()
   }
-}
-
-// Clicks the place of a tree's top in the picture from above, in the first view.
-pub fn pick_tree(tab: BrowserTab, tree: Tree) {
-  y = (0.5 - F64(tree.top.offset) / 1000.0) * tab.bounding_box(css("#plan")).height
-  click_at(tab, css("#plan"), x_of(tab, F64(tree.top.distance) / 100.0), y)
 }
 
 // These two tabs have a count in their labels, so they go by their places.

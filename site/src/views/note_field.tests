@@ -1,7 +1,7 @@
 import test_tabs { css, role, wait }
 import ./helpers {
-  add_own_stop, answer_stop, corrections, corrections_tab, open_page, set_dial, starts, stops,
-  usual_starts, usual_stops, walk_tab, write_note,
+  add_own_stop, answer_stop, corrections, corrections_tab, open_page, press_at, set_dial, side,
+  starts, stops, usual_starts, usual_stops, walk_tab, write_note,
 }
 
 with test_tabs
@@ -83,8 +83,7 @@ test "a note is saved when a finger on the picture takes its field away" {
   tab = open_page()
   tab.click(walk_tab)
   tab.type(field, "ditch")
-  tab.finger_down(css("#side"), 170.0, 30.0)
-  tab.finger_up()
+  press_at(tab, :finger, side, 170.0, 30.0)
   wait(1s)
   expect not tab.is_visible(field) and corrections(tab) == ["{field} ditch"]
 }

@@ -1,7 +1,7 @@
 import test_tabs { BrowserTab, css, role, wait }
 import ./helpers {
-  axis, cursor_places, drag_across, expected_trees, in_meters, open_page, open_touch_screen,
-  put_cursors, readout, side, within, x_of,
+  axis, cursor_places, drag_by, drag_to, expected_trees, hold, in_meters, let_go, open_page,
+  open_touch_screen, put_cursors, readout, side, slide_to_place, within, x_of,
 }
 
 with test_tabs
@@ -94,7 +94,7 @@ test "a cursor is dragged, even past the other, without moving the view" {
   set_time_limit(120s)
   tab = open_page()
   before = axis(tab)
-  drag_across(tab, cursor_a, (5.0, 10.0), x_of(tab, 1425.0) - x_of(tab, 1340.0))
+  drag_by(tab, :mouse, cursor_a, (5.0, 10.0), (x_of(tab, 1425.0) - x_of(tab, 1340.0), 0.0))
   expect cursor_places(tab) == ["1425", "1400"]
     and readout(tab)[0] == "25 m"
     and axis(tab) == before
@@ -105,27 +105,25 @@ test "a cursor is dragged, even past the other, without moving the view" {
 test "once a drag has begun, a cursor follows a meter at a time, and back to where it was" {
   set_time_limit(120s)
   tab = open_page()
-  tab.hover(cursor_a)
-  tab.pointer_down()
+  hold(tab, :mouse, cursor_a)
   for at in [1350, 1349, 1348, 1340, 1341] {
-    tab.point_at(side, x_of(tab, F64(at)), 100.0)
+    slide_to_place(tab, :mouse, F64(at))
     expect cursor_places(tab)[0] == "{at}"
   }
 
-  tab.pointer_up()
+  let_go(tab, :mouse)
   expect cursor_places(tab) == ["1341", "1400"]
 }
 
 test "Escape puts back a cursor that's being dragged" {
   set_time_limit(120s)
   tab = open_page()
-  tab.hover(cursor_a)
-  tab.pointer_down()
-  tab.point_at(side, x_of(tab, 1360.0), 100.0)
+  hold(tab, :mouse, cursor_a)
+  slide_to_place(tab, :mouse, 1360.0)
   expect cursor_places(tab) == ["1360", "1400"]
   tab.press("escape")
-  tab.point_at(side, x_of(tab, 1370.0), 100.0)
-  tab.pointer_up()
+  slide_to_place(tab, :mouse, 1370.0)
+  let_go(tab, :mouse)
   expect cursor_places(tab) == ["1340", "1400"]
 }
 
@@ -152,11 +150,7 @@ test "a typed place doesn't come back to undo a later drag of its cursor" {
   set_time_limit(120s)
   tab = open_touch_screen()
   tab.type("Cursor A, in meters", "1320")
-  box = tab.bounding_box(cursor_a)
-  by = x_of(tab, 1450.0) - x_of(tab, 1340.0)
-  tab.finger_down(cursor_a, box.width / 2.0, 10.0)
-  tab.finger_move(cursor_a, box.width / 2.0 + by, 10.0)
-  tab.finger_up()
+  drag_to(tab, :finger, cursor_a, 1450.0)
   expect cursor_places(tab) == ["1450", "1400"]
   tab.tap("Cursor B, in meters")
   expect cursor_places(tab) == ["1450", "1400"] and readout(tab)[0] == "50 m"

@@ -1,7 +1,8 @@
 import test_tabs { BrowserTab, css, role, wait }
 import ./helpers {
-  click_and_settle, corrections, drag_across, expected_trees, open_page, pick_place, readout, side,
-  stages, starts, table_column, under_extreme_settings, usual_starts, within, x_of,
+  click_and_settle, corrections, drag_by, expected_trees, hold, hold_at, let_go, open_page,
+  pick_place, readout, side, slide_to, slide_to_place, stages, starts, table_column,
+  under_extreme_settings, usual_starts, within, x_of,
 }
 
 with test_tabs
@@ -92,7 +93,7 @@ test "the slider chooses where to split" {
 test "a boundary is dragged, and stays there under any settings" {
   set_time_limit(120s)
   tab = open_page()
-  drag_across(tab, grip, (3.0, 10.0), x_of(tab, 1440.0) - x_of(tab, 1416.0))
+  drag_by(tab, :mouse, grip, (3.0, 10.0), (x_of(tab, 1440.0) - x_of(tab, 1416.0), 0.0))
   expect starts(tab) == usual_starts.map(at => if at == 1416 { 1440 } else { at })
   under_extreme_settings(tab, () => {
     expect starts(tab).filter(at => 1410 <= at < 1450) == [1440]
@@ -104,8 +105,8 @@ test "a boundary that's dragged past its neighbor stops 10 m short of it" {
   tab = open_page()
   tab.press_in(side, "0")
   wait(1s)
-  pixels_per_meter = tab.bounding_box(side).width / 2400.0
-  drag_across(tab, css(".grip[data-at='1416']"), (7.0, 10.0), (2100.0 - 1416.0) * pixels_per_meter)
+  across = (2100.0 - 1416.0) / 2400.0 * tab.bounding_box(side).width
+  drag_by(tab, :mouse, css(".grip[data-at='1416']"), (7.0, 10.0), (across, 0.0))
   expect corrections(tab) == ["Moved 1,416 m to 1,604 m"]
   expect starts(tab)[8..10] == [1604, 1614] and table_column(tab, 5)[7..9] == [487, 17]
   expect stages(tab)[7] == "Young"
@@ -115,14 +116,13 @@ test "a boundary that's only clicked, or whose drag is cut short, isn't correcte
   set_time_limit(120s)
   tab = open_page()
   tab.click(grip)
-  tab.hover(grip)
-  tab.pointer_down()
-  tab.point_at(side, x_of(tab, 1440.0), 100.0)
+  hold(tab, :mouse, grip)
+  slide_to_place(tab, :mouse, 1440.0)
   expect tab.texts(css(".boundary")) == ["1,440 m"]
   tab.press("escape")
-  tab.pointer_up()
-  tab.finger_down(grip, 7.0, 10.0)
-  tab.finger_move(grip, 90.0, 10.0)
+  let_go(tab, :mouse)
+  hold_at(tab, :finger, grip, 7.0, 10.0)
+  slide_to(tab, :finger, grip, 90.0, 10.0)
   tab.cancel_touch()
   expect starts(tab) == usual_starts
     and tab.is_disabled("Undo")
@@ -135,9 +135,9 @@ test "a click that slips by a pixel moves no boundary or cursor, even from afar"
   tab.press_in(side, "0")
   wait(1s)
   (one_grip, cursor) = (css(".grip[data-at='1416']"), css(".cursor", text: "B"))
-  drag_across(tab, one_grip, (7.0, 10.0), 1.0)
+  drag_by(tab, :mouse, one_grip, (7.0, 10.0), (1.0, 0.0))
   expect starts(tab) == usual_starts and tab.is_disabled("Undo")
-  drag_across(tab, cursor, (12.0, 10.0), -1.0)
+  drag_by(tab, :mouse, cursor, (12.0, 10.0), (-1.0, 0.0))
   expect tab.value("Cursor B, in meters") == "1400"
 }
 

@@ -1,7 +1,7 @@
 import test_tabs { BrowserTab, css, wait }
 import ./helpers {
-  axis, click_and_settle, expected_trees, in_meters, open_page, readout, set_dial, side, starts,
-  table_column, usual_starts, within, x_of,
+  axis, click_and_settle, expected_trees, in_meters, open_page, press_at, readout, set_dial, side,
+  starts, table_column, usual_starts, within, x_of,
 }
 
 with test_tabs
@@ -134,9 +134,7 @@ test "the band names the stands in view, and the boundary is drawn between them"
 test "pressing the overview goes to that part of the strip" {
   set_time_limit(120s)
   tab = open_page()
-  tab.point_at(css("#overview"), tab.bounding_box(css("#overview")).width / 4.0, 20.0)
-  tab.pointer_down()
-  tab.pointer_up()
+  press_at(tab, :mouse, css("#overview"), tab.bounding_box(css("#overview")).width / 4.0, 20.0)
   tab.point_at(css("#overview"), 10.0, 20.0)
   expect tab.texts(css(".band b")) == ["4", "5"] and axis(tab).has("600 m")
 }

@@ -1,6 +1,6 @@
 import test_tabs { BrowserTab, css, wait }
 import ./helpers {
-  click_and_settle, expected_trees, in_meters, open_page, pick_tree, side, within, x_of,
+  click_and_settle, drag_by, expected_trees, in_meters, open_page, pick_tree, side, within, x_of,
 }
 
 with test_tabs
@@ -78,10 +78,7 @@ test "neither the height axis's numbers nor its caption cover a tree's height" {
   expect tab.count(css(".leader")) > 0
   for (across, down) in [(-30.0, 0.0), (30.0, 60.0)] {
     for _ in 0..16 {
-      tab.point_at(side, 400.0, 200.0)
-      tab.pointer_down()
-      tab.point_at(side, 400.0 + across, 200.0 + down / 4.0)
-      tab.pointer_up()
+      drag_by(tab, :mouse, side, (400.0, 200.0), (across, down / 4.0))
       near_axis += expect_clear_of_axis(tab)
     }
   }

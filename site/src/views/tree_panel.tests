@@ -1,7 +1,7 @@
 import test_tabs { BrowserTab, css, wait }
 import ../rules/trees { Tree }
 import ./helpers {
-  click_and_settle, click_at, corrections, expected_trees, in_meters, open_page, pick_tree,
+  click_and_settle, corrections, expected_trees, in_meters, open_page, pick_tree, press_at,
   put_cursors, readout, set_dial, side, starts, table_column, under_extreme_settings, usual_starts,
   within,
 }
@@ -44,7 +44,7 @@ test "a click on a top picks that tree, and zooming fills the picture with its c
   index = within(expected_trees(), 1290, 1490).find(tree) else panic("it's in view")
   tab = open_page()
   (picture, mark) = (tab.bounding_box(side), tab.bounding_boxes(css(".top-mark"))[index])
-  click_at(tab, side, mark.x + mark.width / 2.0 - picture.x, mark.y - picture.y)
+  press_at(tab, :mouse, side, mark.x + mark.width / 2.0 - picture.x, mark.y - picture.y)
   expect tab.has_text(css("#tree h2"), "{in_meters(tree.height)} m")
   click_and_settle(tab, "Zoom to crown")
   ruler = tab.bounding_box(css(".ruler path"))

@@ -1,7 +1,8 @@
 // What becomes of a stand's end that she types, and of the press that leaves its field.
 import test_tabs { BrowserTab, css, role, wait }
 import ./helpers {
-  Pointer, axis, corrections, open_for, press_with, starts, side, table_column, usual_starts, x_of,
+  Pointer, axis, corrections, drag_by, drag_to, hold_at, let_go, open_for, pick_place, press_at,
+  press_with, side, slide_to, starts, table_column, usual_starts, x_of,
 }
 
 with test_tabs
@@ -83,20 +84,10 @@ test "whatever end she types, a split is at the place on its button, or she's to
 
 const refusal = "That boundary takes whole meters from 1,120 to 1,604."
 
-fn press_at(tab: BrowserTab, pointer: Pointer, target: Str, x: F64, y: F64) {
-  if pointer == :mouse { return helpers.click_at(tab, target, x, y) }
-  tab.finger_down(target, x, y)
-  tab.finger_up()
-}
-
-fn press_sky(tab: BrowserTab, pointer: Pointer, distance: F64) {
-  press_at(tab, pointer, side, x_of(tab, distance), 30.0)
-}
-
 test "case 7: a tap on the sky enters the end that she typed, and picks its own stand" {
   set_time_limit(120s)
   tab = type_end(:finger, "Ends at", "1400")
-  press_sky(tab, :finger, 1450.0)
+  pick_place(tab, 1450.0, pointer: :finger)
   expect tab.texts(css("#stand hgroup"))[0].starts_with("Stand 9: Saplings 1,400–1,614 m")
   expect tab.texts(css("#stand dd"))[1] == "375" and corrections(tab) == [moved]
 }
@@ -104,20 +95,9 @@ test "case 7: a tap on the sky enters the end that she typed, and picks its own 
 test "case 7: an end that's no number is refused, and the tap still picks its stand" {
   set_time_limit(120s)
   tab = type_end(:finger, "Ends at", "abc")
-  press_sky(tab, :finger, 1450.0)
+  pick_place(tab, 1450.0, pointer: :finger)
   expect tab.is_visible(refusal) and tab.texts(css("#stand h2")) == ["Stand 9: Saplings"]
   expect tab.value("Starts at") == "1416" and corrections(tab).is_empty()
-}
-
-fn drag_to(tab: BrowserTab, pointer: Pointer, target: Str, distance: F64) {
-  tab.hover(side)
-  box = tab.bounding_box(target)
-  (x, y) = (box.width / 2.0, box.height / 2.0)
-  by = tab.bounding_box(side).x + x_of(tab, distance) - (box.x + x)
-  if pointer == :mouse { return helpers.drag_across(tab, target, (x, y), by) }
-  tab.finger_down(target, x, y)
-  tab.finger_move(target, x + by, y)
-  tab.finger_up()
 }
 
 // From `pan` on, each leaves the first view.
@@ -151,11 +131,11 @@ fn shows_stand(tab: BrowserTab, number: Int) -> Bool {
 fn leave(tab: BrowserTab, pointer: Pointer, way: Way, end: Int) -> List<Text> {
   match way {
     :sky_over_it => {
-      press_sky(tab, pointer, 1320.0)
+      pick_place(tab, 1320.0, pointer: pointer)
       expect tab.is_visible("Split at 1,320 m")
     }
     :sky_that_changes_stand => {
-      press_sky(tab, pointer, 1408.0)
+      pick_place(tab, 1408.0, pointer: pointer)
       expect shows_stand(tab, 8)
     }
     :tree => {
@@ -278,10 +258,7 @@ test "a row of the table picks its own stand, even if the end that she typed sor
 test "a number that's half typed outlasts a scroll and a press in its field, and Escape drops it" {
   set_time_limit(120s)
   tab = type_end(:finger, "Ends at", "14")
-  heading = css("#stand hgroup")
-  tab.finger_down(heading, 200.0, 10.0)
-  tab.finger_move(heading, 200.0, 70.0)
-  tab.finger_up()
+  drag_by(tab, :finger, css("#stand hgroup"), (200.0, 10.0), (0.0, 60.0))
   tab.tap("Ends at")
   wait(1s)
   expect tab.value("Ends at") == "14" and not tab.screen().contains("That boundary")
@@ -330,10 +307,9 @@ test "a finger that pans the picture or sets the slider enters a typed end as it
 test "a drag that selects what she's typing enters nothing, wherever it ends" {
   set_time_limit(120s)
   tab = type_end(:mouse, "Ends at", "14")
-  tab.point_at("Ends at", 60.0, 10.0)
-  tab.pointer_down()
-  tab.point_at(side, 800.0, 200.0)
-  tab.pointer_up()
+  hold_at(tab, :mouse, "Ends at", 60.0, 10.0)
+  slide_to(tab, :mouse, side, 800.0, 200.0)
+  let_go(tab, :mouse)
   wait(1s)
   expect tab.value("Ends at") == "14" and not tab.screen().contains("That boundary")
 }
