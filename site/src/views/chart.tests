@@ -7,13 +7,8 @@ test "dragging moves the strip with the pointer" {
   set_time_limit(120s)
   tab = open_page()
   expect axis(tab).has("1,320 m") and not axis(tab).has("1,560 m")
-  drag_by(
-    tab,
-    :mouse,
-    side,
-    (x_of(tab, 1450.0), 60.0),
-    (x_of(tab, 1350.0) - x_of(tab, 1450.0), 0.0),
-  )
+  (from, to) = (x_of(tab, 1450.0), x_of(tab, 1350.0))
+  drag_by(tab, :mouse, side, (from, 60.0), (to - from, 0.0))
   label = tab.bounding_box(css(".axis span", text: "1,500 m"))
   expect (label.x + label.width / 2.0 - tab.bounding_box(side).x).is_near(x_of(tab, 1400.0), 1.5)
 }

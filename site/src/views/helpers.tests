@@ -38,7 +38,7 @@ pub fn x_of(tab: BrowserTab, distance: F64) -> F64 {
   (distance - 1295.0) / 190.0 * tab.bounding_box(side).width
 }
 
-// Every press and drag is made of these three. `x` and `y` are from the target's top left corner.
+// These three are the parts of a press or a drag. `x` and `y` are from the target's top left.
 pub fn hold_at(tab: BrowserTab, pointer: Pointer, target: Str, x: F64, y: F64) {
   if pointer != :mouse { return tab.finger_down(target, x, y) }
   tab.point_at(target, x, y)

@@ -15,7 +15,7 @@ fn send_form(tab: BrowserTab, at: Str, text: Str) -> Text {
   tab.texts(css("#new-stop [role=alert]")).join(" ")
 }
 
-test "case 7: a note adds a stop at a whole meter that's 10 m from the others" {
+test "a note adds a stop at a whole meter that's 10 m from the others" {
   set_time_limit(120s)
   tab = open_page()
   for at in ["1255", "1248"] {
@@ -36,7 +36,7 @@ test "case 7: a note adds a stop at a whole meter that's 10 m from the others" {
   expect starts(tab) == usual_starts and tab.texts(walk_tab) == ["Walk 6"]
 }
 
-test "case 8: an answer is refused beside her split, until that's taken back" {
+test "an answer is refused beside her split, until that's taken back" {
   set_time_limit(120s)
   tab = open_page()
   click_and_settle(tab, "Show stand 5")

@@ -9,7 +9,7 @@ with test_tabs
 const field = "Note at 1,248 m"
 const written = `Ojan takana, "kuusikko"? Käy itäpuolelta`
 
-test "case 6: a note holds its stop under other settings, in its own parcel, until it's blanked" {
+test "a note holds its stop under other settings, in its own parcel, until it's blanked" {
   set_time_limit(120s)
   tab = open_page()
   write_note(tab, 1248, written)

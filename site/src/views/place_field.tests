@@ -6,7 +6,7 @@ with test_tabs
 const cursor_a = "Cursor A, in meters"
 const cursor_b = "Cursor B, in meters"
 
-test "case 8: on a touch screen, the cursors' places are shown in full" {
+test "on a touch screen, the cursors' places are shown in full" {
   set_time_limit(120s)
   tab = open_touch_screen(width: each(320, 390, 1180))
   for (field, place) in [(cursor_a, "1340"), (cursor_b, "1400")] {

@@ -28,7 +28,7 @@ fn erase_own_note(pointer: Pointer, y: F64) -> BrowserTab {
   tab
 }
 
-test "case 1: after a note is erased, the stop that she presses is answered" {
+test "after a note is erased, the stop that she presses is answered" {
   set_time_limit(120s)
   pointer = each(Pointer.finger, :slow_finger, :mouse)
   tab = erase_own_note(pointer, each(20.0, 380.0, 580.0))
@@ -37,7 +37,7 @@ test "case 1: after a note is erased, the stop that she presses is answered" {
   expect corrections(tab) == ["Answered “Boundary” at 1,248 m"]
 }
 
-test "case 2: the stop whose note is erased can itself be answered" {
+test "the stop whose note is erased can itself be answered" {
   set_time_limit(120s)
   pointer = each(Pointer.finger, :slow_finger, :mouse)
   tab = erase_own_note(pointer, each(100.0, 380.0))

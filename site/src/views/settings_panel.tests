@@ -69,7 +69,7 @@ fn stand(tab: BrowserTab, number: Int) -> List<Int> {
 
 fn stop_places(tab: BrowserTab) -> List<Text> { stops(tab).map(stop => stop.cut(' ').0) }
 
-test "clearings, case 1: three Open stands become one like any other" {
+test "with clearings kept whole, three Open stands become one like any other" {
   set_time_limit(120s)
   tab = open_page()
   tab.type("Parcel", "Parcel 53")
@@ -92,7 +92,7 @@ test "clearings, case 1: three Open stands become one like any other" {
   expect tab.count(css("#overview .stand")) == 12 and tab.count(css("#overview .stop")) == 1
 }
 
-test "clearings, case 2: the stops in clearings go, and come back" {
+test "the stops in clearings go while those are kept whole, and then come back" {
   set_time_limit(120s)
   tab = open_page()
   flip_switch(tab)
@@ -101,7 +101,7 @@ test "clearings, case 2: the stops in clearings go, and come back" {
   expect starts(tab) == usual_starts and stops(tab) == usual_stops
 }
 
-test "clearings, case 3: two Mature neighbors stay apart" {
+test "with clearings kept whole, two Mature neighbors stay apart" {
   set_time_limit(120s)
   tab = open_page()
   set_dial(tab, "Sensitivity", 8)
@@ -113,7 +113,7 @@ test "clearings, case 3: two Mature neighbors stay apart" {
   expect stops(tab) == ["1,248 m Doubtful", "2,294 m Doubtful"]
 }
 
-test "clearings, case 4: a stand with exactly 150 trees a hectare stays apart" {
+test "with clearings kept whole, a stand with exactly 150 trees a hectare stays apart" {
   set_time_limit(120s)
   tab = open_page()
   tab.type("Parcel", "Parcel 28")
@@ -126,7 +126,7 @@ test "clearings, case 4: a stand with exactly 150 trees a hectare stays apart" {
   expect stages(tab)[index] == "Open" and table_column(tab, 6)[index + 1] == 150
 }
 
-test "clearings, case 5: what's Open goes by her other settings, for the stops too" {
+test "what counts as a clearing goes by her other settings, for the stops too" {
   set_time_limit(120s)
   tab = open_page()
   set_dial(tab, "Lowest tree", 15)
@@ -136,7 +136,7 @@ test "clearings, case 5: what's Open goes by her other settings, for the stops t
   expect starts(tab) == before and stops(tab) == ["114 m Doubtful", "1,248 m Possible"]
 }
 
-test "clearings, case 6: the switch is saved for every parcel, is no correction, and is reset" {
+test "the switch for clearings is saved for every parcel, is no correction, and is reset" {
   set_time_limit(120s)
   tab = open_page()
   tab.type("Parcel", "Parcel 9")

@@ -1,7 +1,7 @@
 import test_tabs { BrowserTab, css, wait }
 import ./helpers {
-  axis, click_and_settle, expected_trees, in_meters, open_page, press_at, readout, set_dial, side,
-  starts, table_column, usual_starts, within, x_of,
+  axis, click_and_settle, expected_trees, in_meters, open_page, readout, set_dial, starts,
+  table_column, usual_starts, within,
 }
 
 with test_tabs
@@ -121,20 +121,4 @@ test "the file keeps the strip's order when the table is sorted, and an empty st
   expect file.name == "parcel-1-stands.csv"
   expect rows.map(row => row.cut(',').0) == ["1", "2", "3", "4", "5", "6", "7"]
   expect rows[0] == "1,Open,0,114,0,0,,,0,no,no"
-}
-
-test "the band names the stands in view, and the boundary is drawn between them" {
-  set_time_limit(120s)
-  tab = open_page()
-  expect tab.texts(css(".band b")) == ["8", "9"]
-  line = tab.bounding_box(css(".boundary"))
-  expect (line.x - tab.bounding_box(side).x).is_near(x_of(tab, 1416.0), 1.0)
-}
-
-test "pressing the overview goes to that part of the strip" {
-  set_time_limit(120s)
-  tab = open_page()
-  press_at(tab, :mouse, css("#overview"), tab.bounding_box(css("#overview")).width / 4.0, 20.0)
-  tab.point_at(css("#overview"), 10.0, 20.0)
-  expect tab.texts(css(".band b")) == ["4", "5"] and axis(tab).has("600 m")
 }

@@ -17,7 +17,7 @@ fn type_end(pointer: Pointer, field: Str, typed: Str) -> BrowserTab {
   tab
 }
 
-test "case 3: a typed end keeps the place to split at, with or without Enter" {
+test "a typed end keeps the place to split at, with or without Enter" {
   set_time_limit(120s)
   (pointer, presses_enter) =
     each<(Pointer, Bool)>((:mouse, false), (:mouse, true), (:finger, false))
@@ -29,14 +29,14 @@ test "case 3: a typed end keeps the place to split at, with or without Enter" {
   expect corrections(tab) == [moved, "Split at 1,355 m"]
 }
 
-test "case 3: so does a typed start" {
+test "a typed start keeps the place to split at" {
   set_time_limit(120s)
   tab = type_end(:mouse, "Starts at", "1120")
   tab.click("Split at 1,355 m")
   expect starts(tab)[7..10] == [1120, 1355, 1416] and table_column(tab, 5)[7..9] == [106, 29]
 }
 
-test "case 4: the split is made 10 m from a typed end, and refused any nearer" {
+test "a split is made 10 m from a typed end, and refused any nearer" {
   set_time_limit(120s)
   tab = type_end(:mouse, "Ends at", "1365")
   tab.click("Split at 1,355 m")
@@ -84,7 +84,7 @@ test "whatever end she types, a split is at the place on its button, or she's to
 
 const refusal = "That boundary takes whole meters from 1,120 to 1,604."
 
-test "case 7: a tap on the sky enters the end that she typed, and picks its own stand" {
+test "a tap on the sky enters the end that she typed, and picks its own stand" {
   set_time_limit(120s)
   tab = type_end(:finger, "Ends at", "1400")
   pick_place(tab, 1450.0, pointer: :finger)
@@ -92,7 +92,7 @@ test "case 7: a tap on the sky enters the end that she typed, and picks its own 
   expect tab.texts(css("#stand dd"))[1] == "375" and corrections(tab) == [moved]
 }
 
-test "case 7: an end that's no number is refused, and the tap still picks its stand" {
+test "a typed end that's no number is refused, and a tap on the sky still picks its stand" {
   set_time_limit(120s)
   tab = type_end(:finger, "Ends at", "abc")
   pick_place(tab, 1450.0, pointer: :finger)

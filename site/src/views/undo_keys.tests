@@ -11,7 +11,7 @@ fn type_keys(tab: BrowserTab, text: Str) {
   for key in text.chars { tab.press("{key}") }
 }
 
-test "case 5: in an empty note the keys are Undo and Redo, and once she types they're the note's" {
+test "in an empty note the keys are Undo and Redo, and once she types they're the note's" {
   set_time_limit(120s)
   (first, second) = ("Note at 294 m", "Note at 1,248 m")
   tab = open_page()
@@ -31,7 +31,7 @@ test "case 5: in an empty note the keys are Undo and Redo, and once she types th
   expect corrections(tab) == ["Answered “Boundary” at 1,248 m", "{first} spruce"]
 }
 
-test "case 6: after Enter, Ctrl+Z takes back the new stop or the move, and nothing else" {
+test "after Enter, Ctrl+Z takes back the new stop or the move, and nothing else" {
   set_time_limit(120s)
   tab = open_page()
   write_note(tab, 2294, "rock")

@@ -1,7 +1,7 @@
 import test_tabs { css }
 import ./helpers { answer_stop, open_page, write_note }
 
-test "case 6: the file has what the tab shows, and each note as one cell" with test_tabs {
+test "the walk's file has what the Walk tab shows, and each note as one cell" with test_tabs {
   set_time_limit(120s)
   written = `Ojan takana, "kuusikko"? Käy itäpuolelta`
   tab = open_page()

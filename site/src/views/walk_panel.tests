@@ -11,7 +11,7 @@ with test_tabs
 
 fn sides(tab: BrowserTab, at: Int) -> List<Text> { tab.texts(css(".visit[data-at='{at}'] .side")) }
 
-test "case 1: the stops are listed in order, and follow the sensitivity" {
+test "the stops are listed in order, and follow the sensitivity" {
   set_time_limit(120s)
   tab = open_page()
   expect stops(tab) == usual_stops and tab.texts(walk_tab) == ["Walk 5"]
@@ -27,7 +27,7 @@ test "case 1: the stops are listed in order, and follow the sensitivity" {
   )
 }
 
-test "case 4: a merge takes the possible stops inside it, and its end is still doubtful" {
+test "a merge takes the possible stops inside it, and its end is still doubtful" {
   set_time_limit(120s)
   tab = open_page()
   click_and_settle(tab, "Show stand 12")
@@ -66,7 +66,7 @@ test "an empty list says so" {
   expect tab.texts(walk_tab) == ["Walk"]
 }
 
-test "case 2: “Boundary” splits the stand under any settings, until it's undone" {
+test "“Boundary” splits the stand under any settings, until it's undone" {
   set_time_limit(120s)
   tab = open_page()
   answer_stop(tab, 1248, "Boundary")
@@ -82,7 +82,7 @@ test "case 2: “Boundary” splits the stand under any settings, until it's und
   expect stops(tab)[1] == "1,248 m Boundary"
 }
 
-test "case 3: “No boundary” leaves the stand's ends to the settings, and can be replaced" {
+test "“No boundary” leaves the stand's ends to the settings, and can be replaced" {
   set_time_limit(120s)
   tab = open_page()
   answer_stop(tab, 2294, "No boundary")
@@ -97,7 +97,7 @@ test "case 3: “No boundary” leaves the stand's ends to the settings, and can
   expect starts(tab) == usual_starts and corrections(tab) == ["Answered “Boundary” at 2,294 m"]
 }
 
-test "case 5: an answer that a move undoes has changed since, until the move is taken back" {
+test "an answer that a move undoes has changed since, until the move is taken back" {
   set_time_limit(120s)
   tab = open_page()
   answer_stop(tab, 1248, "Boundary")
