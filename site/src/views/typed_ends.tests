@@ -100,27 +100,29 @@ test "a typed end that's no number is refused, and a tap on the sky still picks 
   expect tab.value("Starts at") == "1416" and corrections(tab).is_empty()
 }
 
-// From `pan` on, each leaves the first view.
-type Way =
-  | sky_over_it
-  | sky_that_changes_stand
-  | tree
-  | name
-  | other_end
-  | slider
-  | merge
-  | cursors_to_ends
-  | cursor_field
-  | cursor
-  | grip
-  | tab_key
-  | panel
-  | help
-  | download
-  | pan
-  | table_row
-  | next_boundary
-  | parcel
+// Each way starts in the first view, with the cursors at their first places. So the page is
+// reloaded after one that moves either.
+table Way                | moves_view_or_cursors: Bool {
+  sky_over_it            | false
+  sky_that_changes_stand | false
+  tree                   | false
+  name                   | false
+  other_end              | false
+  slider                 | false
+  merge                  | false
+  cursors_to_ends        | true
+  cursor_field           | false
+  cursor                 | true
+  grip                   | false
+  tab_key                | false
+  panel                  | false
+  help                   | false
+  download               | false
+  pan                    | true
+  table_row              | true
+  next_boundary          | true
+  parcel                 | false
+}
 
 fn shows_stand(tab: BrowserTab, number: Int) -> Bool {
   tab.has_text(css("#stand h2"), "Stand {number}:")
@@ -219,7 +221,6 @@ test "however she leaves a typed end, it's entered or refused, and her press doe
   is_number = each(true, false)
   tab = open_for(pointer)
   for way in Way.all {
-    if Int(way) > Int(Way.pan) { tab.reload() }
     start_again(tab)
     tab.type("Ends at", if is_number { "1400" } else { "abc" })
     made = leave(tab, pointer, way, if is_number { 1400 } else { 1416 })
@@ -227,6 +228,7 @@ test "however she leaves a typed end, it's entered or refused, and her press doe
     expect "{way.name}: {tab.is_visible(refusal)}" == "{way.name}: {not is_number}"
     listed = corrections(tab).map(line => line.replace(" You've changed this since.", ""))
     expect (way, listed) == (way, entered + made)
+    if way.moves_view_or_cursors { tab.reload() }
   }
 }
 
