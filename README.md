@@ -91,12 +91,12 @@ The claims are in site/src/rules, most of them on `resolve` in survey.stet.
 - **Correcting a stand** adds, removes or moves just the boundary that she meant, under the settings that she has then. Under others, a merge or a move also keeps out any boundary that's detected along its stretch. A split or a move is refused only if there's no room for it, or nothing would move. Her boundaries keep 10 m clear of all others, and no stand is shorter than that, unless the save was edited by hand.
 - **Correcting a crown.** She's offered merges with the three nearest trees within 5 m that have no third tree between them, and no top that a third has absorbed. She's offered splits at three of the crown's peaks, with absorbed tops first. Where there are fewer than three, she's offered them all. The rest of the order, and so which other peaks make the three, is only tested.
 - **A crown merge** covers both crowns and what's between their tops, and nothing else. It takes away just one tree when she makes it. Under other settings it can hide more, since a lesser peak of either crown may be a tree there.
-- **Two merged crowns are one tree,** under any settings and whatever else she has made or taken back. The higher top is counted once, and no other tree stands in either crown or between the tops, unless a later correction of hers says so. This doesn't cover merges that were saved before rule 4, or a save that was edited by hand. A peak that was a third tree's, or was "Not a tree", is no part of either crown, and it's only tested that it stays hidden. This is in merged_crowns.stet.
+- **Two merged crowns are one tree,** under any settings and whatever else she has made or taken back. The higher top is counted once, and no other tree stands in either crown or between the tops, unless a later correction of hers says so. This doesn't cover merges that were saved before rule 4, or a save that was edited by hand. A peak that was a third tree's, or was "Not a tree", is no part of either crown, and it's only tested that it stays hidden. This is in merged_crown_claims.stet.
 - **What a merged tree has** is in its crown and in no other, and a top that's "Not a tree" is in none. This is in holds.stet.
   - A top stays absorbed, or stays "Not a tree", until she corrects that very top.
   - A tree keeps each peak that a merge gave it, until she corrects that peak, splits off a top near it, or merges the tree into another. That leaves out a top that was already absorbed or "Not a tree" when an earlier version's merge listed it.
   - A tree holds no peak that no merge named, and loses those that go with a top that she splits off it. That loss isn't proved for a top that's near an earlier split.
-- **No other tree takes hold of an absorbed top.** No merge or split that's offered between other trees covers it, so long as she has corrected neither that top nor the tree that absorbed it. That taking the merge back then gives the tree back is only tested. This is in absorbed_tops.stet.
+- **No other tree takes hold of an absorbed top.** No merge or split that's offered between other trees covers it, so long as she has corrected neither that top nor the tree that absorbed it. That taking the merge back then gives the tree back is only tested. This is in absorbed_top_claims.stet.
 - **The walk's stops** are just those that rule 5 gives, in order, each with its state. A stop with a note or an answer is listed under any settings, and only her own boundaries can make an answer "Changed since". Two stops that are less than 10 m apart are both hers. It's only tested that her own keep 10 m apart too, that each stop shows its own note, and that the two sensitivities are 3 and 8 with her other settings. This is in stops.stet and stop_claims.stet.
 - **An answer** does what rule 6 says, under any settings, and takes no boundary of hers away but one at its own meter. It's refused just when one of hers is in the way, and then names that one and changes nothing. This is in answers.stet.
 - **A note** changes no other note, and no boundary. It's refused just when it's over 200 characters and not blank. A new stop is also refused when its note is blank, or a stop is less than 10 m away. Telling what's blank, and keeping a note to one line, are only tested.

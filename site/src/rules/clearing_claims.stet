@@ -1,27 +1,27 @@
 // README.md's eighth rule, proved of the surveys that she sees with the switch off and on.
 import ./clearings
-import ./detection { Detection, Scan, Settings }
+import ./detection { Scan, Settings }
 import ./stand_fixes
 import ./stands
 import ./strip { Meter, Point }
-import ./survey { Corrections, Survey }
+import ./survey { Corrections, Survey, surveyed }
 import ./trees { Group }
 
 // Whatever she has corrected, the switch does nothing but take out boundaries that aren't hers.
 pub proof fn switch_only_joins(scan: Scan, settings: Settings, fixes: Corrections) {
-  require surveyed(scan, settings, false, fixes) returns _
-  require surveyed(scan, settings, true, fixes) returns _
+  require surveyed(scan, switched(settings, false), fixes) returns _
+  require surveyed(scan, switched(settings, true), fixes) returns _
 
-  spec off = surveyed(scan, settings, false, fixes)
-  spec on = surveyed(scan, settings, true, fixes)
+  spec off = surveyed(scan, switched(settings, false), fixes)
+  spec on = surveyed(scan, switched(settings, true), fixes)
   claim on.trees == off.trees
   claim every stand in on.stands { has_start(off, stand.span.start) }
   claim every stand in off.stands {
     if stand_fixes.is_hers(fixes.stands, stand.span.start) { has_start(on, stand.span.start) }
   }
 
-  spec all = detected(scan, settings, false).boundaries
-  spec kept = detected(scan, settings, true).boundaries
+  spec all = detection.detect(scan, switched(settings, false)).boundaries
+  spec kept = detection.detect(scan, switched(settings, true)).boundaries
   prove every at in 1..strip.length_in_meters {
     (if has_start(on, at) { has_start(off, at) })
       and (if has_start(off, at) and stand_fixes.is_hers(fixes.stands, at) { has_start(on, at) })
@@ -33,18 +33,18 @@ pub proof fn switch_only_joins(scan: Scan, settings: Settings, fixes: Correction
 
 // Before she corrects them, two neighbors are joined exactly when both are Open.
 pub proof fn open_neighbors_are_joined(scan: Scan, settings: Settings) {
-  require surveyed(scan, settings, false, Corrections {}) returns _
-  require surveyed(scan, settings, true, Corrections {}) returns _
+  require surveyed(scan, switched(settings, false), Corrections {}) returns _
+  require surveyed(scan, switched(settings, true), Corrections {}) returns _
 
-  spec off = surveyed(scan, settings, false, Corrections {})
-  spec on = surveyed(scan, settings, true, Corrections {})
+  spec off = surveyed(scan, switched(settings, false), Corrections {})
+  spec on = surveyed(scan, switched(settings, true), Corrections {})
   claim every i in 1..off.stands.size {
     has_start(on, off.stands[i].span.start)
       == not (is_open(off.stands[i - 1]) and is_open(off.stands[i]))
   }
 
-  spec found = detected(scan, settings, false)
-  spec kept = detected(scan, settings, true).boundaries
+  spec found = detection.detect(scan, switched(settings, false))
+  spec kept = detection.detect(scan, switched(settings, true)).boundaries
   prove kept == clearings.keep_whole(found.boundaries, found.tops)
   prove every at in 1..strip.length_in_meters { has_start(off, at) == found.boundaries.has(at) }
   prove every at in 1..strip.length_in_meters { has_start(on, at) == kept.has(at) }
@@ -90,13 +90,8 @@ proof fn judges_the_stands(all: [Group], i: Int, boundaries: [Meter], tops: [Poi
     == (stands.is_open(all[i - 1].span, tops) and stands.is_open(all[i].span, tops))
 }
 
-// These are the two calls that state/parcel.stet makes.
-fn detected(scan: Scan, settings: Settings, is_on: Bool) -> Detection {
-  detection.detect(scan, Settings { ..settings, keeps_clearings_whole: is_on })
-}
-
-fn surveyed(scan: Scan, settings: Settings, is_on: Bool, fixes: Corrections) -> Survey {
-  survey.resolve(scan.ground, detected(scan, settings, is_on), fixes, settings.hits_needed)
+fn switched(settings: Settings, is_on: Bool) -> Settings {
+  Settings { ..settings, keeps_clearings_whole: is_on }
 }
 
 spec fn has_start(shown: Survey, at: Int) -> Bool {

@@ -1,7 +1,7 @@
 import ../made_up/forest
 import ../made_up/laser
 import ./detection { Scan, Settings }
-import ./survey { Corrections, Survey }
+import ./survey { Corrections, Survey, surveyed }
 import ./trees
 
 // Cuts the strip at these places, and gives each stand that many trees, right at its start.
@@ -30,10 +30,6 @@ test "a stand that the table shows with 150 trees a hectare isn't Open" {
 
 test "a dense stand stays apart, though it would be Open together with its neighbor" {
   expect kept([1000, 1020, 2000], [0, 3, 0, 0]) == [1000, 1020]
-}
-
-fn surveyed(scan: Scan, settings: Settings, fixes: Corrections) -> Survey {
-  survey.resolve(scan.ground, detection.detect(scan, settings), fixes, settings.hits_needed)
 }
 
 // The slow way: join two Open neighbors, measure them again, and go on until none are left.

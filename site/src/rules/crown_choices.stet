@@ -5,8 +5,8 @@ import ./strip { Point }
 import ./trees { Tree }
 import ./treetops { Peak }
 
-part absorbed_tops
-part merged_crowns
+part absorbed_top_claims
+part merged_crown_claims
 
 const most_offered = 3
 const merge_reach = 500

@@ -2,7 +2,7 @@
 // nothing but this, so the brief's three rules are all claimed here.
 import json { Json }
 import ./crown_fixes { CrownFix }
-import ./detection { Detection }
+import ./detection { Detection, Scan, Settings }
 import ./ground { Ground }
 import ./notes { Note }
 import ./stand_fixes { StandFix }
@@ -34,6 +34,12 @@ pub fn take_back<Fix: Equal + Copy>(edit fixes: List<Fix>, index: Int, fix: Fix)
 
 // The trees and the stands are in order along the strip.
 pub data Survey { trees: List<Tree>, stands: List<Group> }
+
+// The survey that she sees, for the claims and tests to be about. state/parcel.stet makes the same
+// two calls, but keeps the first one's answer while she corrects.
+pub fn surveyed(scan: Scan, settings: Settings, fixes: Corrections) -> Survey {
+  resolve(scan.ground, detection.detect(scan, settings), fixes, settings.hits_needed)
+}
 
 pub fn resolve(
   ground: Ground,

@@ -1,7 +1,6 @@
 import ../made_up/forest
 import ../made_up/laser
 import ./crown_fixes { Crown }
-import ./detection { Scan, Settings }
 import ./strip { Span }
 
 const extremes = [
@@ -30,7 +29,7 @@ test "on a real scan, corrections outlast the most extreme settings" {
   }
 
   for settings in extremes {
-    survey = resolve(scan.ground, detection.detect(scan, settings), fixes, settings.hits_needed)
+    survey = surveyed(scan, settings, fixes)
     starts = survey.stands.map(stand => stand.span.start)
     expect starts.has(1250) and starts.has(140) and not starts.has(116)
     expect starts.filter(start => 400 < start < 790) == [408, 784]
@@ -54,7 +53,7 @@ test "a later split takes back only its own part of a merge" {
 
   expect held.size > 2
   for settings in extremes {
-    survey = resolve(scan.ground, detection.detect(scan, settings), fixes, settings.hits_needed)
+    survey = surveyed(scan, settings, fixes)
     starts = survey.stands.map(stand => stand.span.start)
     expect starts.filter(start => 1100 < start < 1624) == [1110, 1250, 1614]
     expect survey.trees.map(tree => tree.top).filter(top => held.has(top)) == [absorbed, kept]
@@ -87,9 +86,7 @@ test "the ground under a certain tree is within half a meter, and nearly always 
   parcel = each(1, 2, 3, 4)
   woods = forest.grow(parcel)
   scan = Scan(laser.fly_over(woods, parcel))
-  settings = Settings {}
-  survey =
-    resolve(scan.ground, detection.detect(scan, settings), Corrections {}, settings.hits_needed)
+  survey = surveyed(scan, Settings {}, Corrections {})
   errors = survey.trees.filter(tree => not tree.is_uncertain).map(tree => ground_error(tree, woods))
   expect survey.trees.size / 2 < errors.size < survey.trees.size
   expect errors.all(error => error < 0.5)

@@ -3,7 +3,7 @@
 part of crown_choices
 
 import ./detection { Scan, Settings }
-import ./survey { Corrections, Survey }
+import ./survey { Corrections, surveyed }
 
 // She saw the trees `seen`, with the holds of her `earlier` corrections, and took `choice` for the
 // tree at `top`. Now that merge is at `index` in `fixes`, whatever else she has since made or taken
@@ -84,11 +84,6 @@ pub proof fn offers_name_only_peaks(
 proof fn counted_once(top: Point, all: [Tree]) {
   require all.all_distinct(tree => tree.top) and is_a_top(top, all)
   claim all.count(tree => tree.top == top) == 1
-}
-
-// state/parcel.stet makes these two calls too, but keeps the first's answer while she corrects.
-fn surveyed(scan: Scan, settings: Settings, fixes: Corrections) -> Survey {
-  survey.resolve(scan.ground, detection.detect(scan, settings), fixes, settings.hits_needed)
 }
 
 spec fn is_merged(point: Point, a: Point, b: Point, seen: [Tree], earlier: Holds) -> Bool {
