@@ -27,8 +27,9 @@ import ./views/walk_panel { WalkPanel }
 // Only the notebook saves corrections, and nothing else is saved but the parcel and the settings.
 claim never uses Storage.set except [notebook.revise, parcel.open, parcel.set_settings]
 
-// Only her controls for correcting, Undo and Redo, and entering what she has typed can change a
-// correction. None of them can change a setting, and the panel that does can't reach them.
+// README.md's rule 3 and rule 7: only her controls for correcting, Undo and Redo, and entering what
+// she has typed can change a correction. None of them can change a setting, and the panel that does
+// can't reach them.
 claim never uses notebook.revise except [
   StandPanel,
   BoundaryMarks,

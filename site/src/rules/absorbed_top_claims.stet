@@ -1,5 +1,5 @@
-// Correcting one tree never takes hold of a top that another tree absorbed. A top that no
-// correction covers follows the settings, so taking the merge back gives its tree back.
+// README.md's rule 4: correcting one tree never takes hold of a top that another absorbed. A top
+// that no correction covers follows the settings, so taking the merge back gives its tree back.
 part of crown_choices
 
 // The tree at `kept` absorbed `absorbed`, and she has corrected neither since. Now she picks `top`.

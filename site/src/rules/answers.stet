@@ -13,7 +13,8 @@ pub fn given_at(fixes: [StandFix], at: Meter) -> Answer? {
   if latest is :answer(_, given) { given } else { none }
 }
 
-// Replaces the stop's old answer, unless a boundary of hers is in the way. It then returns that.
+// README.md's rule 6: replaces the stop's old answer, unless a boundary of hers is in the way. It
+// then returns that.
 pub fn give(edit fixes: List<StandFix>, at: Inner, given: Answer) -> Meter? {
   // With nothing detected, the boundaries that are left are hers.
   claim (result is none) == every other: Meter {

@@ -1,4 +1,4 @@
-// README.md's eighth rule, proved of the surveys that she sees with the switch off and on.
+// README.md's rule 8, proved of the surveys that she sees with the switch off and on.
 import ./clearings
 import ./detection { Scan, Settings }
 import ./stand_fixes

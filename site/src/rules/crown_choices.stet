@@ -1,4 +1,5 @@
 // The corrections that are offered for one tree. Each changes the count of trees by exactly one.
+// The claims here and in its two parts are for README.md's rule 4.
 import ./crown_fixes { Crown, CrownFix }
 import ./holds { Holds, absorbs, crown_reach, is_left_alone }
 import ./strip { Point }

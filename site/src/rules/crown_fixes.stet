@@ -81,7 +81,7 @@ pub spec fn is_unopposed(fixes: [CrownFix], index: Int, point: Point) -> Bool {
 }
 
 pub fn apply(fixes: [CrownFix], detected: [Point]) -> List<Point> {
-  // Where she has had her say, only she can change it.
+  // README.md's rule 3: where she has had her say, only she can change it.
   claim every i, fix in fixes {
     every point: Point {
       if fix.covers(point) and is_unopposed(fixes, i, point) {

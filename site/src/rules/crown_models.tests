@@ -152,7 +152,7 @@ test "a top that she hid comes back when she takes that back, whatever she did t
     fix = some_fix(edit rng, peaks, [first] + later) else continue
     if trees_of(fix).any(tree => first.tops().has(tree)) { continue }
 
-    // Rule 4 gives this limit.
+    // README.md's rule 4 gives this limit.
     if first is :remove(_) and fix is :merge(a, b) and is_across(top, a.top(), b.top()) { continue }
     later.push(fix)
     for width in 0..=4 {

@@ -13,6 +13,7 @@ pub data Post { right: Elevation, left: Elevation }
 // The ground runs straight from post to post, and from edge to edge.
 pub data Surface { posts: List<Post> } where posts.size == post_count
 
+// README.md's rule 1 measures a tree's height from this.
 pub fn Surface.beneath(self, point: Point) -> Elevation {
   spec before = @posts[point.distance / post_spacing]
   spec after = @posts[point.distance / post_spacing + 1]

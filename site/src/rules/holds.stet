@@ -25,6 +25,7 @@ fn Hold.passed_to(self, tree: Point) -> Hold {
 
 pub type Holds { pub readonly on: Map<Point, Hold> }
 
+// README.md's rule 4: all that a merged tree has is that tree's alone.
 pub fn Holds.new(fixes: [CrownFix]) -> Holds {
   // A top stays absorbed, or stays "Not a tree", until she corrects that very top.
   claim every point: Point { result.is_absorbed(point) == is_still_absorbed(point, fixes) }

@@ -1,5 +1,5 @@
-// README.md's fourth rule, proved from end to end: from the merge that she's offered, through any
-// other corrections and any settings, to the trees that the survey then has.
+// README.md's rule 4, proved from end to end: from the merge that she's offered, through any other
+// corrections and any settings, to the trees that the survey then has.
 part of crown_choices
 
 import ./detection { Scan, Settings }

@@ -23,8 +23,8 @@ pub fn is_blank(line: Str) -> Bool { unicode.trim(line).is_empty() }
 
 pub fn is_too_long(line: Str) -> Bool { line.char_count() > most_characters and not is_blank(line) }
 
-// Replaces the note at this place, or removes it if the line is blank. Returns false if it's
-// refused.
+// README.md's rule 7: replaces the note at this place, or removes it if the line is blank. Returns
+// false if it's refused.
 pub fn write(edit all: List<Note>, at: Inner, line: Str) -> Bool {
   claim result == (is_blank(line) or line.char_count() <= 200)
   claim if not result {

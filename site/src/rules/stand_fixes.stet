@@ -102,7 +102,7 @@ pub spec fn leave_room(fixes: [StandFix]) -> Bool {
 pub fn apply(fixes: [StandFix], detected: [Meter]) -> List<Meter> {
   claim every at: Meter { result.has(at) == is_cut(fixes, detected, at) }
 
-  // Where she has had her say, only she can change it.
+  // README.md's rule 3: where she has had her say, only she can change it.
   claim every i, fix in fixes {
     every at: Meter {
       if fix.covers(at) and is_unopposed(fixes, i, at) {

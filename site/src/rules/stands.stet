@@ -32,7 +32,7 @@ pub fn divide(boundaries: [Meter], all: [Tree]) -> List<Group> {
     stand.trees == all.filter(tree => stand.span.holds(tree.top))
   }
 
-  // The brief's second rule: each tree belongs to exactly one stand.
+  // README.md's rule 2: each tree belongs to exactly one stand.
   claim every tree in all { result.count(stand => stand.trees.has(tree)) == 1 }
   claim result.sum(stand => stand.trees.size) == all.size
 
@@ -109,7 +109,7 @@ pub table Stage | label: Str    | finnish: Str                 | color: Literal 
 }
 
 pub fn stage_of(stand: Group) -> Stage {
-  // Open is fewer than 150 trees a hectare, to the nearest tree. So it's under 149.5.
+  // README.md's rule 8: Open is fewer than 150 trees a hectare, rounded. So it's under 149.5.
   spec meters = stand.span.end - stand.span.start
   claim if meters > 0 {
     (result == :open) == (2 * stand.trees.size * 1000 < 299 * meters)

@@ -1,4 +1,4 @@
-// What the list of stops has to be, said apart from the code that makes it.
+// README.md's rule 5: what the list of stops has to be, said apart from the code that makes it.
 import ./answers
 import ./notes
 import ./stand_fixes { Inner }
@@ -61,7 +61,8 @@ spec fn are_made_from(all: [Group], fixes: Corrections, detected: [Meter]) -> Bo
   }
 }
 
-// No setting takes away a stop of hers, changes its note, or changes what its answer has come to.
+// README.md's rule 7: no setting takes away a stop of hers, changes its note, or changes what its
+// answer has come to.
 pub proof fn her_stops_survive(
   at: Inner,
   fixes: Corrections,
@@ -78,7 +79,7 @@ pub proof fn her_stops_survive(
     stop.state.is_answered == (answers.given_at(fixes.stands, stop.at) is not none)
   }
 
-  // Only a boundary of her own, or the lack of one, has a say in this.
+  // README.md's rule 6: only a boundary of her own, or the lack of one, makes it "Changed since".
   claim if are_made_from(all, fixes, detected)
       and answers.given_at(fixes.stands, at) is some(given) {
     (state_due(at, fixes, all, hints) == :changed_since) == match given {

@@ -60,7 +60,7 @@ pub fn Hints.new(scan: Scan, settings: Settings) -> Hints {
   }
 }
 
-// `stands` are those on the page, with her corrections made.
+// README.md's rule 5. `stands` are those on the page, with her corrections made.
 pub fn list(fixes: Corrections, stands: [Group], hints: Hints) -> List<Stop> {
   claim every i in 1..result.size { result[i - 1].at < result[i].at }
   claim every at: Inner {
@@ -91,7 +91,7 @@ pub fn list(fixes: Corrections, stands: [Group], hints: Hints) -> List<Stop> {
 
 pub type Refusal = beside(stop: Inner) | blank | too_long
 
-// Adds a stop to those that are `listed`, by writing a note there.
+// README.md's rule 7: adds a stop to those that are `listed`, by writing a note there.
 pub fn add(edit written: List<Note>, listed: [Stop], at: Inner, line: Str) -> Refusal? {
   claim (result is none)
     == (listed.all(stop => (stop.at - at).abs() >= 10)

@@ -1,5 +1,5 @@
-// The finished survey: what was detected, with the surveyor's corrections on top. The page shows
-// nothing but this, so the brief's three rules are all claimed here.
+// The finished survey: what was detected, with the surveyor's corrections on top. These are the
+// trees and stands that the page shows. The walk's stops are worked out from them, in stops.stet.
 import json { Json }
 import ./crown_fixes { CrownFix }
 import ./detection { Detection, Scan, Settings }
@@ -47,6 +47,7 @@ pub fn resolve(
   fixes: Corrections,
   hits_needed: Int,
 ) -> Survey {
+  // README.md's rule 1: each tree is measured from the ground beneath it.
   claim every tree in result.trees { trees.is_measured(tree, ground, hits_needed) }
 
   // The trees are in order along the strip, and no top is listed twice.
@@ -56,6 +57,7 @@ pub fn resolve(
 
   claim if detected.tops.all_distinct(top => top) { result.trees.all_distinct(tree => tree.top) }
 
+  // README.md's rule 2: each tree belongs to exactly one stand.
   claim stands.covers_strip(result.stands)
   claim every tree in result.trees { result.stands.count(stand => stand.trees.has(tree)) == 1 }
   claim every stand in result.stands {
@@ -75,7 +77,8 @@ pub fn resolve(
     }
   }
 
-  // `detected` may be anything at all, so these hold under any settings.
+  // README.md's rule 3, and rule 7 for her answers: her corrections survive. `detected` may be
+  // anything at all, so these hold under any settings.
   claim every i, fix in fixes.stands {
     if is_last_word_on_stands(fixes.stands, i) { result.shows_stand_fix(fix) }
   }
@@ -125,7 +128,7 @@ pub fn resolve(
     }
   }
 
-  // Nothing else has a say about a boundary, so no note changes a stand.
+  // README.md's rule 5: nothing else has a say about a boundary, so no unanswered stop changes one.
   claim every at in 1..strip.length_in_meters {
     result.has_boundary(at) == stand_fixes.is_cut(fixes.stands, detected.boundaries, at)
   }

@@ -7,7 +7,7 @@ pub const footing_radius = 250
 
 pub data Tree { top: Point, height: Int, ground_hits: Int, is_uncertain: Bool }
 
-// The brief's first rule: a tree's height is measured from the ground beneath it, and is uncertain
+// README.md's rule 1: a tree's height is measured from the ground beneath it, and is uncertain
 // where few points reached the ground.
 pub spec fn is_measured(tree: Tree, ground: Ground, hits_needed: Int) -> Bool {
   hits = ground.hits.points.count(hit => strip.squared_gap(hit, tree.top) <= 250 * 250)
@@ -37,6 +37,7 @@ pub fn measure(top: Point, ground: Ground, hits_needed: Int) -> Tree {
 // The trees whose tops are in a stretch of the strip.
 pub data Group { span: Span, trees: List<Tree> }
 
+// README.md's rule 2: a tree is counted where its top is, in a stand or between the cursors.
 pub fn Group.new(span: Span, all: [Tree]) -> Group {
   claim result.span == span
   claim result.trees == all.filter(tree => span.start * 100 <= tree.top.distance < span.end * 100)
@@ -66,7 +67,7 @@ pub fn Group.mean_height(self) -> Int? {
   @trees.sum(tree => tree.height) / @trees.size
 }
 
-// A mean height is uncertain when most of its heights are. Exactly half isn't most.
+// README.md's rule 1: a mean is uncertain when most of its heights are. Exactly half isn't most.
 pub fn Group.is_mean_uncertain(self) -> Bool {
   claim result
     == (@trees.count(tree => tree.is_uncertain) > @trees.count(tree => not tree.is_uncertain))
