@@ -11,10 +11,10 @@ pub data Dots { cloud: read Cloud, heights: [i32], colors: [Color] }
 
 // `sharpness` is the number of the screen's pixels across each of the frame's.
 pub fn paint(dots: Dots, frame: Frame, angle: Angle, sharpness: F64) -> Raster {
-  var picture = Raster(pixels(frame.stage.width, sharpness), pixels(frame.stage.height, sharpness))
+  var picture = Raster(pixels(frame.pane.width, sharpness), pixels(frame.pane.height, sharpness))
   (radius, opacity) = brush(frame, angle)
   first = dots.cloud.first_from(centimeters(frame.distance_at(-radius)))
-  past = dots.cloud.first_from(centimeters(frame.distance_at(frame.stage.width + radius)))
+  past = dots.cloud.first_from(centimeters(frame.distance_at(frame.pane.width + radius)))
   for i in first..past {
     point = dots.cloud.points[i]
     height = F64(dots.heights[i]) / 100.0
@@ -27,7 +27,7 @@ pub fn paint(dots: Dots, frame: Frame, angle: Angle, sharpness: F64) -> Raster {
       picture.dot(x, y, radius * sharpness, seen_from_above(dots, i), opacity, layer)
     } else {
       // The far side of the strip is fainter, which gives the picture depth.
-      level = frame.stage.level(F64(point.elevation) / 100.0 - height, height)
+      level = frame.pane.level(F64(point.elevation) / 100.0 - height, height)
       y = frame.y(level) * sharpness
       picture.dot(x, y, radius * sharpness, dots.colors[i], opacity * (0.75 - 0.05 * offset), 0)
     }

@@ -44,30 +44,30 @@ pub fn Viewport.toward(self, goal: Viewport, share: F64) -> Viewport {
 
 // A picture's size in pixels. Its `flatness` runs from 0, where the ground has its true shape, to
 // 1, where it's level and so the picture shows heights above it.
-pub data Stage { width: F64, height: F64, flatness: F64 = 0.0 }
+pub data Pane { width: F64, height: F64, flatness: F64 = 0.0 }
 
 // Turns meters into pixels. `bottom` is the level at the picture's lower edge.
-pub data Frame { stage: Stage, start: F64, bottom: F64, x_scale: F64, y_scale: F64 }
+pub data Frame { pane: Pane, start: F64, bottom: F64, x_scale: F64, y_scale: F64 }
 
 // From afar, heights are stretched to fill the picture. Close up, they're true to scale.
-pub fn Viewport.side_frame(self, stage: Stage, surface: Surface) -> Frame {
-  (low, high) = @levels(stage, surface)
-  x_scale = stage.width / @width
-  y_scale = max(stage.height / (high - low), x_scale)
-  spare = max(high - low - stage.height / y_scale, 0.0)
-  Frame { stage, start: @start, bottom: low + @lift.clamp(0.0, spare), x_scale, y_scale }
+pub fn Viewport.side_frame(self, pane: Pane, surface: Surface) -> Frame {
+  (low, high) = @levels(pane, surface)
+  x_scale = pane.width / @width
+  y_scale = max(pane.height / (high - low), x_scale)
+  spare = max(high - low - pane.height / y_scale, 0.0)
+  Frame { pane, start: @start, bottom: low + @lift.clamp(0.0, spare), x_scale, y_scale }
 }
 
 // From above, the strip's width fills the picture, and a frame's levels are offsets.
-pub fn Viewport.plan_frame(self, stage: Stage) -> Frame {
+pub fn Viewport.plan_frame(self, pane: Pane) -> Frame {
   half = F64(strip.half_width) / 100.0
-  y_scale = stage.height / (2.0 * half)
-  Frame { stage, start: @start, bottom: -half, x_scale: stage.width / @width, y_scale }
+  y_scale = pane.height / (2.0 * half)
+  Frame { pane, start: @start, bottom: -half, x_scale: pane.width / @width, y_scale }
 }
 
-fn Viewport.levels(self, stage: Stage, surface: Surface) -> (F64, F64) {
+fn Viewport.levels(self, pane: Pane, surface: Surface) -> (F64, F64) {
   grounds = List.filled_by(65, i => {
-    ground_at(surface, @start + @width * F64(i) / 64.0) * (1.0 - stage.flatness)
+    ground_at(surface, @start + @width * F64(i) / 64.0) * (1.0 - pane.flatness)
   })
 
   ((grounds.min() else 0.0) - soil_depth, (grounds.max() else 0.0) + headroom)
@@ -80,33 +80,33 @@ pub fn ground_at(surface: Surface, distance: F64) -> F64 {
 }
 
 // Pans and zooms so that what was under the gesture stays under it, until an edge stops it.
-pub fn Viewport.follow(self, motion: Motion, stage: Stage, surface: Surface) -> Viewport {
-  before = @side_frame(stage, surface)
+pub fn Viewport.follow(self, motion: Motion, pane: Pane, surface: Surface) -> Viewport {
+  before = @side_frame(pane, surface)
   width = (@width / motion.scale).clamp(least_width, full_width)
-  start = before.distance_at(motion.x - motion.dx) - motion.x / stage.width * width
+  start = before.distance_at(motion.x - motion.dx) - motion.x / pane.width * width
   moved = Viewport { start: start.clamp(0.0, full_width - width), width }
   level = before.level_at(motion.y - motion.dy)
-  moved.holding(level, motion.y, stage, surface)
+  moved.holding(level, motion.y, pane, surface)
 }
 
 // Raises the view to put a level at the height `y` in the picture, or as near to it as it can.
-pub fn Viewport.holding(self, level: F64, y: F64, stage: Stage, surface: Surface) -> Viewport {
-  lowest = Viewport { ..self, lift: 0.0 }.side_frame(stage, surface)
+pub fn Viewport.holding(self, level: F64, y: F64, pane: Pane, surface: Surface) -> Viewport {
+  lowest = Viewport { ..self, lift: 0.0 }.side_frame(pane, surface)
   wanted = Viewport { ..self, lift: level - lowest.level_at(y) }
-  Viewport { ..self, lift: wanted.side_frame(stage, surface).bottom - lowest.bottom }
+  Viewport { ..self, lift: wanted.side_frame(pane, surface).bottom - lowest.bottom }
 }
 
 pub fn Frame.x(self, distance: F64) -> F64 { (distance - @start) * @x_scale }
 
-pub fn Frame.y(self, level: F64) -> F64 { @stage.height - (level - @bottom) * @y_scale }
+pub fn Frame.y(self, level: F64) -> F64 { @pane.height - (level - @bottom) * @y_scale }
 
 pub fn Frame.distance_at(self, x: F64) -> F64 { @start + x / @x_scale }
 
-pub fn Frame.level_at(self, y: F64) -> F64 { @bottom + (@stage.height - y) / @y_scale }
+pub fn Frame.level_at(self, y: F64) -> F64 { @bottom + (@pane.height - y) / @y_scale }
 
 // Where a point is drawn from the side, given its height above the ground.
 pub fn Frame.from_side(self, point: Point, height: Int) -> (F64, F64) {
-  level = @stage.level(F64(point.elevation - height) / 100.0, F64(height) / 100.0)
+  level = @pane.level(F64(point.elevation - height) / 100.0, F64(height) / 100.0)
   (@x(F64(point.distance) / 100.0), @y(level))
 }
 
@@ -118,7 +118,7 @@ pub fn Frame.from_above(self, point: Point) -> (F64, F64) {
 }
 
 // The level at which to draw something that's `height` above ground of the given elevation.
-pub fn Stage.level(self, ground: F64, height: F64) -> F64 { ground * (1.0 - @flatness) + height }
+pub fn Pane.level(self, ground: F64, height: F64) -> F64 { ground * (1.0 - @flatness) + height }
 
 // Round numbers from `low` to `high`, which are at least `least_step` apart.
 pub fn ticks(low: F64, high: F64, least_step: F64) -> List<Int> {

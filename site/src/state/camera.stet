@@ -1,6 +1,6 @@
 // Where the surveyor is looking.
 import extra/gestures { Motion }
-import ../picture/viewport { Stage, Viewport }
+import ../picture/viewport { Pane, Viewport }
 import ../rules/trees { Tree }
 import ./parcel
 import ./selection
@@ -17,13 +17,13 @@ pub var is_flat = false
 var flatness = 0.0
 var size = (900.0, 400.0)
 
-pub live stage = Stage { width: @size.0, height: @size.1, flatness: @flatness }
-pub live frame = @shown.side_frame(@stage, parcel.scan.ground.surface)
+pub live pane = Pane { width: @size.0, height: @size.1, flatness: @flatness }
+pub live frame = @shown.side_frame(@pane, parcel.scan.ground.surface)
 
 pub fn resize(width: F64, height: F64) { @size = (width, height) }
 
 pub fn follow(motion: Motion) {
-  jump_to(@shown.follow(motion, @stage, parcel.scan.ground.surface))
+  jump_to(@shown.follow(motion, @pane, parcel.scan.ground.surface))
 }
 
 pub fn jump_to(target: Viewport) {
@@ -36,24 +36,24 @@ pub fn jump_to(target: Viewport) {
 pub fn zoom(scale: F64) {
   (x, y) = point_of_interest()
   motion = Motion { x, y, scale: max(scale, 0.001) }
-  glide_to(@shown.follow(motion, @stage, parcel.scan.ground.surface))
+  glide_to(@shown.follow(motion, @pane, parcel.scan.ground.surface))
 }
 
 fn point_of_interest() -> (F64, F64) {
   if selection.tree is some(tree) and @shown.holds(tree.top) { return @frame.top_of(tree) }
-  middle = @stage.width / 2.0
+  middle = @pane.width / 2.0
   nearest = parcel.survey.trees.min_by(tree => (@frame.top_of(tree).0 - middle).abs())
-  level = nearest.map(tree => @frame.top_of(tree).1) else @stage.height
-  (middle, level.clamp(0.0, @stage.height))
+  level = nearest.map(tree => @frame.top_of(tree).1) else @pane.height
+  (middle, level.clamp(0.0, @pane.height))
 }
 
 // Closes in on the whole of a small tree, or on the upper part of a tall one.
 pub fn show_crown(tree: Tree) {
   height = F64(tree.height) / 100.0
-  top = @stage.level(F64(tree.top.elevation - tree.height) / 100.0, height)
-  width = (height.clamp(7.0, 15.0) * 1.15 + 2.0) * @stage.width / @stage.height
+  top = @pane.level(F64(tree.top.elevation - tree.height) / 100.0, height)
+  width = (height.clamp(7.0, 15.0) * 1.15 + 2.0) * @pane.width / @pane.height
   centered = Viewport.around(F64(tree.top.distance) / 100.0, width)
-  glide_to(centered.holding(top, @stage.height * 0.19, @stage, parcel.scan.ground.surface))
+  glide_to(centered.holding(top, @pane.height * 0.19, @pane, parcel.scan.ground.surface))
 }
 
 pub action glide_to(target: Viewport) {

@@ -3,13 +3,12 @@ import extra/gestures { Motion }
 import extra/zoomable/buttons
 import ../picture/paint { Angle }
 import ../picture/picking
-import ../picture/viewport { Frame, Stage, Viewport }
+import ../picture/viewport { Frame, Pane, Viewport }
 import ../rules/stands
 import ../rules/strip
 import ../state/camera
 import ../state/parcel
 import ../state/selection
-import ./answer_key { AnswerKey }
 import ./boundary_marks { BoundaryMarks }
 import ./canvas { PointCanvas }
 import ./choice_marks { ChoiceMarks }
@@ -18,6 +17,7 @@ import ./entry_timing
 import ./stand_band { StandBand }
 import ./stop_marks { StopMarks }
 import ./tree_marks { CrownOutlines, Ruler, TopMarks }
+import ./true_forest { TrueForest }
 
 // Below this scale, in pixels to a meter, the numbers would pile up on each other.
 const least_scale_for_choices = 9.0
@@ -51,7 +51,7 @@ view SideView() {
         <LevelNumbers frame={camera.frame}/>
       </svg>
     </Pannable>
-    <AnswerKey/>
+    <TrueForest/>
     <p class="caption" id="scale">{scale_note(camera.frame)}</p>
     <buttons.Buttons
       can_zoom_in={camera.shown.width > viewport.least_width}
@@ -63,7 +63,7 @@ view SideView() {
 
 view PlanView() {
   var height = 80.0
-  live frame = camera.shown.plan_frame(Stage { width: camera.stage.width, height: @height })
+  live frame = camera.shown.plan_frame(Pane { width: camera.pane.width, height: @height })
 
   <div class="plan-view">
     <Pannable id="plan" label="The strip from above" on.tap={pick(@frame, :above, value)}>
@@ -78,7 +78,7 @@ view Pannable(id: HtmlName, label: Str, on.tap: (F64, F64), children: view()) {
   var pointers = gestures.Pointers.new()
 
   fn press_key(event: KeyEvent) {
-    motion = gestures.key(event, camera.stage.width, camera.stage.height) else return
+    motion = gestures.key(event, camera.pane.width, camera.pane.height) else return
     event.prevent_default()
     if motion.scale == 1.0 { camera.follow(motion) } else { camera.zoom(motion.scale) }
   }
@@ -143,16 +143,16 @@ view LevelNumbers(frame: Frame) {
 }
 
 fn levels_in(frame: Frame) -> List<Int> {
-  (lowest, highest) = (frame.level_at(frame.stage.height - 6.0), frame.level_at(44.0))
+  (lowest, highest) = (frame.level_at(frame.pane.height - 6.0), frame.level_at(44.0))
   viewport.ticks(lowest, highest, 40.0 / frame.y_scale)
 }
 
 fn soil_outline(frame: Frame) -> Text {
-  (width, height) = (frame.stage.width, frame.stage.height)
+  (width, height) = (frame.pane.width, frame.pane.height)
   corners = List.filled_by(241, i => {
     x = width * F64(i) / 240.0
     ground = viewport.ground_at(parcel.scan.ground.surface, frame.distance_at(x))
-    "L{x.to_fixed(1)} {frame.y(frame.stage.level(ground, 0.0)).to_fixed(1)}"
+    "L{x.to_fixed(1)} {frame.y(frame.pane.level(ground, 0.0)).to_fixed(1)}"
   })
 
   "M-5 {height + 9999.0}{corners.join("")}L{width + 5.0} {height + 9999.0}Z"

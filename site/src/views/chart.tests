@@ -37,8 +37,7 @@ test "the view from above says how much it stretches or flattens the crowns" {
     == ["From above, 10 m wide, flattened {(8.0 / stretch).to_fixed(1)}× across"]
 }
 
-expect plan_scale_note(Viewport.around(500.0, 80.0)
-    .plan_frame(Stage { width: 640.0, height: 82.0 }))
+expect plan_scale_note(Viewport.around(500.0, 80.0).plan_frame(Pane { width: 640.0, height: 82.0 }))
   == "true to scale"
 
 test "leveling the ground counts heights from it" {

@@ -1,5 +1,5 @@
 // The picked tree from above, true to scale, with the points that reached the ground around it.
-import ../picture/viewport { Stage, Viewport }
+import ../picture/viewport { Pane, Viewport }
 import ../rules/strip { Point }
 import ../rules/trees { Tree }
 import ../state/parcel
@@ -10,13 +10,13 @@ import ./choice_marks { ChoiceMarks }
 const meters_shown = 16.0
 
 pub view Closeup(tree: Tree) {
-  var stage = Stage { width: 256.0, height: 160.0 }
-  live frame = Viewport.around(F64(tree.top.distance) / 100.0, meters_shown).plan_frame(@stage)
+  var pane = Pane { width: 256.0, height: 160.0 }
+  live frame = Viewport.around(F64(tree.top.distance) / 100.0, meters_shown).plan_frame(@pane)
 
   (x, y) = @frame.from_above(tree.top)
 
   <div class="closeup" role="img" aria-label="The tree and its neighbors, from above">
-    <PointCanvas frame={@frame} angle={:above} on.resize={(@stage.width, @stage.height) = value}/>
+    <PointCanvas frame={@frame} angle={:above} on.resize={(@pane.width, @pane.height) = value}/>
     <svg class="fill" aria-hidden="true">
       <circle class="footing" cx={x} cy={y} r={F64(trees.footing_radius) / 100.0 * @frame.x_scale}/>
       for i, hit in hits_around(tree.top) key i {

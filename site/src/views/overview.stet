@@ -1,5 +1,5 @@
 // The whole strip in miniature, with a frame round the part that's in view.
-import ../picture/viewport { Frame, Stage, Viewport }
+import ../picture/viewport { Frame, Pane, Viewport }
 import ../rules/stands
 import ../state/camera
 import ../state/parcel
@@ -9,14 +9,14 @@ import ./canvas { PointCanvas }
 const tallest = 34.0
 
 pub view Overview() {
-  var stage = Stage { width: 900.0, height: 44.0, flatness: 1.0 }
+  var pane = Pane { width: 900.0, height: 44.0, flatness: 1.0 }
   var is_held = false
   live frame = Frame {
-    stage: @stage,
+    pane: @pane,
     start: 0.0,
     bottom: -1.0,
-    x_scale: @stage.width / viewport.full_width,
-    y_scale: @stage.height / tallest,
+    x_scale: @pane.width / viewport.full_width,
+    y_scale: @pane.height / tallest,
   }
 
   fn go_to(event: PointerEvent) {
@@ -37,7 +37,7 @@ pub view Overview() {
     on.pointercancel={@is_held = false}
   >
     <div class="points">
-      <PointCanvas frame={@frame} angle={:side} on.resize={(@stage.width, @stage.height) = value}/>
+      <PointCanvas frame={@frame} angle={:side} on.resize={(@pane.width, @pane.height) = value}/>
     </div>
     for index, stand in parcel.survey.stands key index {
       <div

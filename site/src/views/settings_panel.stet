@@ -1,7 +1,7 @@
 // The settings of the detection, which take effect as they're moved.
 import ../rules/detection { Settings }
 import ../state/parcel
-import ./answer_key { AnswerSwitch }
+import ./true_forest { TrueForestSwitch }
 
 pub view SettingsPanel() {
   live now = parcel.settings
@@ -38,7 +38,7 @@ pub view SettingsPanel() {
       "Keep clearings whole"
       <small>"Joins neighboring Open stands."</small>
     </label>
-    <AnswerSwitch/>
+    <TrueForestSwitch/>
     <h3>"Trees"</h3>
     <Dial
       label="Lowest tree"

@@ -18,7 +18,7 @@ const least_width_for_height = 100.0
 // The positions in the survey of the trees whose crowns may be in view.
 fn trees_in(frame: Frame) -> List<Int> {
   all = parcel.survey.trees
-  (start, end) = (frame.start - 5.0, frame.distance_at(frame.stage.width) + 5.0)
+  (start, end) = (frame.start - 5.0, frame.distance_at(frame.pane.width) + 5.0)
   first = all.partition_point(tree => F64(tree.top.distance) / 100.0 < start)
   past = all.partition_point(tree => F64(tree.top.distance) / 100.0 < end)
   List.filled_by(past - first, i => first + i)

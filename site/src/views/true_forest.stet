@@ -1,17 +1,17 @@
-// The plots that the forest was made up from, to compare the stands with, as a walk would.
+// The true forest: the plots that it was made up from, to compare the stands with, as a walk would.
 import ../state/camera
 import ../state/parcel
 
 var is_shown = false
 
-pub view AnswerSwitch() {
+pub view TrueForestSwitch() {
   <label>
     <input type="checkbox" role="switch" checked={edit @is_shown}/>
     "Show what really grows there"
   </label>
 }
 
-pub view AnswerKey() {
+pub view TrueForest() {
   if @is_shown {
     for i, plot in parcel.woods.plots key i {
       left = max(camera.shown.percent(plot.start), 0.0)
