@@ -1,12 +1,16 @@
 // Where the surveyor is looking.
 import extra/gestures { Motion }
 import ../picture/viewport { Pane, Viewport }
+import ../rules/strip { Meter }
 import ../rules/trees { Tree }
 import ./parcel
 import ./selection
 
 const glide_ms = 350.0
 const first_view = Viewport.around(1390.0, 190.0)
+
+// How many meters are shown round a boundary or a stop that she visits.
+const place_view_width = 160.0
 
 pub var shown = first_view
 
@@ -46,6 +50,8 @@ fn point_of_interest() -> (F64, F64) {
   level = nearest.map(tree => @frame.top_of(tree).1) else @pane.height
   (middle, level.clamp(0.0, @pane.height))
 }
+
+pub fn show_place(at: Meter) { glide_to(Viewport.around(F64(at), place_view_width)) }
 
 // Closes in on the whole of a small tree, or on the upper part of a tall one.
 pub fn show_crown(tree: Tree) {

@@ -8,8 +8,6 @@ import ./selection
 
 pub type Direction = back | forward
 
-pub const boundary_view_width = 160.0
-
 // Near an end of the strip a boundary can't be centered, so the view alone doesn't say which it
 // was.
 var last_stop: (Meter, Viewport)? = none
@@ -32,10 +30,9 @@ pub fn boundary_toward(direction: Direction) -> Int? {
 pub fn visit_boundary(direction: Direction) {
   index = boundary_toward(direction) else return
   at = parcel.survey.stands[index].span.start
-  seen = Viewport.around(F64(at), boundary_view_width)
-  @last_stop = (at, seen)
   selection.pick_stand(index)
-  camera.glide_to(seen)
+  camera.show_place(at)
+  @last_stop = (at, camera.goal)
 }
 
 // Goes on from the picked tree if that's in view, or else from the middle of the view.

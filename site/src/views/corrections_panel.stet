@@ -8,7 +8,6 @@ import ../rules/trees
 import ../state/camera
 import ../state/notebook
 import ../state/parcel
-import ../state/tour
 import ./clicks
 import ./words
 
@@ -55,7 +54,7 @@ pub view CorrectionsPanel() {
             label="Note at {words.place(note.at)}"
             detail={note.text}
             is_shown={true}
-            on.visit={camera.glide_to(Viewport.around(F64(note.at), tour.boundary_view_width))}
+            on.visit={camera.show_place(note.at)}
             on.take_back={notebook.take_back_note(i, note)}
           />
         }

@@ -1,5 +1,4 @@
 // The stops to make on foot, in order along the strip.
-import ../picture/viewport { Viewport }
 import ../rules/stand_fixes { Answer }
 import ../rules/stops { Stop }
 import ../rules/strip { Span }
@@ -7,7 +6,6 @@ import ../rules/trees { Group }
 import ../state/camera
 import ../state/notebook
 import ../state/parcel
-import ../state/tour
 import ../state/walk
 import ./button_as_drawn { ButtonAsDrawn }
 import ./entry_timing
@@ -77,6 +75,6 @@ view Side(label: Str, span: Span) {
 }
 
 fn visit(stop: Stop) {
-  camera.glide_to(Viewport.around(F64(stop.at), tour.boundary_view_width))
+  camera.show_place(stop.at)
   Window.scroll_into_view("viewer")
 }
