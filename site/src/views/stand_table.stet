@@ -4,7 +4,7 @@ import csv
 import fields
 import icons { Icon }
 import viewport as screen
-import extra/data_table { Column, column }
+import extra/data_table { Column, Width, column }
 import ../picture/viewport { Viewport }
 import ../rules/stands { Stage }
 import ../rules/trees { Group }
@@ -49,33 +49,27 @@ fn StandRow.new(index: Int, stand: Group) -> StandRow {
   }
 }
 
-fn wide_columns() -> List<Column> {
-  [
-    column("number", "Stand", width: 80),
-    column("stage", "Stage", width: 176),
-    column("start", "From"),
-    column("end", "To"),
-    column("trees", "Trees"),
-    column("per_hectare", "Per hectare"),
-    column("mean_height", "Mean height"),
-    column("tallest", "Tallest"),
-    column("uncertain", "Uncertain"),
-  ]
+// Each is named for its field of StandRow, and they're in a wide window's order. On a phone of 390
+// pixels the first six places fit, and the rest are a scroll away.
+table StandColumn | label: Str    | wide_width: Width? | narrow_width: Width | narrow_place: Int {
+  number          | "Stand"       | 80                 | 50                  | 1
+  stage           | "Stage"       | 176                | 96                  | 2
+  start           | "From"        | none               | 58                  | 3
+  end             | "To"          | none               | 58                  | 4
+  trees           | "Trees"       | none               | 50                  | 5
+  per_hectare     | "Per hectare" | none               | 64                  | 7
+  mean_height     | "Mean height" | none               | 58                  | 6
+  tallest         | "Tallest"     | none               | 60                  | 8
+  uncertain       | "Uncertain"   | none               | 76                  | 9
 }
 
-// The first six fit a phone of 390 pixels, and the rest are a scroll away.
+fn wide_columns() -> List<Column> {
+  StandColumn.all.map(it => column(it.name, it.label, width: it.wide_width))
+}
+
 fn narrow_columns() -> List<Column> {
-  [
-    column("number", "Stand", width: 50),
-    column("stage", "Stage", width: 96),
-    column("start", "From", width: 58),
-    column("end", "To", width: 58),
-    column("trees", "Trees", width: 50),
-    column("mean_height", "Mean height", width: 58),
-    column("per_hectare", "Per hectare", width: 64),
-    column("tallest", "Tallest", width: 60),
-    column("uncertain", "Uncertain", width: 76),
-  ]
+  in_order = StandColumn.all.sorted_by(it => it.narrow_place)
+  in_order.map(it => column(it.name, it.label, width: it.narrow_width))
 }
 
 pub view StandTable() {
@@ -102,8 +96,10 @@ pub view StandTable() {
 }
 
 view StandCell(row: StandRow, field: Str) {
-  match field {
-    "number" => <button
+  shown = StandColumn.from_name(field) else panic("each column is a StandColumn")
+
+  match shown {
+    :number => <button
       class="link row-link"
       aria-label="Show stand {row.number}"
       aria-current={selection.stand_index == row.number - 1}
@@ -111,14 +107,14 @@ view StandCell(row: StandRow, field: Str) {
     >
       "{row.number}"
     </button>
-    "stage" => <span><i class="swatch" style.color={row.stage.color}></i>{row.stage.label}</span>
-    "start" => "{words.place(row.start)}"
-    "end" => "{words.place(row.end)}"
-    "trees" => "{row.trees.with_commas()}"
-    "per_hectare" => "{row.per_hectare.with_commas()}"
-    "mean_height" => "{words.short_length(row.mean_height)}{words.doubt(row.is_mean_uncertain)}"
-    "tallest" => "{words.short_length(row.tallest)}{words.doubt(row.is_tallest_uncertain)}"
-    else => "{row.uncertain.with_commas()}"
+    :stage => <span><i class="swatch" style.color={row.stage.color}></i>{row.stage.label}</span>
+    :start => "{words.place(row.start)}"
+    :end => "{words.place(row.end)}"
+    :trees => "{row.trees.with_commas()}"
+    :per_hectare => "{row.per_hectare.with_commas()}"
+    :mean_height => "{words.short_length(row.mean_height)}{words.doubt(row.is_mean_uncertain)}"
+    :tallest => "{words.short_length(row.tallest)}{words.doubt(row.is_tallest_uncertain)}"
+    :uncertain => "{row.uncertain.with_commas()}"
   }
 }
 
