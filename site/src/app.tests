@@ -1,7 +1,8 @@
 import test_tabs { BrowserTab, TestColor, css, wait }
 import ./rules/trees { Tree }
 import ./views/helpers {
-  axis, click_and_settle, expected_trees, open_page, side, table_column, within, x_of,
+  answer_stop, axis, click_and_settle, expected_trees, open_page, side, stops, table_column,
+  usual_stops, walk_tab, within, write_note, x_of,
 }
 
 with test_tabs
@@ -11,6 +12,36 @@ fn color_at_top(tab: BrowserTab, tree: Tree) -> TestColor {
   (picture, mark) = (tab.bounding_box(side), tab.bounding_boxes(css(".top-mark"))[index])
   (x, y) = (mark.x + mark.width / 2.0 - picture.x, mark.y + mark.height / 2.0 - picture.y)
   tab.color_at(css("#side canvas"), x.floor(), y.floor())
+}
+
+test "README.md's example runs as shown, from parcel 1 to the walk's file" {
+  set_time_limit(120s)
+  tab = open_page()
+  expect tab.value("Parcel") == "1" and tab.has_text(css("#totals"), "· 2,075 trees · 14 stands")
+  expect table_column(tab, 5)[7] == 138 and stops(tab) == usual_stops
+
+  stop = ".visit[data-at='1248']"
+  click_and_settle(tab, css(stop))
+  expect axis(tab).has("1,240 m")
+  expect tab.texts(css("{stop} .side"))
+    == ["50 m before 360/ha · 24.6 m", "50 m after 540/ha · 25.1 m?"]
+
+  answer_stop(tab, 1248, "Boundary")
+  expect tab.has_text(css("#totals"), "· 15 stands") and tab.texts(walk_tab) == ["Walk 4"]
+  expect table_column(tab, 5)[7..9] == [49, 89]
+
+  write_note(tab, 1248, "Pine gives way to spruce")
+  tab.click("Download the walk")
+  file = tab.downloads()[0]
+  expect file.name == "parcel-1-walk.csv"
+  expect file.text().replace("\u{feff}", "").lines() == [
+    "place_m,state,before_trees_per_ha,before_mean_height_m,after_trees_per_ha,after_mean_height_m,before_mean_is_uncertain,after_mean_is_uncertain,note",
+    "294,Possible,80,12.4,20,21.4,no,no,",
+    "1248,Boundary,360,24.6,540,25.1,no,yes,Pine gives way to spruce",
+    "2170,Possible,340,12.7,60,17.0,yes,no,",
+    "2218,Possible,40,12.3,60,23.9,no,no,",
+    "2294,Doubtful,20,18.2,340,24.2,no,no,",
+  ]
 }
 
 test "the points are painted where the marks are, in the colors of their heights or stands" {
